@@ -1,0 +1,75 @@
+// A hose meter's lifetime counter, and what two readings of it say about the fuel between them.
+import ./liters { Liters, Volume, max_volume }
+
+pub type Count = Int where 0 <= it < 1_000_000_000_000
+pub type Rollover = Int where 2 <= it <= 1_000_000_000_000
+pub type CountSize = Liters where 0 < it <= 1000
+pub type Flow = Int where 1 <= it <= 1_000_000  // Liters a minute.
+
+// The counter shows 0 to `rollover - 1`, and then starts again from 0.
+pub data Counter { rollover: Rollover, liters_per_count: CountSize }
+  where liters_per_count * rollover <= max_volume, "a turn of the counter is over a trillion liters"
+
+pub data Meter { counter: Counter, max_flow: Flow }
+
+// A count may be this much older than the time that's recorded with it, since the meter takes time
+// to update it and the recorder to read it.
+pub const reading_lag = 2s
+
+// Why two readings don't tell how much fuel moved.
+pub type Doubt =
+  | could_have_turned  // There was time for the counter to go all the way round as well.
+  | too_fast           // The pump can't move that much in the time, even with a rollover.
+  | time_unknown
+
+// The fuel that takes the counter all the way round.
+pub fn Counter.turn(self) -> Volume { @liters_per_count * @rollover }
+
+// The least fuel that takes the counter from one count to the other.
+pub fn Counter.advance(self, from: Count, to: Count) -> Volume {
+  require from < @rollover, to < @rollover
+  claim 0 <= result < @liters_per_count * @rollover
+  claim result == @liters_per_count * (to - from)
+    or result == @liters_per_count * (to + @rollover - from)
+
+  @liters_per_count * (to - from).floor_mod(@rollover)
+}
+
+// Whether the pump can move the counter by this much in the time. One count is free, since the
+// counter may have been just about to tick.
+fn Meter.can_pump(self, liters: Liters, elapsed: Duration) -> Bool {
+  i128((liters - @counter.liters_per_count).units) * 60
+    <= i128(@max_flow) * (elapsed + reading_lag).ms()
+}
+
+// Returns none if the fuel between two readings can only be the counter's `advance`.
+pub fn Meter.doubt(self, from: Count, to: Count, elapsed: Duration?) -> Doubt? {
+  require from < @counter.rollover, to < @counter.rollover
+
+  time = elapsed else return :time_unknown
+  least = @counter.advance(from, to)
+  if not @can_pump(least, time) { return :too_fast }
+  if @can_pump(least + @counter.turn(), time) { return :could_have_turned }
+  none
+}
+
+// **A rollover never loses or invents fuel.** Suppose that the counter really ticked `ticks` times,
+// rolling over as often as that takes, with the pump no faster than its maximum. Then the recorder
+// never calls that impossible, and either asks the crew or finds exactly that fuel.
+pub proof fn finds_the_true_movement(
+  meter: Meter,
+  from: Count,
+  to: Count,
+  ticks: Size,
+  elapsed: Duration,
+) {
+  require from < meter.counter.rollover, elapsed >= 0s
+  require to == (from + ticks) % meter.counter.rollover
+
+  // Milliliters on the left, and liters a minute times milliseconds on the right.
+  require (ticks - 1) * meter.counter.liters_per_count.units * 60 <= meter.max_flow * elapsed.ms()
+  claim meter.doubt(from, to, elapsed) is none | some(:could_have_turned)
+  claim if meter.doubt(from, to, elapsed) is none {
+    meter.counter.advance(from, to).units == ticks * meter.counter.liters_per_count.units
+  }
+}
