@@ -1,0 +1,18 @@
+fn at(boot: Str, uptime: Duration, date: Duration) -> Stamp {
+  Stamp { boot, uptime, date: Moment.epoch() + date }
+}
+
+test "within one boot, the date is ignored" {
+  expect at("x", 70s, 1h).since(at("x", 10s, 9h)) == 60s
+  expect at("x", 10s, 9h).since(at("x", 10s, 1h)) == 0s
+}
+
+test "across a reboot, the date is all that there is" {
+  expect at("y", 20s, 10h).since(at("x", 5h, 9h)) == 1h
+}
+
+test "a date that leaves no time for the reboot is wrong" {
+  expect at("y", 20s, 0s).since(at("x", 5h, 9h)) is none
+  expect at("y", 20s, 9h + 19s).since(at("x", 5h, 9h)) is none
+  expect at("y", 20s, 9h + 20s).since(at("x", 5h, 9h)) == 20s
+}
