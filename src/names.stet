@@ -1,0 +1,80 @@
+// The names and numbers that the crew types and that tickets print.
+import unicode
+
+// Which of the truck's two hoses.
+pub table Hose | letter: Str {
+  a            | "A"
+  b            | "B"
+}
+
+pub Hose is Shown, FromText {
+  misfit = "must be A or B"
+  fn text(self) -> Text { @letter }
+  fn read(text: Str) -> Hose? { Hose.from_name(text.lower_ascii()) }
+}
+
+// A registration, in capitals, so that one aircraft has one spelling.
+pub type Aircraft { registration: Text }
+
+pub Aircraft is Equal
+
+pub Aircraft is Shown, FromText {
+  misfit = "must be a registration of letters, digits and hyphens"
+  fn text(self) -> Text { @registration }
+
+  fn read(text: Str) -> Aircraft? {
+    fits = text.bytes.all(c => c.is_letter() or c.is_digit() or c == '-')
+    if fits and not text.is_empty() { Aircraft { registration: text.upper_ascii() } } else { none }
+  }
+}
+
+// A person's name or a reason. It's one line, so it can't forge another line of a ticket.
+pub type Words = Text where is_one_line(it), "must be one line that isn't blank"
+
+fn is_one_line(text: Str) -> Bool {
+  not unicode.trim(text).is_empty() and not text.char_list().any(c => c.is_unsafe_to_print())
+}
+
+// Each hose numbers its own tickets, differences and checks, from 1.
+pub type Number = Size where it >= 1
+
+pub data TicketId { hose: Hose, number: Number }
+pub data DifferenceId { hose: Hose, number: Number }
+pub data CheckId { hose: Hose, number: Number }
+
+pub TicketId is Shown, FromText {
+  misfit = "must be a ticket, such as A-T1"
+  fn text(self) -> Text { "{@hose}-T{@number}" }
+
+  fn read(text: Str) -> TicketId? {
+    (hose, number) = try read_id(text, "T")
+    TicketId { hose, number }
+  }
+}
+
+pub DifferenceId is Shown, FromText {
+  misfit = "must be a difference, such as A-D1"
+  fn text(self) -> Text { "{@hose}-D{@number}" }
+
+  fn read(text: Str) -> DifferenceId? {
+    (hose, number) = try read_id(text, "D")
+    DifferenceId { hose, number }
+  }
+}
+
+pub CheckId is Shown, FromText {
+  misfit = "must be a counter check, such as A-C1"
+  fn text(self) -> Text { "{@hose}-C{@number}" }
+
+  fn read(text: Str) -> CheckId? {
+    (hose, number) = try read_id(text, "C")
+    CheckId { hose, number }
+  }
+}
+
+fn read_id(text: Str, kind: Str) -> (Hose, Number)? {
+  capitals = text.upper_ascii()
+  (letter, some(rest)) = capitals.cut('-') else return none
+  digits = try rest.strip_prefix(kind)
+  (try Hose.read(letter), try Number.of(try digits.parse_digits(10)))
+}
