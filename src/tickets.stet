@@ -1,0 +1,31 @@
+// Deliveries, and the tickets that they end in.
+import ./liters { Liters, Volume }
+import ./meter { Count }
+import ./names { Aircraft }
+
+// The fuel that one aircraft is charged for, and the grounds for it.
+pub type Load {
+  pub readonly liters: Liters = 0,
+  pub readonly metered: Liters = 0,  // What the recorder saw go through the hose.
+}
+  claim @liters >= 0
+  claim @liters == @metered
+
+pub fn Load.new() -> Load { Load {} }
+
+pub fn Load.add_metered(edit self, liters: Volume) {
+  @liters += liters
+  @metered += liters
+}
+
+pub data Delivery { aircraft: Aircraft, started: Moment, start_count: Count, load: Load }
+
+// When a delivery ran, and what the counter showed.
+pub data Run { started: Moment, start_count: Count, ended: Moment, end_count: Count }
+
+pub data Ticket { aircraft: Aircraft, issued: Moment, load: Load, run: Run }
+
+pub fn Delivery.ticket(self, end_count: Count, now: Moment) -> Ticket {
+  run = Run { started: @started, start_count: @start_count, ended: now, end_count }
+  Ticket { aircraft: @aircraft, issued: now, load: @load, run }
+}
