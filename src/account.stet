@@ -8,8 +8,22 @@ import ./tickets { Delivery, Load, Ticket }
 
 pub data Reading { count: Count, at: Stamp }
 
+// What the recorder knows of the time between two readings.
+pub type Finding =
+  | watched
+  | missed(elapsed: Duration)  // It wasn't watching, but the counts allow only one amount.
+
+// After a longer outage, the truck may be at another aircraft even if no fuel has moved.
+pub const longest_pause = 10m
+
 // Fuel that went through the meter and that no delivery accounts for.
-pub data Difference { from: Moment, until: Moment, unexplained: Liters = 0 }
+pub data Difference {
+  from: Moment,
+  until: Moment,
+  liters: Liters = 0,       // All that was ever in it.
+  unseen: Liters = 0,       // The part of that which moved while the recorder wasn't watching.
+  unexplained: Liters = 0,  // The part that's on no ticket.
+}
 
 pub type Account {
   pub readonly counter: Counter,
@@ -31,7 +45,7 @@ pub type Account {
   claim @last.count < @counter.rollover
   claim if @collecting is some(at) { at < @differences.size }
 
-pub type Refusal = delivery_is_open | no_delivery
+pub type Refusal = delivery_is_open | no_delivery | not_held
 
 pub data Totals { moved: Liters, ticketed: Liters, unexplained: Liters, in_progress: Liters }
 
@@ -54,13 +68,31 @@ pub fn Account.totals(self) -> Totals {
 }
 
 // Books the fuel between the last reading and this one.
-pub fn Account.record(edit self, reading: Reading) {
+pub fn Account.record(edit self, reading: Reading, finding: Finding) {
   require reading.count < @counter.rollover
   claim @last == reading
   claim @moved == old @moved + @counter.advance(old @last.count, reading.count)
 
+  // **No aircraft is charged for fuel that the recorder didn't see go into it.** A delivery gets
+  // all that was watched while it was running, and nothing else.
+  claim @tickets == old @tickets
+  claim (@delivery is none) == (old @delivery is none)
+  claim if old @delivery is some(was) and @delivery is some(now) {
+    now.aircraft == was.aircraft
+      and if finding is :watched and not was.is_held {
+        now.load.liters == was.load.liters + @moved - old @moved and not now.is_held
+      } else {
+        now.load == was.load and (now.is_held or (@moved == old @moved and not was.is_held))
+      }
+  }
+
   step = @counter.advance(@last.count, reading.count)
-  if edit @delivery is some(delivery) {
+  if edit @delivery is some(delivery) and interrupts(finding, step) {
+    delivery.is_held = true
+    delivery.was_interrupted = true
+  }
+
+  if edit @delivery is some(delivery) and not delivery.is_held {
     delivery.load.add_metered(step)
   } else if step > 0 {
     at = @collecting else @differences.size
@@ -68,13 +100,27 @@ pub fn Account.record(edit self, reading: Reading) {
       @differences.push(Difference { from: @last.at.date, until: reading.at.date })
     }
 
-    @differences[at].unexplained += step
-    @differences[at].until = reading.at.date
+    @differences[at].add(step, finding, reading.at.date)
     @collecting = at
   }
 
   @moved += step
   @last = reading
+}
+
+// Whether a delivery has to wait for the crew. If not, it resumes by itself.
+fn interrupts(finding: Finding, step: Volume) -> Bool {
+  match finding {
+    :watched => false
+    :missed(elapsed) => step > 0 or elapsed > longest_pause
+  }
+}
+
+fn Difference.add(edit self, step: Volume, finding: Finding, now: Moment) {
+  @liters += step
+  @unexplained += step
+  if finding is not :watched { @unseen += step }
+  @until = now
 }
 
 pub fn Account.start(edit self, aircraft: Aircraft, now: Moment) {
@@ -83,6 +129,18 @@ pub fn Account.start(edit self, aircraft: Aircraft, now: Moment) {
 
   if @delivery is not none { fail Refusal.delivery_is_open }
   @delivery = Delivery { aircraft, started: now, start_count: @last.count, load: Load.new() }
+  @collecting = none
+}
+
+// The crew says that the hose is still on the held delivery's aircraft. That confirms none of the
+// fuel that has moved meanwhile.
+pub fn Account.resume(edit self) {
+  claim succeeds == (old @delivery is some(was) and was.is_held)
+  claim @delivery?.load == old @delivery?.load
+
+  edit delivery = @delivery else fail Refusal.no_delivery
+  if not delivery.is_held { fail Refusal.not_held }
+  delivery.is_held = false
   @collecting = none
 }
 

@@ -13,7 +13,9 @@ fn account_at(count: Count) -> Account {
   Account.new(Counter { rollover: 10_000, liters_per_count: 1 }, reading(count))
 }
 
-fn Account.watch(edit self, count: Count) { @record(reading(count)) }
+fn Account.watch(edit self, count: Count) { @record(reading(count), :watched) }
+fn Account.restart(edit self, count: Count) { @record(reading(count), :missed(1m)) }
+fn Account.is_held(self) -> Bool { @delivery?.is_held == true }
 fn Account.unexplained(self) -> List<Liters> { @differences.map(each => each.unexplained) }
 
 test "a delivery through a rollover gets one ticket" {
@@ -48,4 +50,48 @@ test "fuel outside a delivery is unexplained, in one difference for each interva
   account.watch(109)
   expect account.unexplained() == [7, 2]
   expect account.totals() == Totals { moved: 109, ticketed: 100, unexplained: 9, in_progress: 0 }
+}
+
+// N1 has had 100 liters.
+fn fueling() -> Account {
+  var account = account_at(9800)
+  account.start(plane("N1"), noon)
+  account.watch(9900)
+  account
+}
+
+test "a delivery resumes by itself if the counter hasn't moved" {
+  var account = fueling()
+  account.record(reading(9900), :missed(10m))
+  account.watch(9950)
+  expect account.totals() == Totals { moved: 150, ticketed: 0, unexplained: 0, in_progress: 150 }
+}
+
+test "after a long outage it waits for the crew, even so" {
+  var account = fueling()
+  account.record(reading(9900), :missed(10m + 1s))
+  expect account.is_held() and account.differences.is_empty()
+}
+
+test "fuel that was pumped in an outage is unexplained, and so is what follows it" {
+  var account = fueling()
+  account.restart(200)
+  account.watch(220)
+  account.restart(220)
+  account.restart(225)
+  expect account.is_held()
+  expect account.differences is [Difference { liters: 325, unseen: 305, unexplained: 325, .. }]
+
+  _ = account.finish(noon)
+  expect account.totals() == Totals { moved: 425, ticketed: 100, unexplained: 325, in_progress: 0 }
+}
+
+test "a delivery that the crew resumes gets only the fuel from then on" {
+  var account = fueling()
+  expect account.resume() fails :not_held
+  account.restart(200)
+  account.resume()
+  account.watch(250)
+  account.restart(260)
+  expect account.unexplained() == [300, 10] and account.totals().in_progress == 150
 }

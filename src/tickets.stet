@@ -18,14 +18,36 @@ pub fn Load.add_metered(edit self, liters: Volume) {
   @metered += liters
 }
 
-pub data Delivery { aircraft: Aircraft, started: Moment, start_count: Count, load: Load }
+pub data Delivery {
+  aircraft: Aircraft,
+  started: Moment,
+  start_count: Count,
+  load: Load,
+  // The hose may have been moved to another aircraft, so the delivery gets no more fuel until the
+  // crew says that it wasn't.
+  is_held: Bool = false,
+  was_interrupted: Bool = false,
+}
 
 // When a delivery ran, and what the counter showed.
-pub data Run { started: Moment, start_count: Count, ended: Moment, end_count: Count }
+pub data Run {
+  started: Moment,
+  start_count: Count,
+  ended: Moment,
+  end_count: Count,
+  was_interrupted: Bool,
+}
 
 pub data Ticket { aircraft: Aircraft, issued: Moment, load: Load, run: Run }
 
 pub fn Delivery.ticket(self, end_count: Count, now: Moment) -> Ticket {
-  run = Run { started: @started, start_count: @start_count, ended: now, end_count }
+  run = Run {
+    started: @started,
+    start_count: @start_count,
+    ended: now,
+    end_count,
+    was_interrupted: @was_interrupted,
+  }
+
   Ticket { aircraft: @aircraft, issued: now, load: @load, run }
 }
