@@ -4,7 +4,7 @@ import ./liters { Liters, Volume }
 import ./meter { Count, Counter }
 import ./names { Aircraft, Number }
 import ./stamp { Stamp }
-import ./tickets { Delivery, Load, Ticket }
+import ./tickets { Confirmation, Delivery, Load, Signature, Ticket }
 
 pub data Reading { count: Count, at: Stamp }
 
@@ -23,7 +23,11 @@ pub data Difference {
   liters: Liters = 0,       // All that was ever in it.
   unseen: Liters = 0,       // The part of that which moved while the recorder wasn't watching.
   unexplained: Liters = 0,  // The part that's on no ticket.
+  assigned_to: List<Aircraft> = [],
+  left_by: Signature? = none,  // Who said that the crew can't explain the rest.
 }
+
+pub fn Difference.needs_answer(self) -> Bool { @unexplained > 0 and @left_by is none }
 
 pub type Account {
   pub readonly counter: Counter,
@@ -45,7 +49,29 @@ pub type Account {
   claim @last.count < @counter.rollover
   claim if @collecting is some(at) { at < @differences.size }
 
-pub type Refusal = delivery_is_open | no_delivery | not_held
+  // Only a reading adds metered fuel, and only the crew's word moves fuel out of a difference.
+  claim every method except [record] { metered(self) == metered(old self) }
+  claim every method except [assign] {
+    @differences.size >= old @differences.size
+      and every at, was in old @differences { @differences[at].unexplained >= was.unexplained }
+  }
+
+spec fn metered(account: Account) -> Liters {
+  account.tickets.sum(ticket => ticket.load.metered) + (account.delivery?.load.metered else 0)
+}
+
+pub type Refusal =
+  | delivery_is_open
+  | no_delivery
+  | not_held
+  | no_such_difference
+  | nothing_to_assign
+  | more_than_unexplained(unexplained: Liters)
+  | already_assigned
+  | already_answered
+
+// Where `assign` put the fuel.
+pub type Assigned = to_delivery | to_ticket(Number)
 
 pub data Totals { moved: Liters, ticketed: Liters, unexplained: Liters, in_progress: Liters }
 
@@ -158,4 +184,76 @@ pub fn Account.finish(edit self, now: Moment) -> Number {
   @tickets.push(delivery.ticket(@last.count, now))
   @delivery = none
   @tickets.size
+}
+
+// Puts some of a difference, or all that's left of it, on the aircraft's delivery if that's open,
+// and otherwise on a ticket of its own.
+pub fn Account.assign(
+  edit self,
+  number: Number,
+  aircraft: Aircraft,
+  liters: Volume?,
+  by: Signature,
+) -> Assigned {
+  claim if fails { identical(self, old self) }
+  claim @moved == old @moved
+
+  // The aircraft that the crew named gets just the liters that they named, under their name.
+  claim if succeeds {
+    load = match result {
+      :to_delivery => if @delivery?.aircraft == aircraft { @delivery?.load } else { none }
+      :to_ticket(issued) => if @tickets[issued - 1].aircraft == aircraft {
+        @tickets[issued - 1].load
+      } else {
+        none
+      }
+    }
+
+    had = (old @differences)[number - 1].unexplained
+    load?.confirmations.last() is some(latest)
+      and latest.by == by
+      and latest.difference == number
+      and latest.liters == (liters else had)
+      and @differences[number - 1].unexplained == had - latest.liters
+  }
+
+  difference = @differences.get(number - 1) else fail Refusal.no_such_difference
+
+  // So it's safe to repeat a command whose reply was lost.
+  if difference.assigned_to.has(aircraft) { fail Refusal.already_assigned }
+  confirmation = difference.confirm(number, liters else difference.unexplained, by)
+
+  // If all the latest fuel went to this aircraft, the hose is still on it. Any less, and it may not
+  // be.
+  can_resume = @collecting == number - 1 and confirmation.liters == difference.unexplained
+  if @collecting == number - 1 { @collecting = none }
+  @differences[number - 1].unexplained -= confirmation.liters
+  @differences[number - 1].assigned_to.push(aircraft)
+
+  if edit @delivery is some(delivery) and delivery.aircraft == aircraft {
+    delivery.load.add_confirmed(confirmation)
+    if can_resume { delivery.is_held = false }
+    return :to_delivery
+  }
+
+  var load = Load.new()
+  load.add_confirmed(confirmation)
+  @tickets.push(Ticket { aircraft, issued: by.at, load })
+  :to_ticket(@tickets.size)
+}
+
+fn Difference.confirm(self, number: Number, liters: Liters, by: Signature) -> Confirmation {
+  if liters > @unexplained { fail Refusal.more_than_unexplained(@unexplained) }
+  if liters <= 0 { fail Refusal.nothing_to_assign }
+  Confirmation { difference: number, liters, by }
+}
+
+// The crew can't explain what's left of a difference. It can still be assigned later.
+pub fn Account.leave(edit self, number: Number, by: Signature) {
+  claim if fails { identical(self, old self) }
+
+  edit difference = @differences.get(number - 1) else fail Refusal.no_such_difference
+  if not difference.needs_answer() { fail Refusal.already_answered }
+  difference.left_by = by
+  if @collecting == number - 1 { @collecting = none }
 }

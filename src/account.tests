@@ -1,4 +1,5 @@
 const noon = Moment.epoch() + 12h
+const ann = Signature { crew: "Ann", at: noon }
 
 fn plane(registration: Str) -> Aircraft {
   Aircraft.read(registration) else panic("that's a registration")
@@ -94,4 +95,59 @@ test "a delivery that the crew resumes gets only the fuel from then on" {
   account.watch(250)
   account.restart(260)
   expect account.unexplained() == [300, 10] and account.totals().in_progress == 150
+}
+
+test "confirming all of an outage's fuel resumes the delivery" {
+  var account = fueling()
+  account.restart(200)
+  expect account.assign(1, plane("N1"), none, ann) == :to_delivery
+  account.watch(250)
+  _ = account.finish(noon)
+
+  load = account.tickets[0].load
+  expect load.liters == 450 and load.metered == 150
+  expect load.confirmations == [Confirmation { difference: 1, liters: 300, by: ann }]
+  expect not account.differences[0].needs_answer()
+}
+
+test "a difference can be shared among aircraft, and the delivery then stays held" {
+  var account = fueling()
+  account.restart(200)
+  expect account.assign(1, plane("N2"), 120, ann) == :to_ticket(1)
+  expect account.assign(1, plane("N1"), none, ann) == :to_delivery
+  expect account.is_held()
+  expect account.totals() == Totals { moved: 400, ticketed: 120, unexplained: 0, in_progress: 280 }
+}
+
+test "confirming fuel from before the delivery doesn't resume it" {
+  var account = account_at(0)
+  account.watch(5)
+  account.start(plane("N1"), noon)
+  account.restart(50)
+  expect account.assign(1, plane("N1"), none, ann) == :to_delivery
+  expect account.is_held() and account.unexplained() == [0, 45]
+}
+
+test "the crew can't assign fuel that isn't there, or assign it twice" {
+  var account = fueling()
+  account.restart(200)
+  expect account.assign(2, plane("N1"), none, ann) fails :no_such_difference
+  expect account.assign(1, plane("N1"), 300.001, ann) fails :more_than_unexplained(300)
+  expect account.assign(1, plane("N1"), 0, ann) fails :nothing_to_assign
+
+  _ = account.assign(1, plane("N1"), 100, ann)
+  expect account.is_held()
+  expect account.assign(1, plane("N1"), 100, ann) fails :already_assigned
+  _ = account.assign(1, plane("N2"), none, ann)
+  expect account.assign(1, plane("N3"), none, ann) fails :nothing_to_assign
+}
+
+test "a difference that's left unexplained takes no more fuel, and can be assigned later" {
+  var account = account_at(0)
+  account.restart(40)
+  account.leave(1, ann)
+  expect account.leave(1, ann) fails :already_answered
+  account.watch(41)
+  expect account.differences.map(each => each.needs_answer()) == [false, true]
+  expect account.assign(1, plane("N1"), none, ann) == :to_ticket(1)
 }

@@ -1,21 +1,36 @@
 // Deliveries, and the tickets that they end in.
 import ./liters { Liters, Volume }
 import ./meter { Count }
-import ./names { Aircraft }
+import ./names { Aircraft, Number, Words }
+
+pub data Signature { crew: Words, at: Moment }
+
+// The crew's word that some of a difference went into the aircraft.
+pub data Confirmation { difference: Number, liters: Liters, by: Signature }
 
 // The fuel that one aircraft is charged for, and the grounds for it.
 pub type Load {
   pub readonly liters: Liters = 0,
   pub readonly metered: Liters = 0,  // What the recorder saw go through the hose.
+  pub readonly confirmations: List<Confirmation> = [],
 }
   claim @liters >= 0
-  claim @liters == @metered
+  // **No aircraft is charged for fuel that the recorder didn't see go into it,** unless the crew
+  // has confirmed it.
+  claim @liters == @metered + @confirmations.sum(confirmation => confirmation.liters)
 
 pub fn Load.new() -> Load { Load {} }
 
 pub fn Load.add_metered(edit self, liters: Volume) {
   @liters += liters
   @metered += liters
+}
+
+pub fn Load.add_confirmed(edit self, confirmation: Confirmation) {
+  require confirmation.liters > 0
+
+  @liters += confirmation.liters
+  @confirmations.push(confirmation)
 }
 
 pub data Delivery {
@@ -38,7 +53,12 @@ pub data Run {
   was_interrupted: Bool,
 }
 
-pub data Ticket { aircraft: Aircraft, issued: Moment, load: Load, run: Run }
+pub data Ticket {
+  aircraft: Aircraft,
+  issued: Moment,
+  load: Load,
+  run: Run? = none,  // None if no delivery was recorded, so that all the fuel is confirmed.
+}
 
 pub fn Delivery.ticket(self, end_count: Count, now: Moment) -> Ticket {
   run = Run {
