@@ -1,7 +1,7 @@
 // The account of one hose: how far its meter has moved, and where each liter went. It uses no
 // ports, and a refused call changes nothing.
-import ./liters { Liters, Volume }
-import ./meter { Count, Counter }
+import ./liters { Liters, Volume, max_volume }
+import ./meter { Count, Counter, Doubt }
 import ./names { Aircraft, Number }
 import ./stamp { Stamp }
 import ./tickets { Confirmation, Delivery, Load, Signature, Ticket }
@@ -12,12 +12,14 @@ pub data Reading { count: Count, at: Stamp }
 pub type Finding =
   | watched
   | missed(elapsed: Duration)  // It wasn't watching, but the counts allow only one amount.
+  | doubtful(Doubt)
 
 // After a longer outage, the truck may be at another aircraft even if no fuel has moved.
 pub const longest_pause = 10m
 
 // Fuel that went through the meter and that no delivery accounts for.
 pub data Difference {
+  source: Source,
   from: Moment,
   until: Moment,
   liters: Liters = 0,       // All that was ever in it.
@@ -27,7 +29,15 @@ pub data Difference {
   left_by: Signature? = none,  // Who said that the crew can't explain the rest.
 }
 
+pub type Source = readings | check(Number)
+
 pub fn Difference.needs_answer(self) -> Bool { @unexplained > 0 and @left_by is none }
+
+// Two readings that don't tell how much fuel moved. None is booked until the crew settles it.
+pub data Check { doubt: Doubt, from: Reading, to: Reading, settlement: Settlement? = none }
+
+// With `was_reset`, the counts mean nothing, and the liters come from the crew's own records.
+pub data Settlement { liters: Volume, was_reset: Bool, by: Signature }
 
 pub type Account {
   pub readonly counter: Counter,
@@ -36,6 +46,7 @@ pub type Account {
   pub readonly delivery: Delivery? = none,
   pub readonly tickets: List<Ticket> = [],
   pub readonly differences: List<Difference> = [],
+  pub readonly checks: List<Check> = [],
   // The difference that stray fuel is added to, until the crew next acts. Without it, each reading
   // would be a question of its own.
   collecting: Size? = none,
@@ -47,7 +58,10 @@ pub type Account {
       + (@delivery?.load.liters else 0)
   claim every difference in @differences { difference.unexplained >= 0 }
   claim @last.count < @counter.rollover
+  claim every check in @checks { max(check.from.count, check.to.count) < @counter.rollover }
   claim if @collecting is some(at) { at < @differences.size }
+
+  claim every method except [record, settle] { @moved == old @moved }
 
   // Only a reading adds metered fuel, and only the crew's word moves fuel out of a difference.
   claim every method except [record] { metered(self) == metered(old self) }
@@ -69,6 +83,9 @@ pub type Refusal =
   | more_than_unexplained(unexplained: Liters)
   | already_assigned
   | already_answered
+  | no_such_check
+  | disagrees_with_counter(least: Liters, turn: Liters)
+  | too_much
 
 // Where `assign` put the fuel.
 pub type Assigned = to_delivery | to_ticket(Number)
@@ -97,7 +114,12 @@ pub fn Account.totals(self) -> Totals {
 pub fn Account.record(edit self, reading: Reading, finding: Finding) {
   require reading.count < @counter.rollover
   claim @last == reading
-  claim @moved == old @moved + @counter.advance(old @last.count, reading.count)
+  claim if finding is :doubtful(doubt) {
+    @moved == old @moved
+      and @checks == old @checks + [Check { doubt, from: old @last, to: reading }]
+  } else {
+    @moved == old @moved + @counter.advance(old @last.count, reading.count)
+  }
 
   // **No aircraft is charged for fuel that the recorder didn't see go into it.** A delivery gets
   // all that was watched while it was running, and nothing else.
@@ -112,7 +134,13 @@ pub fn Account.record(edit self, reading: Reading, finding: Finding) {
       }
   }
 
-  step = @counter.advance(@last.count, reading.count)
+  var step = @counter.advance(@last.count, reading.count)
+  if finding is :doubtful(doubt) {
+    @checks.push(Check { doubt, from: @last, to: reading })
+    @collecting = none
+    step = 0
+  }
+
   if edit @delivery is some(delivery) and interrupts(finding, step) {
     delivery.is_held = true
     delivery.was_interrupted = true
@@ -123,7 +151,11 @@ pub fn Account.record(edit self, reading: Reading, finding: Finding) {
   } else if step > 0 {
     at = @collecting else @differences.size
     if at == @differences.size {
-      @differences.push(Difference { from: @last.at.date, until: reading.at.date })
+      @differences.push(Difference {
+        source: :readings,
+        from: @last.at.date,
+        until: reading.at.date,
+      })
     }
 
     @differences[at].add(step, finding, reading.at.date)
@@ -139,6 +171,7 @@ fn interrupts(finding: Finding, step: Volume) -> Bool {
   match finding {
     :watched => false
     :missed(elapsed) => step > 0 or elapsed > longest_pause
+    :doubtful(_) => true
   }
 }
 
@@ -196,7 +229,6 @@ pub fn Account.assign(
   by: Signature,
 ) -> Assigned {
   claim if fails { identical(self, old self) }
-  claim @moved == old @moved
 
   // The aircraft that the crew named gets just the liters that they named, under their name.
   claim if succeeds {
@@ -256,4 +288,46 @@ pub fn Account.leave(edit self, number: Number, by: Signature) {
   if not difference.needs_answer() { fail Refusal.already_answered }
   difference.left_by = by
   if @collecting == number - 1 { @collecting = none }
+}
+
+// The crew says how much fuel moved between a check's two readings. That's unexplained until they
+// assign it, so this returns the number of its difference, unless there was no fuel.
+pub fn Account.settle(edit self, number: Number, settlement: Settlement) -> Number? {
+  claim if fails { identical(self, old self) }
+  claim @tickets == old @tickets and @delivery == old @delivery
+
+  // A check is settled once, and for an amount that the counts allow, unless the meter was reset.
+  claim if succeeds {
+    was = (old @checks)[number - 1]
+    counted = @counter.advance(was.from.count, was.to.count)
+    was.settlement is none
+      and @checks[number - 1].settlement == settlement
+      and @moved == old @moved + settlement.liters
+      and (settlement.was_reset or settlement.liters % @counter.turn() == counted)
+  }
+
+  edit check = @checks.get(number - 1) else fail Refusal.no_such_check
+  if check.settlement is not none { fail Refusal.already_answered }
+
+  liters = settlement.liters
+  least = @counter.advance(check.from.count, check.to.count)
+  if not settlement.was_reset and liters % @counter.turn() != least {
+    fail Refusal.disagrees_with_counter(least, @counter.turn())
+  }
+
+  if liters > 0 and liters > max_volume - @moved { fail Refusal.too_much }
+
+  check.settlement = settlement
+  if liters == 0 { return none }
+  @moved += liters
+  @differences.push(Difference {
+    source: :check(number),
+    from: check.from.at.date,
+    until: check.to.at.date,
+    liters,
+    unseen: liters,
+    unexplained: liters,
+  })
+
+  @differences.size
 }

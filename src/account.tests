@@ -151,3 +151,28 @@ test "a difference that's left unexplained takes no more fuel, and can be assign
   expect account.differences.map(each => each.needs_answer()) == [false, true]
   expect account.assign(1, plane("N1"), none, ann) == :to_ticket(1)
 }
+
+fn counted(liters: Volume) -> Settlement { Settlement { liters, was_reset: false, by: ann } }
+fn after_reset(liters: Volume) -> Settlement { Settlement { liters, was_reset: true, by: ann } }
+
+test "doubtful readings book nothing until the crew gives an amount that fits the counts" {
+  var account = fueling()
+  account.record(reading(200), :doubtful(:could_have_turned))
+  expect account.is_held() and account.moved == 100
+
+  expect account.settle(2, counted(300)) fails :no_such_check
+  expect account.settle(1, counted(each(0, 299, 10_000))) fails :disagrees_with_counter(300, 10_000)
+  expect account.settle(1, counted(10_300)) == 1
+  expect account.settle(1, counted(10_300)) fails :already_answered
+  expect account.totals()
+    == Totals { moved: 10_400, ticketed: 0, unexplained: 10_300, in_progress: 100 }
+}
+
+test "a meter that was reset counts on from its new reading" {
+  var account = account_at(5000)
+  account.record(reading(3), :doubtful(:too_fast))
+  account.watch(10)
+  expect account.settle(1, after_reset(max_volume)) fails :too_much
+  expect account.settle(1, after_reset(0)) is none
+  expect account.moved == 7 and account.unexplained() == [7]
+}
