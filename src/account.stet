@@ -2,9 +2,9 @@
 // ports, and a refused call changes nothing.
 import ./liters { Liters, Volume, max_volume }
 import ./meter { Count, Counter, Doubt }
-import ./names { Aircraft, Number }
+import ./names { Aircraft, Number, Words }
 import ./stamp { Stamp }
-import ./tickets { Confirmation, Delivery, Load, Signature, Ticket }
+import ./tickets { Confirmation, Correction, Delivery, Load, Signature, Ticket }
 
 pub data Reading { count: Count, at: Stamp }
 
@@ -16,6 +16,13 @@ pub type Finding =
 
 // After a longer outage, the truck may be at another aircraft even if no fuel has moved.
 pub const longest_pause = 10m
+
+// A ticket counts until a later one corrects it.
+pub data Filed { ticket: Ticket, corrected_by: Number? = none }
+
+fn Filed.counted(self) -> Liters {
+  if @corrected_by is none { @ticket.load.liters } else { 0 }
+}
 
 // Fuel that went through the meter and that no delivery accounts for.
 pub data Difference {
@@ -29,7 +36,7 @@ pub data Difference {
   left_by: Signature? = none,  // Who said that the crew can't explain the rest.
 }
 
-pub type Source = readings | check(Number)
+pub type Source = readings | check(Number) | taken_off_ticket(Number)
 
 pub fn Difference.needs_answer(self) -> Bool { @unexplained > 0 and @left_by is none }
 
@@ -44,7 +51,7 @@ pub type Account {
   pub readonly last: Reading,
   pub readonly moved: Liters = 0,  // Since the first reading.
   pub readonly delivery: Delivery? = none,
-  pub readonly tickets: List<Ticket> = [],
+  pub readonly tickets: List<Filed> = [],
   pub readonly differences: List<Difference> = [],
   pub readonly checks: List<Check> = [],
   // The difference that stray fuel is added to, until the crew next acts. Without it, each reading
@@ -53,7 +60,7 @@ pub type Account {
 }
   // **Every liter is accounted for, once.**
   claim @moved
-    == @tickets.sum(ticket => ticket.load.liters)
+    == @tickets.sum(filed => if filed.corrected_by is none { filed.ticket.load.liters } else { 0 })
       + @differences.sum(difference => difference.unexplained)
       + (@delivery?.load.liters else 0)
   claim every difference in @differences { difference.unexplained >= 0 }
@@ -65,13 +72,32 @@ pub type Account {
 
   // Only a reading adds metered fuel, and only the crew's word moves fuel out of a difference.
   claim every method except [record] { metered(self) == metered(old self) }
-  claim every method except [assign] {
+  claim every method except [assign, correct] {
     @differences.size >= old @differences.size
       and every at, was in old @differences { @differences[at].unexplained >= was.unexplained }
   }
 
+  // **A ticket is never changed or erased,** and one that's been corrected never counts again.
+  claim every method {
+    @tickets.size >= old @tickets.size and every at, was in old @tickets {
+      @tickets[at].ticket == was.ticket
+        and (was.corrected_by is none or @tickets[at].corrected_by == was.corrected_by)
+    }
+  }
+
+  // A ticket only stops counting in favor of a later one that names it.
+  claim every at, filed in @tickets {
+    if filed.corrected_by is some(later) {
+      at < later - 1 < @tickets.size and @tickets[later - 1].ticket.correction?.original == at + 1
+    }
+  }
+
 spec fn metered(account: Account) -> Liters {
-  account.tickets.sum(ticket => ticket.load.metered) + (account.delivery?.load.metered else 0)
+  account.tickets.sum(filed => if filed.corrected_by is none {
+    filed.ticket.load.metered
+  } else {
+    0
+  }) + (account.delivery?.load.metered else 0)
 }
 
 pub type Refusal =
@@ -86,6 +112,10 @@ pub type Refusal =
   | no_such_check
   | disagrees_with_counter(least: Liters, turn: Liters)
   | too_much
+  | no_such_ticket
+  | already_corrected(by: Number)
+  | nothing_to_correct
+  | needs_a_difference
 
 // Where `assign` put the fuel.
 pub type Assigned = to_delivery | to_ticket(Number)
@@ -104,7 +134,7 @@ pub fn Account.totals(self) -> Totals {
 
   Totals {
     moved: @moved,
-    ticketed: @tickets.sum(ticket => ticket.load.liters),
+    ticketed: @tickets.sum(filed => filed.counted()),
     unexplained: @differences.sum(difference => difference.unexplained),
     in_progress: @delivery?.load.liters else 0,
   }
@@ -209,12 +239,12 @@ pub fn Account.finish(edit self, now: Moment) -> Number {
   claim if fails { identical(self, old self) }
   claim if succeeds and old @delivery is some(ended) {
     result == @tickets.size
-      and @tickets[result - 1].aircraft == ended.aircraft
-      and @tickets[result - 1].load == ended.load
+      and @tickets[result - 1].ticket.aircraft == ended.aircraft
+      and @tickets[result - 1].ticket.load == ended.load
   }
 
   delivery = @delivery else fail Refusal.no_delivery
-  @tickets.push(delivery.ticket(@last.count, now))
+  @tickets.push(Filed { ticket: delivery.ticket(@last.count, now) })
   @delivery = none
   @tickets.size
 }
@@ -234,8 +264,8 @@ pub fn Account.assign(
   claim if succeeds {
     load = match result {
       :to_delivery => if @delivery?.aircraft == aircraft { @delivery?.load } else { none }
-      :to_ticket(issued) => if @tickets[issued - 1].aircraft == aircraft {
-        @tickets[issued - 1].load
+      :to_ticket(issued) => if @tickets[issued - 1].ticket.aircraft == aircraft {
+        @tickets[issued - 1].ticket.load
       } else {
         none
       }
@@ -270,7 +300,7 @@ pub fn Account.assign(
 
   var load = Load.new()
   load.add_confirmed(confirmation)
-  @tickets.push(Ticket { aircraft, issued: by.at, load })
+  @tickets.push(Filed { ticket: Ticket { aircraft, issued: by.at, load } })
   :to_ticket(@tickets.size)
 }
 
@@ -330,4 +360,75 @@ pub fn Account.settle(edit self, number: Number, settlement: Settlement) -> Numb
   })
 
   @differences.size
+}
+
+// What a corrected ticket should say. Liters that it gains have to come `from` a difference, and
+// with no `liters`, it gains all that's left of that one.
+pub data Change { aircraft: Aircraft? = none, liters: Volume? = none, from: Number? = none }
+
+// Issues a ticket in place of another, and returns its number. Fuel that it no longer has becomes a
+// difference.
+pub fn Account.correct(
+  edit self,
+  original: Number,
+  change: Change,
+  reason: Words,
+  by: Signature,
+) -> Number {
+  claim if fails { identical(self, old self) }
+
+  // The new ticket refers to the original, takes its place and says what the crew asked.
+  claim if succeeds {
+    was = @tickets[original - 1].ticket
+    now = @tickets[result - 1].ticket
+    result == old @tickets.size + 1
+      and @tickets[original - 1].corrected_by == result
+      and now.correction == Correction { original, reason, by }
+      and now.aircraft == (change.aircraft else was.aircraft)
+      and (change.liters is none or change.liters == now.load.liters)
+      and if now.load.liters > was.load.liters {
+        now.load.confirmations.last() is some(latest)
+          and latest.by == by
+          and latest.difference == change.from
+          and latest.liters == now.load.liters - was.load.liters
+      } else {
+        true
+      }
+  }
+
+  filed = @tickets.get(original - 1) else fail Refusal.no_such_ticket
+  if filed.corrected_by is some(later) { fail Refusal.already_corrected(later) }
+
+  var ticket = Ticket {
+    ..filed.ticket,
+    aircraft: change.aircraft else filed.ticket.aircraft,
+    issued: by.at,
+    correction: Correction { original, reason, by },
+  }
+
+  had = ticket.load.liters
+  if change.from is some(number) {
+    edit difference = @differences.get(number - 1) else fail Refusal.no_such_difference
+    gained = if change.liters is some(wanted) { wanted - had } else { difference.unexplained }
+    ticket.load.add_confirmed(difference.confirm(number, gained, by))
+    difference.unexplained -= gained
+    if @collecting == number - 1 { @collecting = none }
+  } else if change.liters is some(wanted) and wanted != had {
+    if wanted > had { fail Refusal.needs_a_difference }
+    ticket.load.take_off(had - wanted)
+    @differences.push(Difference {
+      source: :taken_off_ticket(original),
+      from: by.at,
+      until: by.at,
+      liters: had - wanted,
+      unexplained: had - wanted,
+      left_by: by,
+    })
+  } else if ticket.aircraft == filed.ticket.aircraft {
+    fail Refusal.nothing_to_correct
+  }
+
+  @tickets.push(Filed { ticket })
+  @tickets[original - 1].corrected_by = @tickets.size
+  @tickets.size
 }

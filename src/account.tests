@@ -28,7 +28,7 @@ test "a delivery through a rollover gets one ticket" {
 
   expect account.finish(noon) == 1
   expect account.totals() == Totals { moved: 150, ticketed: 150, unexplained: 0, in_progress: 0 }
-  expect account.tickets[0].run is tickets.Run { start_count: 9900, end_count: 50, .. }
+  expect account.tickets[0].ticket.run is some(tickets.Run { start_count: 9900, end_count: 50, .. })
 }
 
 test "a hose has one delivery at a time" {
@@ -104,7 +104,7 @@ test "confirming all of an outage's fuel resumes the delivery" {
   account.watch(250)
   _ = account.finish(noon)
 
-  load = account.tickets[0].load
+  load = account.tickets[0].ticket.load
   expect load.liters == 450 and load.metered == 150
   expect load.confirmations == [Confirmation { difference: 1, liters: 300, by: ann }]
   expect not account.differences[0].needs_answer()
@@ -175,4 +175,53 @@ test "a meter that was reset counts on from its new reading" {
   expect account.settle(1, after_reset(max_volume)) fails :too_much
   expect account.settle(1, after_reset(0)) is none
   expect account.moved == 7 and account.unexplained() == [7]
+}
+
+// Ticket 1 has 100 liters for N1, and difference 1 has 300.
+fn ticketed() -> Account {
+  var account = fueling()
+  account.restart(200)
+  _ = account.finish(noon) catch _ { panic("the delivery is open") }
+  account
+}
+
+test "a correction is a new ticket, and only the newest counts" {
+  var account = ticketed()
+  original = account.tickets[0].ticket
+  expect account.correct(1, Change { aircraft: plane("N2") }, "wrong tail", ann) == 2
+  expect account.tickets[0] == Filed { ticket: original, corrected_by: 2 }
+  expect account.tickets[1].ticket.aircraft == plane("N2") and account.totals().ticketed == 100
+
+  expect account.correct(1, Change { liters: 0 }, "again", ann) fails :already_corrected(2)
+  expect account.correct(2, Change { liters: 0 }, "void", ann) == 3
+  expect account.tickets[2].ticket.correction?.original == 2 and account.totals().ticketed == 0
+}
+
+test "fuel that's taken off a ticket is unexplained" {
+  var account = ticketed()
+  _ = account.correct(1, Change { liters: 96 }, "sample", ann)
+  expect account.unexplained() == [300, 4] and not account.differences[1].needs_answer()
+  expect account.totals() == Totals { moved: 400, ticketed: 96, unexplained: 304, in_progress: 0 }
+}
+
+test "a ticket only gains fuel from a difference" {
+  var account = ticketed()
+  expect account.correct(1, Change { liters: 101 }, "x", ann) fails :needs_a_difference
+  expect account.correct(1, Change { liters: 401, from: 1 }, "x", ann) fails :more_than_unexplained(
+    300
+  )
+  expect account.correct(1, Change { liters: 99, from: 1 }, "x", ann) fails :nothing_to_assign
+  expect account.correct(1, Change { from: 2 }, "x", ann) fails :no_such_difference
+
+  _ = account.correct(1, Change { liters: 150, from: 1 }, "outage", ann)
+  expect account.unexplained() == [250]
+  _ = account.correct(2, Change { from: 1 }, "the rest", ann)
+  expect account.totals() == Totals { moved: 400, ticketed: 400, unexplained: 0, in_progress: 0 }
+}
+
+test "a correction has to change a ticket that exists" {
+  var account = ticketed()
+  expect account.correct(2, Change { liters: 1 }, "x", ann) fails :no_such_ticket
+  same = each(Change {}, Change { aircraft: plane("n1"), liters: 100 })
+  expect account.correct(1, same, "x", ann) fails :nothing_to_correct
 }

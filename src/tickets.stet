@@ -13,11 +13,12 @@ pub type Load {
   pub readonly liters: Liters = 0,
   pub readonly metered: Liters = 0,  // What the recorder saw go through the hose.
   pub readonly confirmations: List<Confirmation> = [],
+  pub readonly taken_off: Liters = 0,  // By corrections.
 }
-  claim @liters >= 0
+  claim @liters >= 0 and @taken_off >= 0
   // **No aircraft is charged for fuel that the recorder didn't see go into it,** unless the crew
   // has confirmed it.
-  claim @liters == @metered + @confirmations.sum(confirmation => confirmation.liters)
+  claim @liters == @metered + @confirmations.sum(confirmation => confirmation.liters) - @taken_off
 
 pub fn Load.new() -> Load { Load {} }
 
@@ -31,6 +32,13 @@ pub fn Load.add_confirmed(edit self, confirmation: Confirmation) {
 
   @liters += confirmation.liters
   @confirmations.push(confirmation)
+}
+
+pub fn Load.take_off(edit self, liters: Liters) {
+  require 0 < liters <= @liters
+
+  @liters -= liters
+  @taken_off += liters
 }
 
 pub data Delivery {
@@ -53,11 +61,14 @@ pub data Run {
   was_interrupted: Bool,
 }
 
+pub data Correction { original: Number, reason: Words, by: Signature }
+
 pub data Ticket {
   aircraft: Aircraft,
   issued: Moment,
   load: Load,
   run: Run? = none,  // None if no delivery was recorded, so that all the fuel is confirmed.
+  correction: Correction? = none,
 }
 
 pub fn Delivery.ticket(self, end_count: Count, now: Moment) -> Ticket {
