@@ -1,0 +1,54 @@
+import ./meter { Count, Counter }
+import ./stamp { Stamp }
+
+// 10 liters a second, and a turn takes 1,000 s.
+const small = Meter { counter: Counter { rollover: 10_000, liters_per_count: 1 }, max_flow: 600 }
+
+fn at(time: Duration, count: Count) -> Reading {
+  Reading { count, at: Stamp { boot: "x", uptime: time, date: Moment.epoch() + time } }
+}
+
+// It saved a count of 100 at the start.
+fn watching() -> Watch {
+  var watch = Watch.new(small)
+  _ = watch.judge(at(0s, 100), at(0s, 100))
+  watch
+}
+
+test "however quick a restart is, its first reading wasn't watched" {
+  var watch = Watch.new(small)
+  expect watch.judge(at(0s, 100), at(100ms, 101)) == :save(:missed(100ms))
+  expect watch.judge(at(100ms, 101), at(600ms, 105)) == :save(:watched)
+}
+
+test "a pause of over five seconds is an outage" {
+  var watch = watching()
+  expect watch.judge(at(0s, 100), at(5s, 110)) == :save(:watched)
+  expect watch.judge(at(5s, 110), at(10001ms, 120)) == :save(:missed(5001ms))
+  expect watch.judge(at(10001ms, 120), at(1h, 120)) == :save(:doubtful(:could_have_turned))
+}
+
+test "an idle meter is saved once a minute, and is watched in between" {
+  var watch = watching()
+  for second in 1..60 {
+    expect watch.judge(at(0s, 100), at(1s * second, 100)) == :nothing_new
+  }
+
+  expect watch.judge(at(0s, 100), at(60s, 100)) == :save(:watched)
+}
+
+test "one impossible count is a misread" {
+  var watch = watching()
+  expect watch.judge(at(0s, 100), at(500ms, each(0, 99, 900))) == :misread
+  expect watch.judge(at(0s, 100), at(1s, 108)) == :save(:watched)
+}
+
+test "an impossible count that stays is for the crew to check" {
+  var watch = watching()
+  expect watch.judge(at(0s, 100), at(500ms, 0)) == :misread
+  expect watch.judge(at(0s, 100), at(1s, 0)) == :save(:doubtful(:too_fast))
+}
+
+test "a counter that can turn between two readings can't be followed" {
+  expect can_follow(small) and not can_follow(Meter { ..small, max_flow: 90_000 })
+}
