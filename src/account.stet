@@ -120,7 +120,22 @@ pub type Refusal =
 // Where `assign` put the fuel.
 pub type Assigned = to_delivery | to_ticket(Number)
 
-pub data Totals { moved: Liters, ticketed: Liters, unexplained: Liters, in_progress: Liters }
+pub type Totals {
+  pub readonly moved: Liters,
+  pub readonly ticketed: Liters,
+  pub readonly unexplained: Liters,
+  pub readonly in_progress: Liters,
+}
+  claim @ticketed + @unexplained + @in_progress == @moved
+
+pub fn Totals.minus(self, earlier: Totals) -> Totals {
+  Totals {
+    moved: @moved - earlier.moved,
+    ticketed: @ticketed - earlier.ticketed,
+    unexplained: @unexplained - earlier.unexplained,
+    in_progress: @in_progress - earlier.in_progress,
+  }
+}
 
 pub fn Account.new(counter: Counter, first: Reading) -> Account {
   require first.count < counter.rollover
@@ -130,7 +145,8 @@ pub fn Account.new(counter: Counter, first: Reading) -> Account {
 
 pub fn Account.totals(self) -> Totals {
   claim result.moved == @moved
-  claim result.ticketed + result.unexplained + result.in_progress == result.moved
+  claim result.unexplained == @differences.sum(difference => difference.unexplained)
+  claim result.in_progress == (@delivery?.load.liters else 0)
 
   Totals {
     moved: @moved,
@@ -138,6 +154,13 @@ pub fn Account.totals(self) -> Totals {
     unexplained: @differences.sum(difference => difference.unexplained),
     in_progress: @delivery?.load.liters else 0,
   }
+}
+
+// Whether a delivery is open, or a question is waiting for the crew.
+pub fn Account.is_unfinished(self) -> Bool {
+  @delivery is not none
+    or @differences.any(difference => difference.needs_answer())
+    or @checks.any(check => check.settlement is none)
 }
 
 // Books the fuel between the last reading and this one.

@@ -1,13 +1,6 @@
-const noon = Moment.epoch() + 12h
+import ./helpers { noon, plane, reading }
+
 const ann = Signature { crew: "Ann", at: noon }
-
-fn plane(registration: Str) -> Aircraft {
-  Aircraft.read(registration) else panic("that's a registration")
-}
-
-fn reading(count: Count) -> Reading {
-  Reading { count, at: Stamp { boot: "x", uptime: 1h, date: noon } }
-}
 
 // A counter of whole liters that rolls over at 10,000.
 fn account_at(count: Count) -> Account {

@@ -1,0 +1,42 @@
+// A shift is what changed in the accounts between two marks.
+import ./account { Account, Difference, Totals }
+import ./meter { Count }
+import ./names { Number }
+import ./tickets { Signature }
+
+// Where an account stood at one time, and how long its lists were.
+pub data Mark { count: Count, totals: Totals, tickets: Size, differences: Size, checks: Size }
+
+pub fn Mark.of(account: Account) -> Mark {
+  Mark {
+    count: account.last.count,
+    totals: account.totals(),
+    tickets: account.tickets.size,
+    differences: account.differences.size,
+    checks: account.checks.size,
+  }
+}
+
+// `differences` are those that arose in the shift. They're copies, so that assigning one later
+// doesn't change a summary that's been issued.
+pub data HoseShift { opening: Mark, closing: Mark, differences: List<Difference> }
+
+pub fn HoseShift.since(opening: Mark, account: Account) -> HoseShift {
+  HoseShift {
+    opening,
+    closing: Mark.of(account),
+    differences: copy account.differences[opening.differences..],
+  }
+}
+
+// Ticketed or unexplained liters can be negative, if the crew moved an earlier shift's fuel from
+// one to the other.
+pub fn HoseShift.totals(self) -> Totals {
+  claim result.moved == @closing.totals.moved - @opening.totals.moved
+  claim result.ticketed == @closing.totals.ticketed - @opening.totals.ticketed
+  claim result.unexplained == @closing.totals.unexplained - @opening.totals.unexplained
+
+  @closing.totals.minus(@opening.totals)
+}
+
+pub data Shift { number: Number, opened: Moment, closed: Signature?, hoses: [HoseShift; 2] }
