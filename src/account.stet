@@ -1,5 +1,6 @@
 // The account of one hose: how far its meter has moved, and where each liter went. It uses no
 // ports, and a refused call changes nothing.
+import bytes { Bytes }
 import ./liters { Liters, Volume, max_volume }
 import ./meter { Count, Counter, Doubt }
 import ./names { Aircraft, Number, Words }
@@ -92,6 +93,8 @@ pub type Account {
     }
   }
 
+pub Account is Bytes
+
 spec fn metered(account: Account) -> Liters {
   account.tickets.sum(filed => if filed.corrected_by is none {
     filed.ticket.load.metered
@@ -127,6 +130,8 @@ pub type Totals {
   pub readonly in_progress: Liters,
 }
   claim @ticketed + @unexplained + @in_progress == @moved
+
+pub Totals is Bytes
 
 pub fn Totals.minus(self, earlier: Totals) -> Totals {
   Totals {

@@ -1,4 +1,5 @@
 // All that the recorder knows: both hoses' accounts, and the shifts.
+import bytes { Bytes }
 import ./account { Account, Assigned, Change, Finding, Reading, Settlement }
 import ./liters { Volume }
 import ./names { Aircraft, CheckId, DifferenceId, Hose, Number, TicketId, Words }
@@ -12,6 +13,8 @@ pub type Books {
   opening: [Mark; 2],
 }
   claim @opening[0].totals.in_progress == 0 and @opening[1].totals.in_progress == 0
+
+pub Books is Bytes
 
 // What the crew can tell the recorder.
 pub type Order =

@@ -1,4 +1,5 @@
 // Deliveries, and the tickets that they end in.
+import bytes { Bytes }
 import ./liters { Liters, Volume }
 import ./meter { Count }
 import ./names { Aircraft, Number, Words }
@@ -19,6 +20,8 @@ pub type Load {
   // **No aircraft is charged for fuel that the recorder didn't see go into it,** unless the crew
   // has confirmed it.
   claim @liters == @metered + @confirmations.sum(confirmation => confirmation.liters) - @taken_off
+
+pub Load is Bytes
 
 pub fn Load.new() -> Load { Load {} }
 

@@ -1,0 +1,85 @@
+// Keeps the books on disk, as a snapshot and the entries since. Each entry is synced before its
+// call returns.
+import bytes { Bytes }
+import error
+import server/wal
+import ./account { Finding, Reading }
+import ./books { Books, Order, Outcome }
+import ./names { Hose }
+
+const name = "journal"
+
+// A reading is saved with what was made of it, so that a replay doesn't depend on the settings.
+type Entry = snapshot(Books) | reading(Hose, Reading, Finding) | order(Order, Moment)
+
+Entry is Bytes { is_saved = true }
+
+// The books in memory are ahead of the disk, so the recorder has to stop. Its next start then
+// treats whatever wasn't saved as it would after any other crash.
+pub data NotSaved { cause: error.Error }
+
+pub unique type Journal { log: wal.BlockingLog, pub readonly books: Books }
+
+// Locks the journal until the program ends. If it's new, it begins with `first_books`.
+pub fn Journal.open<E>(folder: Path, first_books: fn() -> Books fails E) -> Journal {
+  var saved: Books? = none
+  log = wal.open_blocking(folder, name, record => replay(edit saved, record))
+  if take saved is some(books) { return Journal { log, books } }
+
+  var journal = Journal { log, books: first_books() }
+  journal.save(:snapshot(journal.books))
+  journal
+}
+
+// Reads the books without changing anything. It's none if the recorder never got to save any.
+pub fn read(folder: Path) -> Books? {
+  var saved: Books? = none
+  wal.read(
+    folder,
+    name,
+    record => replay(edit saved, record),
+  ) catch error.Error { cause: :missing, .. } {}
+  saved
+}
+
+// Returns false if the record can't follow those before it.
+fn replay(edit saved: Books?, record: [u8]) -> Bool {
+  entry = bytes.try_decode<Entry>(record) else return false
+  match take entry {
+    :snapshot(snapshot) => saved = snapshot
+    :reading(hose, reading, finding) => {
+      edit current = saved else return false
+      if reading.count >= current.account(hose).counter.rollover { return false }
+      current.record(hose, reading, finding)
+    }
+    :order(order, at) => {
+      edit current = saved else return false
+      _ = current.carry_out(order, at) catch _ { return false }
+    }
+  }
+
+  true
+}
+
+pub fn Journal.record(edit self, hose: Hose, reading: Reading, finding: Finding) {
+  claim if succeeds { wal.BlockingLog.append returned _ }
+
+  @books.record(hose, reading, finding)
+  @save(:reading(hose, reading, finding))
+}
+
+pub fn Journal.carry_out(edit self, order: Order, now: Moment) -> Outcome {
+  // **What the crew was told is done stays done.** There's no outcome until the order is on disk.
+  claim if succeeds { wal.BlockingLog.append returned _ }
+
+  outcome = @books.carry_out(order, now)
+  @save(:order(order, now))
+  outcome
+}
+
+fn Journal.save(edit self, entry: Entry) {
+  @log.append(bytes.encode(entry)) catch cause { fail NotSaved { cause } }
+
+  // A snapshot has every ticket, but only the latest readings, which keeps a restart quick.
+  @log.checkpoint_if_due(put => put(bytes.encode(Entry.snapshot(@books))))
+}

@@ -1,0 +1,73 @@
+import system { FakeDisk, FakeLog }
+import ./account { Change }
+import ./helpers { new_books, noon, plane, reading }
+import ./names { CheckId, DifferenceId, TicketId }
+
+with Fs, Disk, FileInfo, FileControl = FakeDisk.new(), Log = FakeLog.new()
+
+// Makes every kind of entry.
+fn work_a_shift(edit journal: Journal) {
+  _ = journal.carry_out(:start(:a, plane("N1")), noon)
+  journal.record(:a, reading(9900), :watched)
+  journal.record(:a, reading(50), :missed(1m))
+  _ = journal.carry_out(:resume(:a), noon)
+  _ = journal.carry_out(
+    :assign(DifferenceId { hose: :a, number: 1 }, plane("N1"), 100, "Ann"),
+    noon,
+  )
+  _ = journal.carry_out(:leave(DifferenceId { hose: :a, number: 1 }, "Ann"), noon)
+  _ = journal.carry_out(:finish(:a), noon)
+  journal.record(:b, reading(0), :doubtful(:time_unknown))
+  _ = journal.carry_out(:settle(CheckId { hose: :b, number: 1 }, 0, false, "Ann"), noon)
+  _ = journal.carry_out(
+    :correct(TicketId { hose: :a, number: 1 }, Change { liters: 5 }, "x", "Bo"),
+    noon,
+  )
+  _ = journal.carry_out(:close_shift("Ann"), noon)
+}
+
+test "the books outlast a power cut" {
+  var journal = Journal.open("data", new_books)
+  work_a_shift(edit journal)
+  Disk.restart(each(0..4))
+  expect read("data") == journal.books
+}
+
+test "a snapshot drops old readings, and keeps the rest" {
+  var journal = Journal.open("data", new_books)
+  journal.log.set_checkpoint_size(1)
+  work_a_shift(edit journal)
+  for count in 1..200 { journal.record(:b, reading(count), :watched) }
+
+  var records = 0
+  wal.read("data", name, _ => {
+    records += 1
+    true
+  })
+
+  expect records < 100
+  expect read("data") == journal.books
+}
+
+test "a refused order isn't saved" {
+  var journal = Journal.open("data", new_books)
+  expect journal.carry_out(:finish(:a), noon) fails account.Refusal.no_delivery
+  expect read("data") == new_books()
+}
+
+test "a full disk is reported" {
+  var journal = Journal.open("data", new_books)
+  Fs.free_bytes = 0
+  expect journal.carry_out(:start(:a, plane("N1")), noon) fails NotSaved { .. }
+}
+
+test "there are no books before the first start" { expect read("data") is none }
+
+test "a record that can't follow the others is refused" {
+  var saved: Books? = none
+  expect not replay(edit saved, bytes.encode(Entry.order(:finish(:a), noon)))
+  saved = new_books()
+  expect not replay(edit saved, bytes.encode(Entry.order(:finish(:a), noon)))
+  expect not replay(edit saved, bytes.encode(Entry.reading(:a, reading(10_000), :watched)))
+  expect not replay(edit saved, "junk")
+}
