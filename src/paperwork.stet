@@ -1,0 +1,173 @@
+// The text of tickets and shift summaries.
+import time
+import unicode
+import ./account { Account, Check, Difference, Totals }
+import ./books { Books }
+import ./liters { Liters, figure }
+import ./names { CheckId, DifferenceId, Hose, TicketId }
+import ./shifts { HoseShift, Shift }
+import ./tickets { Signature }
+
+// In UTC, as aviation's times are.
+pub fn timestamp(at: Moment) -> Text { "{time.date(at)} {time.format(at)[11..19]}Z" }
+
+pub fn amount(liters: Liters) -> Text { "{figure(liters)} L" }
+
+fn signed(by: Signature) -> Text { "by {by.crew} at {timestamp(by.at)}" }
+
+// Returns none if there's no such ticket.
+pub fn ticket(all: Books, id: TicketId) -> Text? {
+  hose = id.hose
+  filed = try all.account(hose).tickets.get(id.number - 1)
+  issued = filed.ticket
+  var rows: List<List<Text>> = [
+    ["Aircraft", "{issued.aircraft}"],
+    ["Issued", timestamp(issued.issued)],
+  ]
+  if issued.correction is some(correction) {
+    rows.push([
+      "Corrects",
+      "{TicketId { hose, number: correction.original }}, {signed(correction.by)}",
+    ])
+    rows.push(["Reason", correction.reason])
+  }
+
+  if issued.run is some(run) {
+    rows.push(["Started", "{timestamp(run.started)} at count {run.start_count}"])
+    rows.push(["Ended", "{timestamp(run.ended)} at count {run.end_count}"])
+    if run.was_interrupted {
+      rows.push(["Interrupted", "fuel that moved meanwhile is included only if confirmed below"])
+    }
+
+    rows.push(["Metered", amount(issued.load.metered)])
+  }
+
+  for confirmation in issued.load.confirmations {
+    source = DifferenceId { hose, number: confirmation.difference }
+    rows.push(["Confirmed", "{amount(confirmation.liters)} of {source}, {signed(confirmation.by)}"])
+  }
+
+  if issued.load.taken_off > 0 { rows.push(["Taken off", amount(issued.load.taken_off)]) }
+  rows.push(["Total", amount(issued.load.liters)])
+
+  var text = "FUEL TICKET {id}\n{unicode.format_table(rows, [])}"
+  if filed.corrected_by is some(number) {
+    text.add("This ticket no longer counts. It was corrected by {TicketId { hose, number }}.\n")
+  }
+
+  text
+}
+
+pub fn summary(all: Books, shift: Shift) -> Text {
+  var text = "SHIFT {shift.number} SUMMARY\nOpened {timestamp(shift.opened)}\n"
+  text.add(if shift.closed is some(by) { "Closed {signed(by)}\n" } else { "Still open\n" })
+  text.add("\n{totals_table(shift)}")
+
+  var ticket_rows = List<List<Text>>(), difference_rows = List<List<Text>>()
+  var check_lines = ""
+  for hose in Hose.all {
+    (part, hose_account) = (shift.hoses[Int(hose)], all.account(hose))
+    ticket_rows.append(ticket_list(hose, hose_account, part))
+    difference_rows.append(difference_list(hose, part))
+    for at in part.opening.checks..part.closing.checks {
+      check_lines.add(check_line(CheckId { hose, number: at + 1 }, hose_account.checks[at]))
+    }
+  }
+
+  text
+    + section("Tickets", unicode.format_table(ticket_rows, [:left, :left, :right]))
+    + section("Unexplained", unicode.format_table(difference_rows, [:left, :right]))
+    + section("Counter checks", check_lines)
+}
+
+fn section(title: Str, body: Str) -> Text {
+  if body.is_empty() { "" } else { "\n{title}\n{body}" }
+}
+
+fn totals_table(shift: Shift) -> Text {
+  [a, b] = shift.hoses
+  var rows: List<List<Text>> = [
+    ["", "Hose A", "Hose B", "Total"],
+    ["Opening count", "{a.opening.count}", "{b.opening.count}"],
+    ["Closing count", "{a.closing.count}", "{b.closing.count}"],
+    totals_row("Liters moved", shift, totals => totals.moved),
+    totals_row("Ticketed", shift, totals => totals.ticketed),
+    totals_row("Unexplained", shift, totals => totals.unexplained),
+  ]
+
+  if shift.closed is none {
+    rows.push(totals_row("In progress", shift, totals => totals.in_progress))
+  }
+
+  unicode.format_table(rows, [:left, :right, :right, :right])
+}
+
+fn totals_row(label: Str, shift: Shift, field: fn(Totals) -> Liters) -> List<Text> {
+  (a, b) = (field(shift.hoses[0].totals()), field(shift.hoses[1].totals()))
+  [label, figure(a), figure(b), figure(a + b)]
+}
+
+// A correction is listed with what it changed, so that the column adds up to the shift's total.
+fn ticket_list(hose: Hose, hose_account: Account, part: HoseShift) -> List<List<Text>> {
+  var rows = List<List<Text>>()
+  for at in part.opening.tickets..part.closing.tickets {
+    issued = hose_account.tickets[at].ticket
+    var row: List<Text> = ["{TicketId { hose, number: at + 1 }}", "{issued.aircraft}"]
+    if issued.correction?.original is some(number) {
+      original = hose_account.tickets[number - 1].ticket
+      row.push(amount(issued.load.liters - original.load.liters))
+      row.push(
+        "corrects {TicketId { hose, number }}: {amount(issued.load.liters)} in place of "
+          + "{amount(original.load.liters)} for {original.aircraft}"
+      )
+    } else {
+      row.push(amount(issued.load.liters))
+    }
+
+    rows.push(row)
+  }
+
+  rows
+}
+
+fn difference_list(hose: Hose, part: HoseShift) -> List<List<Text>> {
+  var rows = List<List<Text>>()
+  for at, difference in part.differences {
+    if difference.unexplained == 0 { continue }
+    id = DifferenceId { hose, number: part.opening.differences + at + 1 }
+    answer = if difference.left_by is some(by) { "left by {by.crew}" } else { "not answered" }
+    rows.push(["{id}", amount(difference.unexplained), "{origin(hose, difference)}; {answer}"])
+  }
+
+  earlier = part.totals().unexplained - part.differences.sum(difference => difference.unexplained)
+  if earlier != 0 {
+    rows.push(["{hose}", amount(earlier), "from earlier shifts, now on tickets"])
+  }
+
+  rows
+}
+
+// Says how a difference came about.
+pub fn origin(hose: Hose, difference: Difference) -> Text {
+  total = amount(difference.liters)
+  period = "from {timestamp(difference.from)} to {timestamp(difference.until)}"
+  match difference.source {
+    :taken_off_ticket(number) => "{total} was taken off {TicketId { hose, number }}"
+    :check(number) => "{total} moved {period}, by the crew's answer to {CheckId { hose, number }}"
+    :readings if difference.unseen == 0 => "{total} moved {period}, with no delivery running"
+    :readings if difference.unseen == difference.liters => "{total} moved {period}, in an outage"
+    :readings => "{total} moved {period}, {amount(difference.unseen)} of it in an outage"
+  }
+}
+
+pub fn check_line(id: CheckId, check: Check) -> Text {
+  answer = match check.settlement {
+    none => "not settled, so its fuel isn't counted yet"
+    some(settlement) => {
+      basis = if settlement.was_reset { " after a reset" } else { "" }
+      "settled as {amount(settlement.liters)}{basis}, {signed(settlement.by)}"
+    }
+  }
+
+  "{id}  count {check.from.count} to {check.to.count}: {answer}\n"
+}
