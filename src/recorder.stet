@@ -1,0 +1,87 @@
+// The process that runs on the truck. One loop owns the journal and reads the meters.
+import error
+import io
+import tasks
+import ./account { Account }
+import ./books { Books }
+import ./journal { Journal }
+import ./names { Hose }
+import ./stamp
+import ./status
+import ./truck { Truck }
+import ./watch { Watch }
+
+unique type Recorder {
+  settings: Truck,
+  boot: Text,
+  ledger: Journal,
+  watches: [Watch; 2],
+  faults: [Text?; 2] = [none, none],  // Why each meter's latest reading was no good.
+}
+
+// Runs until the task is canceled, or until something can't be saved.
+pub fn run(folder: Path, settings: Truck) {
+  var recorder = Recorder.open(folder, settings)
+
+  // These first readings are what reconciles the saved books with the counters.
+  recorder.read_meters()
+  while tasks.sleep(watch.interval) is :woke { recorder.read_meters() }
+}
+
+fn Recorder.open(folder: Path, settings: Truck) -> Recorder {
+  boot = stamp.boot_id()
+  ledger = Journal.open(folder, () => {
+    Books.new([new_account(settings, :a, boot), new_account(settings, :b, boot)], Clock.now())
+  })
+
+  // The saved counts would mean something else.
+  for hose in Hose.all {
+    saved = ledger.books.account(hose).counter
+    if saved != settings.fitting(hose).meter().counter {
+      fail error.other(
+        "hose {hose}'s records are for a rollover of {saved.rollover} and {saved.liters_per_count} liters per count, which can't change"
+      )
+    }
+  }
+
+  watches = [Watch.new(settings.hose_a.meter()), Watch.new(settings.hose_b.meter())]
+  Recorder { settings, boot, ledger, watches }
+}
+
+fn new_account(settings: Truck, hose: Hose, boot: Str) -> Account {
+  fitting = settings.fitting(hose)
+  first = fitting.read(boot) catch e {
+    fail error.other("hose {hose} needs a first reading, but its meter can't be read: {e.reason}")
+  }
+
+  Account.new(fitting.meter().counter, first)
+}
+
+fn Recorder.read_meters(edit self) {
+  for hose in Hose.all { @read_meter(hose) }
+}
+
+fn Recorder.read_meter(edit self, hose: Hose) {
+  reading = @settings.fitting(hose).read(@boot) catch e { return @set_fault(hose, e.reason) }
+  verdict = @watches[Int(hose)].judge(@ledger.books.account(hose).last, reading)
+  @set_fault(hose, if verdict is :misread { "its count jumped to {reading.count}" } else { none })
+
+  :save(finding) = verdict else return
+  @ledger.record(hose, reading, finding)
+  if finding is not :watched { announce(status.of_hose(@ledger.books, hose)) }
+}
+
+fn Recorder.set_fault(edit self, hose: Hose, fault: Text?) {
+  match (@faults[Int(hose)], fault) {
+    (none, some(reason)) => announce("Hose {hose}'s meter can't be read: {reason}\n")
+    (some(_), none) => announce("Hose {hose}'s meter can be read again\n")
+    else => {}
+  }
+
+  @faults[Int(hose)] = fault
+}
+
+// The recorder's output is only a copy of what `status` shows, so recording goes on without it.
+fn announce(text: Str) {
+  tasks.limit_waits(100ms, () => io.write_stdout(text)) catch _ {}
+}

@@ -1,0 +1,44 @@
+// A simulated truck, for the tests that run the real main.
+import server/scenarios { HostProcess, becomes_true, start_command, wait, write_file }
+
+// Hose A counts tenths, with a turn of 100,000 liters, at up to 20 liters a second. Hose B counts
+// liters, with a turn of 10,000, at up to 5 a second.
+pub const truck_json = `
+  {
+    "hose_a": {
+      "count_file": "meters/a",
+      "rollover": 1000000, "liters_per_count": 0.1, "max_liters_per_minute": 1200
+    },
+    "hose_b": {
+      "count_file": "meters/b",
+      "rollover": 10000, "liters_per_count": 1, "max_liters_per_minute": 300
+    }
+  }
+  `
+
+pub const boot_id_file = "/proc/sys/kernel/random/boot_id"
+
+pub fn with_truck(main: concurrent fn() -> u8, scene: fn()) {
+  files: [(Str, [u8])] = [
+    ("truck.json", truck_json),
+    ("meters/a", "999000\n"),
+    ("meters/b", "0\n"),
+    (boot_id_file, "first\n"),
+  ]
+
+  scenarios.run(main, autostart: false, settings: ["FUELREC_DATA=data"], files: files, scene)
+}
+
+// Starts the recorder, and waits until it has reconciled both hoses.
+pub fn switch_on() -> HostProcess {
+  process = start_command("record truck.json")
+  expect becomes_true(10s, () => process.stdout().contains("Hose B"))
+  process
+}
+
+// Lets the time pass, and then has the meter show the count for long enough to be read.
+pub fn pump(meter: Str, count: Int, time: Duration) {
+  wait(time)
+  write_file("meters/{meter}", "{count}\n")
+  wait(1s)
+}

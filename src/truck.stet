@@ -1,0 +1,67 @@
+// The truck's settings, and its meters as Linux shows them.
+import io
+import json { Json }
+import ./account { Reading }
+import ./meter { Count, CountSize, Counter, Flow, Meter, Rollover }
+import ./liters { max_volume }
+import ./names { Hose }
+import ./stamp
+import ./watch
+
+pub data Truck is Json { hose_a: Fitting, hose_b: Fitting }
+
+// A meter, and the file that has its count.
+pub data Fitting {
+  count_file: Path,
+  rollover: Rollover,
+  liters_per_count: CountSize,
+  max_liters_per_minute: Flow,
+} where liters_per_count * rollover <= max_volume, "a turn of the counter is over a trillion liters"
+
+pub data Unreadable { reason: Text }
+
+// With the meter's own delay, this has to fit in `meter.reading_lag`.
+const slowest_read = 1s
+
+pub fn Truck.fitting(self, hose: Hose) -> read Fitting {
+  match hose {
+    :a => @hose_a
+    :b => @hose_b
+  }
+}
+
+pub fn Fitting.meter(self) -> Meter {
+  counter = Counter { rollover: @rollover, liters_per_count: @liters_per_count }
+  Meter { counter, max_flow: @max_liters_per_minute }
+}
+
+// Says what's wrong with the settings, if anything is.
+pub fn Truck.mistake(self) -> Text? {
+  for hose in Hose.all {
+    if not watch.can_follow(@fitting(hose).meter()) {
+      return "hose {hose}'s counter could go all the way round between two readings"
+    }
+  }
+
+  // Each liter would be booked twice.
+  is_shared = io.is_same_file(@hose_a.count_file, @hose_b.count_file) catch _ { false }
+  if is_shared { "both hoses have the same count_file" } else { none }
+}
+
+pub fn Fitting.read(self, boot: Str) -> Reading {
+  claim if succeeds { result.count < @rollover }
+
+  before = stamp.now(boot)
+  text = io.read_text(@count_file, max_bytes: 4096) catch e { fail Unreadable { reason: "{e}" } }
+  at = stamp.now(boot)
+
+  // Otherwise a count from before a pause would get a time from after it.
+  if at.uptime - before.uptime > slowest_read { fail Unreadable { reason: "it was too slow" } }
+
+  number = text.trim().parse_digits(10) else fail Unreadable { reason: "its file holds no count" }
+  if number >= @rollover {
+    fail Unreadable { reason: "its count, {number}, isn't below its rollover, {@rollover}" }
+  }
+
+  Reading { count: Count(number), at }
+}
