@@ -7,7 +7,9 @@ import io
 import settings
 import sockets
 import system
+import ./desk { Query, Reply }
 import ./journal
+import ./names { Number, TicketId }
 import ./recorder
 import ./truck { Truck }
 
@@ -19,12 +21,17 @@ data Options {
 
 type Command =
   | record(settings: cli.File)  // run the recorder, with the truck's settings in this JSON file
+  | status                      // show each hose, and the questions for the crew
+  | ticket(ticket: TicketId)    // print a ticket again
+  | summary(shift: Number?)     // print the summary of this shift so far, or of an earlier one
 
 Options is cli.Cli { data as "--data FOLDER", command as "COMMAND" }
 
 table Exit    | code: u8 {
+  refused     | 1
   bad_usage   | 2
   unavailable | 3
+  output_lost | 4
 }
 
 fn complain(exit: Exit, message: Str) -> u8 {
@@ -33,7 +40,7 @@ fn complain(exit: Exit, message: Str) -> u8 {
 
 fn load_truck() -> Truck {
   settings.load(() => {
-    :record(file) = cli.given<Options>().command
+    :record(file) = cli.given<Options>().command else panic("only `record` has settings")
     settings.read_json<Truck>(file.path())
   })
 }
@@ -59,11 +66,30 @@ fn record(folder: Path) -> u8 {
   exit_code
 }
 
+fn show(reply: Reply) -> u8 {
+  match reply {
+    :done(text) => {
+      io.write_stdout(text) catch e { return complain(:output_lost, "output was lost: {e}") }
+      0
+    }
+    :refused(reason) => complain(:refused, reason)
+  }
+}
+
+fn look_up(folder: Path, query: Query) -> u8 {
+  saved = journal.read(folder) catch e { return complain(:unavailable, e.operator_message()) }
+  all = saved else return complain(:unavailable, "there are no records in {folder.display()}")
+  show(desk.answer(all, query))
+}
+
 fn main() -> u8 {
   options = cli.read<Options>("fuelrec") catch e { return cli.report(e) }
   from_variable = settings.path("FUELREC_DATA") catch e { return complain(:bad_usage, "{e}") }
   folder = options.data?.path() else from_variable else "/var/lib/fuelrec"
   match options.command {
     :record(_) => record(folder)
+    :status => look_up(folder, :status)
+    :ticket(id) => look_up(folder, :ticket(id))
+    :summary(shift) => look_up(folder, :summary(shift))
   }
 }

@@ -74,3 +74,20 @@ test "the first start needs both meters, and later ones don't" {
     expect process.stdout().contains("A-D1: where did 2.0 L go?")
   })
 }
+
+test "the records can be read while the recorder is down" {
+  with_truck(main, () => {
+    expect run_command("status")
+      == CommandResult { exit_code: 3, stderr: "fuelrec: there are no records in data\n" }
+
+    _ = switch_on()
+    pump("b", 12, 1s)
+    kill()
+    expect run_command("status").stdout.contains("B-D1: where did 12.0 L go?")
+    expect run_command("summary").stdout.contains("Unexplained       0.0    12.0   12.0")
+    expect run_command("summary 1") == run_command("summary")
+    expect run_command("summary 2").exit_code == 1
+    expect run_command("ticket A-T1").exit_code == 1
+    expect run_command("ticket A-D1").exit_code == 2
+  })
+}
