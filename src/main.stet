@@ -1,12 +1,14 @@
 // fuelrec [--data FOLDER] COMMAND
 //
-// `record` is the recorder itself, which runs for as long as the truck's computer does.
+// `record` is the recorder itself, which runs for as long as the truck's computer does. The
+// other commands call it.
 import cli
 import error
 import io
 import settings
 import sockets
 import system
+import ./control
 import ./desk { Query, Reply }
 import ./journal
 import ./names { Number, TicketId }
@@ -68,8 +70,9 @@ fn record(folder: Path) -> u8 {
 
 fn show(reply: Reply) -> u8 {
   match reply {
-    :done(text) => {
+    :done(text, notice) => {
       io.write_stdout(text) catch e { return complain(:output_lost, "output was lost: {e}") }
+      if not notice.is_empty() { io.print_error(notice.trim_end()) }
       0
     }
     :refused(reason) => complain(:refused, reason)
@@ -77,9 +80,20 @@ fn show(reply: Reply) -> u8 {
 }
 
 fn look_up(folder: Path, query: Query) -> u8 {
+  reply = control.call(folder, :query(query)) catch e {
+    return match e {
+      control.NotRunning(_) => look_up_saved(folder, query)
+      control.NoReply(_) => complain(:unavailable, "the recorder didn't reply")
+    }
+  }
+
+  show(reply)
+}
+
+fn look_up_saved(folder: Path, query: Query) -> u8 {
   saved = journal.read(folder) catch e { return complain(:unavailable, e.operator_message()) }
   all = saved else return complain(:unavailable, "there are no records in {folder.display()}")
-  show(desk.answer(all, query))
+  show(desk.answer(all, query, "The recorder isn't running. This is what it last saved."))
 }
 
 fn main() -> u8 {

@@ -91,3 +91,18 @@ test "the records can be read while the recorder is down" {
     expect run_command("ticket A-D1").exit_code == 2
   })
 }
+
+test "the crew is told when the recorder or a meter isn't working" {
+  with_truck(main, () => {
+    _ = switch_on()
+    idle = "Hose A at count 999000: no delivery\nHose B at count 0: no delivery\n"
+    expect run_command("status") == CommandResult { stdout: idle }
+
+    write_file("meters/b", "ERR")
+    expect run_command("status").stderr == "Hose B's meter can't be read: its file holds no count\n"
+
+    kill()
+    stopped = "The recorder isn't running. This is what it last saved.\n"
+    expect run_command("status") == CommandResult { stdout: idle, stderr: stopped }
+  })
+}

@@ -1,9 +1,12 @@
-// The process that runs on the truck. One loop owns the journal and reads the meters.
+// The process that runs on the truck. One loop owns the journal, reads the meters and answers the
+// crew, so orders and readings have one order.
 import error
 import io
 import tasks
 import ./account { Account }
 import ./books { Books }
+import ./control { Switchboard }
+import ./desk { Reply, Request }
 import ./journal { Journal }
 import ./names { Hose }
 import ./stamp
@@ -22,10 +25,22 @@ unique type Recorder {
 // Runs until the task is canceled, or until something can't be saved.
 pub fn run(folder: Path, settings: Truck) {
   var recorder = Recorder.open(folder, settings)
+  var switchboard = Switchboard.open(folder)
 
-  // These first readings are what reconciles the saved books with the counters.
-  recorder.read_meters()
-  while tasks.sleep(watch.interval) is :woke { recorder.read_meters() }
+  // The first readings are due at once. They reconcile the saved books with the counters.
+  var due = Clock.monotonic()
+  while not tasks.is_canceled() {
+    if Clock.monotonic() >= due {
+      recorder.read_meters()
+      due = Clock.monotonic() + watch.interval
+    }
+
+    if switchboard.next() is some((caller, request)) {
+      switchboard.reply(caller, recorder.handle(request))
+    } else {
+      switchboard.wait(due - Clock.monotonic())
+    }
+  }
 }
 
 fn Recorder.open(folder: Path, settings: Truck) -> Recorder {
@@ -57,6 +72,24 @@ fn new_account(settings: Truck, hose: Hose, boot: Str) -> Account {
   Account.new(fitting.meter().counter, first)
 }
 
+fn Recorder.handle(edit self, request: Request) -> Reply {
+  @read_meters()
+  match request {
+    :query(query) => desk.answer(@ledger.books, query, @fault_notice())
+  }
+}
+
+fn Recorder.fault_notice(self) -> Text {
+  var notice = ""
+  for hose in Hose.all {
+    if @faults[Int(hose)] is some(reason) { notice.add(unreadable(hose, reason)) }
+  }
+
+  notice
+}
+
+fn unreadable(hose: Hose, reason: Str) -> Text { "Hose {hose}'s meter can't be read: {reason}\n" }
+
 fn Recorder.read_meters(edit self) {
   for hose in Hose.all { @read_meter(hose) }
 }
@@ -73,7 +106,7 @@ fn Recorder.read_meter(edit self, hose: Hose) {
 
 fn Recorder.set_fault(edit self, hose: Hose, fault: Text?) {
   match (@faults[Int(hose)], fault) {
-    (none, some(reason)) => announce("Hose {hose}'s meter can't be read: {reason}\n")
+    (none, some(reason)) => announce(unreadable(hose, reason))
     (some(_), none) => announce("Hose {hose}'s meter can be read again\n")
     else => {}
   }
