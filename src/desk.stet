@@ -1,12 +1,13 @@
 // What the crew can ask the recorder, and its replies.
 import json { Json }
-import ./books { Books }
+import ./account { Refusal }
+import ./books { Books, Order, Outcome }
 import ./names { Number, TicketId }
-import ./paperwork
+import ./paperwork { amount }
 import ./status
 
 pub type Query = status | ticket(TicketId) | summary(shift: Number?)
-pub type Request = query(Query)
+pub type Request = query(Query) | order(Order)
 
 // A `notice` is for the crew's eyes, and is no part of a ticket or a summary.
 pub type Reply = done(text: Text, notice: Text) | refused(Text)
@@ -26,4 +27,43 @@ pub fn answer(all: Books, query: Query, notice: Str) -> Reply {
   }
 
   :done(text, notice)
+}
+
+// The reply to an order that has been carried out and saved.
+pub fn confirm(all: Books, outcome: Outcome, notice: Str) -> Reply {
+  match outcome {
+    :delivery_changed(hose) => :done(status.of_hose(all, hose), notice)
+    :difference_changed(id) => :done(status.of_hose(all, id.hose), notice)
+    :check_settled(id) => :done(status.of_hose(all, id.hose), notice)
+    :shift_closed(number) => answer(all, :summary(number), notice)
+    :ticket_issued(id) => {
+      is_unfinished = all.account(id.hose).is_unfinished()
+      reminder = if is_unfinished { status.of_hose(all, id.hose) } else { "" }
+      answer(all, :ticket(id), reminder + notice)
+    }
+  }
+}
+
+pub fn explain(refusal: Refusal) -> Text {
+  match refusal {
+    :delivery_is_open => "that hose has a delivery open, so finish it first"
+    :no_delivery => "that hose has no delivery open"
+    :not_held => "that delivery isn't on hold"
+    :no_such_difference => "there's no such difference"
+    :nothing_to_assign => "that would put no more fuel on the aircraft"
+    :more_than_unexplained(left) => "only {amount(left)} of that difference is unexplained"
+    :already_assigned =>
+      "that aircraft already has its share of that difference; to change it, correct its ticket"
+    :already_answered => "that has already been answered"
+    :no_such_check => "there's no such counter check"
+    :disagrees_with_counter(least, turn) =>
+      "the counter allows {amount(least)}, plus {amount(turn)} for each full turn; "
+        + "if it was reset or replaced, add --reset"
+    :too_much => "that would take the meter's total over a trillion liters"
+    :no_such_ticket => "there's no such ticket"
+    :already_corrected(number) =>
+      "that ticket was corrected by this hose's T{number}, and only the newest can be corrected"
+    :nothing_to_correct => "that wouldn't change the ticket"
+    :needs_a_difference => "more fuel has to come from a difference, so add --from"
+  }
 }

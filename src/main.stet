@@ -8,10 +8,13 @@ import io
 import settings
 import sockets
 import system
+import ./account { Change }
+import ./books { Order }
 import ./control
 import ./desk { Query, Reply }
 import ./journal
-import ./names { Number, TicketId }
+import ./liters { Volume }
+import ./names { Aircraft, CheckId, DifferenceId, Hose, Number, TicketId, Words }
 import ./recorder
 import ./truck { Truck }
 
@@ -22,12 +25,62 @@ data Options {
 }
 
 type Command =
-  | record(settings: cli.File)  // run the recorder, with the truck's settings in this JSON file
-  | status                      // show each hose, and the questions for the crew
-  | ticket(ticket: TicketId)    // print a ticket again
-  | summary(shift: Number?)     // print the summary of this shift so far, or of an earlier one
+  // run the recorder, with the truck's settings in this JSON file
+  | record(settings: cli.File)
+  // show each hose, and the questions for the crew
+  | status
+  // begin a delivery on hose A or B
+  | start(hose: Hose, aircraft: Aircraft)
+  // end a delivery, and print its ticket
+  | finish(hose: Hose)
+  // go on with a delivery that's on hold, without confirming any fuel
+  | resume(hose: Hose)
+  // confirm that a difference went into an aircraft
+  | assign(difference: DifferenceId, aircraft: Aircraft, Assign)
+  // leave a difference unexplained
+  | leave(difference: DifferenceId, Signed)
+  // say how much fuel moved, where the counter doesn't tell
+  | settle(check: CheckId, Settle)
+  // issue a ticket in place of another
+  | correct(ticket: TicketId, Correct)
+  // print a ticket again
+  | ticket(ticket: TicketId)
+  // print the summary of this shift so far, or of an earlier one
+  | summary(shift: Number?)
+  // close the shift, and print its summary
+  | close(Signed)
+
+data Signed {
+  by: Words,  // who says so
+}
+
+data Assign {
+  liters: Volume?,  // how much, if it's not all that's left
+  by: Words,        // who confirms it
+}
+
+data Settle {
+  liters: Volume,  // how much moved
+  reset: Bool,     // the meter was reset or replaced, so its counts don't apply
+  by: Words,       // who says so
+}
+
+data Correct {
+  aircraft: Aircraft?,  // the right aircraft
+  liters: Volume?,      // the right total
+  from: DifferenceId?,  // the difference that any more fuel comes from
+  reason: Words,        // why, for the ticket
+  by: Words,            // who says so
+}
 
 Options is cli.Cli { data as "--data FOLDER", command as "COMMAND" }
+Signed is cli.Cli { by as "--by NAME" }
+Assign is cli.Cli { liters as "--liters L", by as "--by NAME" }
+Settle is cli.Cli { liters as "--liters L", by as "--by NAME" }
+
+Correct is cli.Cli {
+  liters as "--liters L", from as "--from DIFFERENCE", by as "--by NAME"
+}
 
 table Exit    | code: u8 {
   refused     | 1
@@ -96,6 +149,28 @@ fn look_up_saved(folder: Path, query: Query) -> u8 {
   show(desk.answer(all, query, "The recorder isn't running. This is what it last saved."))
 }
 
+fn give(folder: Path, order: Order) -> u8 {
+  reply = control.call(folder, :order(order)) catch e {
+    return complain(:unavailable, match e {
+      control.NotRunning(failure) =>
+        "the recorder can't be reached, so nothing was done: {failure.cause}"
+      control.NoReply(_) =>
+        "the recorder didn't reply, so see `fuelrec summary` for whether that was done"
+    })
+  }
+
+  show(reply)
+}
+
+fn correct(folder: Path, id: TicketId, options: Correct) -> u8 {
+  if options.from is some(source) and source.hose != id.hose {
+    return complain(:refused, "{id} can only have fuel that went through hose {id.hose}")
+  }
+
+  change = Change { aircraft: options.aircraft, liters: options.liters, from: options.from?.number }
+  give(folder, :correct(id, change, options.reason, options.by))
+}
+
 fn main() -> u8 {
   options = cli.read<Options>("fuelrec") catch e { return cli.report(e) }
   from_variable = settings.path("FUELREC_DATA") catch e { return complain(:bad_usage, "{e}") }
@@ -103,6 +178,14 @@ fn main() -> u8 {
   match options.command {
     :record(_) => record(folder)
     :status => look_up(folder, :status)
+    :start(hose, aircraft) => give(folder, :start(hose, aircraft))
+    :finish(hose) => give(folder, :finish(hose))
+    :resume(hose) => give(folder, :resume(hose))
+    :assign(id, aircraft, given) => give(folder, :assign(id, aircraft, given.liters, given.by))
+    :leave(id, given) => give(folder, :leave(id, given.by))
+    :settle(id, given) => give(folder, :settle(id, given.liters, given.reset, given.by))
+    :correct(id, given) => correct(folder, id, given)
+    :close(given) => give(folder, :close_shift(given.by))
     :ticket(id) => look_up(folder, :ticket(id))
     :summary(shift) => look_up(folder, :summary(shift))
   }

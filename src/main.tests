@@ -1,6 +1,6 @@
 // These tests run the real main on a simulated truck.
 import server/scenarios { CommandResult, kill, remove_file, run_command, wait, write_file }
-import ./rig { pump, switch_on, truck_json, with_truck }
+import ./rig { crew, pump, switch_on, totals, truck_json, with_truck }
 
 with scenarios
 
@@ -104,5 +104,94 @@ test "the crew is told when the recorder or a meter isn't working" {
     kill()
     stopped = "The recorder isn't running. This is what it last saved.\n"
     expect run_command("status") == CommandResult { stdout: idle, stderr: stopped }
+  })
+}
+
+test "a shift with an interrupted delivery, from start to close" {
+  with_truck(main, () => {
+    _ = switch_on()
+    expect crew("start a n123ab") == "Hose A at count 999000: fueling N123AB, 0.0 L so far\n"
+    pump("a", 999_300, 1s)
+
+    // The counter rolls over while the recorder is down.
+    kill()
+    pump("a", 2300, 1m)
+    expect run_command("finish A").stderr.contains("nothing was done")
+    expect switch_on().stdout().contains("N123AB is ON HOLD at 30.0 L")
+    expect run_command("close --by Ann").exit_code == 1
+    expect crew("assign A-D1 N123AB --by Ann").contains("fueling N123AB, 330.0 L so far")
+
+    pump("a", 2500, 1s)
+    issued = crew("finish A")
+    expect issued.contains("Metered      50.0 L\nConfirmed    300.0 L of A-D1, by Ann")
+    expect issued.ends_with("Total        350.0 L\n") and crew("ticket A-T1") == issued
+
+    expect crew("correct A-T1 --liters 346 --reason sample --by Bo").contains("Corrects     A-T1")
+    expect crew("ticket A-T1").starts_with(issued)
+    closed = crew("close --by Bo")
+    expect totals(closed) == "350.0 346.0 4.0" and crew("summary 1") == closed
+  })
+}
+
+test "fuel that the crew doesn't confirm stays off the ticket" {
+  with_truck(main, () => {
+    _ = switch_on()
+    _ = crew("start B N1")
+    kill()
+    pump("b", 100, 1m)
+    _ = switch_on()
+    _ = crew("resume B")
+    pump("b", 110, 1s)
+
+    finished = run_command("finish B")
+    expect finished.stdout.ends_with("Total        10.0 L\n")
+    expect finished.stderr.contains("B-D1: where did 100.0 L go?")
+    expect crew("assign B-D1 N2 --liters 60 --by Ann").ends_with("Total      60.0 L\n")
+    _ = crew("leave B-D1 --by Ann")
+    _ = crew("correct B-T1 --liters 15 --from B-D1 --aircraft N3 --reason gauge --by Ann")
+    expect totals(crew("close --by Ann")) == "110.0 75.0 35.0"
+  })
+}
+
+test "a dead meter can end a delivery, but not begin one" {
+  with_truck(main, () => {
+    _ = switch_on()
+    _ = crew("start B N1")
+    pump("b", 10, 1s)
+    remove_file("meters/b")
+    finished = run_command("finish B")
+    expect finished.stdout.ends_with("Total     10.0 L\n")
+    expect finished.stderr.contains("Hose B's meter can't be read")
+    expect run_command("start B N2").exit_code == 1
+
+    pump("b", 30, 10s)
+    expect totals(crew("summary")) == "30.0 10.0 20.0"
+  })
+}
+
+table Mistake   | command: Str                                   | exit_code: Int | message: Str {
+  busy_hose     | "start A N2"                                   | 1              | "has a delivery open"
+  idle_hose     | "finish B"                                     | 1              | "has no delivery open"
+  running       | "resume A"                                     | 1              | "isn't on hold"
+  no_difference | "assign A-D1 N1 --by Ann"                      | 1              | "no such difference"
+  too_much      | "assign B-D1 N1 --liters 9.001 --by Ann"       | 1              | "only 9.0 L"
+  no_check      | "settle A-C1 --liters 0 --by Ann"              | 1              | "no such counter check"
+  no_ticket     | "correct B-T1 --liters 0 --reason x --by Ann"  | 1              | "no such ticket"
+  other_hose    | "correct A-T1 --from B-D1 --reason x --by Ann" | 1              | "through hose A"
+  unsigned      | "assign B-D1 N1"                               | 2              | "--by"
+  negative      | "assign B-D1 N1 --liters -1 --by Ann"          | 2              | "--liters"
+  third_hose    | "start C N1"                                   | 2              | "must be A or B"
+}
+
+test "a mistake is explained, and changes nothing" {
+  mistake = each(Mistake.all)
+  with_truck(main, () => {
+    _ = switch_on()
+    _ = crew("start A N1")
+    pump("b", 9, 1s)
+    before = crew("summary")
+    result = run_command(mistake.command)
+    expect result.exit_code == mistake.exit_code and result.stderr.contains(mistake.message)
+    expect crew("summary") == before
   })
 }

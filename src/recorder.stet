@@ -4,7 +4,7 @@ import error
 import io
 import tasks
 import ./account { Account }
-import ./books { Books }
+import ./books { Books, Order }
 import ./control { Switchboard }
 import ./desk { Reply, Request }
 import ./journal { Journal }
@@ -73,10 +73,30 @@ fn new_account(settings: Truck, hose: Hose, boot: Str) -> Account {
 }
 
 fn Recorder.handle(edit self, request: Request) -> Reply {
+  // So that the fuel up to this moment is booked before the order changes where fuel goes.
   @read_meters()
   match request {
     :query(query) => desk.answer(@ledger.books, query, @fault_notice())
+    :order(order) => @carry_out(order)
   }
+}
+
+fn Recorder.carry_out(edit self, order: Order) -> Reply {
+  // Without a starting count, fuel from before the delivery could end up on its ticket.
+  if order is :start(hose, _) and @faults[Int(hose)] is some(reason) {
+    return :refused("hose {hose}'s meter can't be read: {reason}")
+  }
+
+  outcome = @ledger.carry_out(order, Clock.now()) catch e {
+    return match e {
+      account.Refusal(refusal) => :refused(desk.explain(refusal))
+      books.Unfinished(open) =>
+        :refused("hose {open.hose} has a delivery or a question open; see `fuelrec status`")
+      journal.NotSaved(failure) => fail failure
+    }
+  }
+
+  desk.confirm(@ledger.books, outcome, @fault_notice())
 }
 
 fn Recorder.fault_notice(self) -> Text {

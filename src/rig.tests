@@ -1,5 +1,5 @@
 // A simulated truck, for the tests that run the real main.
-import server/scenarios { HostProcess, becomes_true, start_command, wait, write_file }
+import server/scenarios { HostProcess, becomes_true, run_command, start_command, wait, write_file }
 
 // Hose A counts tenths, with a turn of 100,000 liters, at up to 20 liters a second. Hose B counts
 // liters, with a turn of 10,000, at up to 5 a second.
@@ -41,4 +41,21 @@ pub fn pump(meter: Str, count: Int, time: Duration) {
   wait(time)
   write_file("meters/{meter}", "{count}\n")
   wait(1s)
+}
+
+// Runs a command that has to succeed, and returns its output.
+pub fn crew(command: Str) -> Text {
+  result = run_command(command)
+  expect result.exit_code == 0
+  result.stdout
+}
+
+// The liters that moved, were ticketed and were unexplained in a summary, for both hoses together.
+pub fn totals(summary: Str) -> Text {
+  ["Liters moved ", "Ticketed ", "Unexplained "]
+    .map(label => {
+      row = summary.lines().first_where(line => line.starts_with(label)) else panic("no {label}")
+      copy (row.words().last() else panic("a row has figures"))
+    })
+    .join(" ")
 }
