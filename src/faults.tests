@@ -1,0 +1,110 @@
+// Crashes at any moment, and crews who act at once.
+import sim
+import tasks
+import server/scenarios { kill, power_loss, run_command, start_command, wait, write_file }
+import ./main
+import ./rig { crew, pump, switch_on, totals, with_truck }
+
+with scenarios
+
+// The recorder is down, and 40 liters have moved since it saw 10 go into N1.
+fn after_a_crash(scene: fn()) {
+  with_truck(main.main, () => {
+    _ = switch_on()
+    _ = crew("start B N1")
+    pump("b", 10, 1s)
+    kill()
+    pump("b", 50, 1m)
+    scene()
+  })
+}
+
+test "a crash while reconciling neither loses fuel nor tickets it" {
+  after_a_crash(() => {
+    simulate(() => {
+      _ = start_command("record truck.json")
+      pump("b", 55, 1s)
+    })
+
+    power_loss()
+    _ = switch_on()
+    expect crew("finish B").ends_with("Total        10.0 L\n")
+    expect totals(crew("summary")) == "55.0 10.0 45.0"
+  })
+}
+
+test "whatever fails, what the crew was told is kept, and repeating an order doesn't double it" {
+  orders = [
+    "assign B-D1 N1 --liters 15 --by Ann",
+    "finish B",
+    "correct B-T1 --liters 22 --reason sample --by Ann",
+  ]
+
+  after_a_crash(() => {
+    _ = switch_on()
+    replies = simulate(() => {
+      var done = List<Text>()
+      for order in orders {
+        result = run_command(order)
+        if result.exit_code != 0 { break }
+        done.push(result.stdout)
+      }
+
+      done
+    })
+
+    power_loss()
+    _ = switch_on()
+    for at, order in orders {
+      again = run_command(order).exit_code
+      if at < replies.size { expect again == 1 } else { expect again is 0 | 1 }
+    }
+
+    for at in 1..replies.size { expect crew("ticket B-T{at}").starts_with(replies[at]) }
+    expect totals(crew("summary")) == "50.0 22.0 28.0"
+    expect run_command("ticket B-T3").exit_code == 1
+  })
+}
+
+test "of three people who claim the same fuel at once, one gets it" {
+  after_a_crash(() => {
+    _ = switch_on()
+    codes = simulate(only: [], () => {
+      tasks.map_index(3, at => run_command("assign B-D1 G{at} --liters 30 --by Ann").exit_code)
+    })
+
+    expect codes.sorted() == [0, 1, 1]
+    expect totals(crew("summary")) == "50.0 30.0 10.0"
+  })
+}
+
+test "an order books the fuel up to that moment, without waiting for the next reading" {
+  with_truck(main.main, () => {
+    _ = switch_on()
+    write_file("meters/b", "3")
+    _ = crew("start B N1")
+    write_file("meters/b", "8")
+    _ = crew("finish B")
+    expect totals(crew("summary")) == "8.0 5.0 3.0"
+  })
+}
+
+test "a signal in the middle of an order stops the recorder cleanly" {
+  with_truck(main.main, () => {
+    process = switch_on()
+    write_file("meters/b", "3")
+    (result, _) = simulate(
+      only: [],
+      () => tasks.all(
+        () => run_command("start B N1"),
+        () => {
+          wait(1ms * Sim.below(8))
+          process.signal(:term)
+        },
+      ),
+    )
+
+    expect process.wait_for_exit(1m) == 0 and not process.stdout().contains("can't be read")
+    if result.exit_code == 0 { expect crew("status").contains("fueling N1") }
+  })
+}
