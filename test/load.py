@@ -1,0 +1,93 @@
+#!/usr/bin/env python3
+"""Gives the built recorder a long history, and callers who misbehave.
+
+DELIVERIES sets the length of the history.
+"""
+import json
+import os
+import socket
+import subprocess
+import time
+
+PROGRAM = os.environ["PROGRAM"]
+DELIVERIES = int(os.environ.get("DELIVERIES", 1000))
+os.environ["FUELREC_DATA"] = "records"
+
+
+def show_count(meter, count):
+    with open("next", "w") as file:
+        file.write(f"{count}\n")
+    os.rename("next", meter)
+
+
+def crew(*words):
+    return subprocess.run([PROGRAM, *words], check=True, capture_output=True, text=True).stdout
+
+
+def switch_on():
+    """Starts the recorder, whose output is then closed. That mustn't stop it."""
+    process = subprocess.Popen([PROGRAM, "record", "truck.json"], stdout=subprocess.PIPE)
+    assert process.stdout.readline().startswith(b"Hose A")
+    process.stdout.close()
+    return process
+
+
+def connect():
+    caller = socket.socket(socket.AF_UNIX)
+    caller.settimeout(60)
+    caller.connect("records/socket")
+    return caller
+
+
+def send(line):
+    with connect() as caller:
+        caller.sendall(line + b"\n")
+        return json.loads(caller.makefile("rb").readline())
+
+
+def order(**request):
+    reply = send(json.dumps({"order": request}).encode())
+    assert "done" in reply, reply
+
+
+def row(summary, label):
+    return next(line for line in summary.splitlines() if line.startswith(label)).split()[-1]
+
+
+meter = {"rollover": 1_000_000, "liters_per_count": 1, "max_liters_per_minute": 100_000}
+with open("truck.json", "w") as file:
+    json.dump({f"hose_{name}": {"count_file": name, **meter} for name in "ab"}, file)
+show_count("a", 999_000)
+show_count("b", 0)
+
+recorder = switch_on()
+try:
+    silent, halfway = connect(), connect()
+    halfway.sendall(b'{"query":')
+    for junk in [b"", b"\xff\xfe", b'{"order":{"start":["A","two\\nlines"]}}', b"[" * 1_000_000]:
+        assert "refused" in send(junk)
+    with connect() as hasty:
+        hasty.sendall(b'{"query":"status"}\n')
+
+    for number in range(1, DELIVERIES + 1):
+        order(start=["A", f"N{number}"])
+        show_count("a", (999_000 + number * 100) % 1_000_000)
+        order(finish="A")
+
+    # The longest argument that Linux allows.
+    crew("correct", "A-T1", "--liters", "99", "--reason", "x" * 131_071, "--by", "Ann")
+
+    recorder.kill()
+    recorder.wait()
+    began = time.monotonic()
+    recorder = switch_on()
+    print(f"restarted with {DELIVERIES} tickets in {time.monotonic() - began:.2f} s")
+
+    summary = crew("close", "--by", "Ann")
+    assert row(summary, "Liters moved") == f"{DELIVERIES * 100}.0", summary[:1000]
+    assert row(summary, "Ticketed") == f"{DELIVERIES * 100 - 1}.0"
+    assert row(summary, "Unexplained") == "1.0"
+    assert summary.count("\nA-T") == DELIVERIES + 1
+finally:
+    recorder.kill()
+    recorder.wait()
