@@ -111,6 +111,7 @@ fn record(folder: Path) -> u8 {
         error.Error { cause: :busy, .. } => "another recorder is using {folder.display()}"
         error.Error(failure) => failure.operator_message()
         journal.NotSaved(failure) => "stopped, since the journal can't be written: {failure.cause}"
+        recorder.CannotStart(failure) => failure.reason
         io.Error(failure) => "{failure}"
       })
     }

@@ -1,7 +1,7 @@
 // Each way that the recorder can lose sight of the meters, on a simulated truck.
 import server/scenarios {
-  kill, main_host, move_clock, power_loss, remove_file, run_command, set_disk_fault, wait,
-  write_file,
+  becomes_true, kill, main_host, move_clock, power_loss, remove_file, run_command, set_disk_fault,
+  wait, write_file,
 }
 import unix { Process }
 import ./main
@@ -124,5 +124,14 @@ test "a full disk stops the recorder, and it issues no ticket that it can't keep
     _ = switch_on()
     expect crew("finish B").ends_with("Total        10.0 L\n")
     expect totals(crew("summary")) == "50.0 10.0 40.0"
+  })
+}
+
+test "one wild count is ignored" {
+  while_fueling(process => {
+    write_file("meters/b", "7000")
+    expect becomes_true(1s, () => process.stdout().contains("its count jumped to 7000"))
+    pump("b", 12, 0s)
+    expect crew("finish B").ends_with("Total     12.0 L\n")
   })
 }

@@ -1,6 +1,5 @@
 // The process that runs on the truck. One loop owns the journal, reads the meters and answers the
 // crew, so orders and readings have one order.
-import error
 import io
 import tasks
 import ./account { Account }
@@ -13,6 +12,8 @@ import ./stamp
 import ./status
 import ./truck { Truck }
 import ./watch { Watch }
+
+pub data CannotStart { reason: Text }
 
 unique type Recorder {
   settings: Truck,
@@ -53,9 +54,8 @@ fn Recorder.open(folder: Path, settings: Truck) -> Recorder {
   for hose in Hose.all {
     saved = ledger.books.account(hose).counter
     if saved != settings.fitting(hose).meter().counter {
-      fail error.other(
-        "hose {hose}'s records are for a rollover of {saved.rollover} and {saved.liters_per_count} liters per count, which can't change"
-      )
+      scale = "a rollover of {saved.rollover} and {saved.liters_per_count} liters per count"
+      fail CannotStart { reason: "hose {hose}'s records are for {scale}, which can't change" }
     }
   }
 
@@ -66,7 +66,7 @@ fn Recorder.open(folder: Path, settings: Truck) -> Recorder {
 fn new_account(settings: Truck, hose: Hose, boot: Str) -> Account {
   fitting = settings.fitting(hose)
   first = fitting.read(boot) catch e {
-    fail error.other("hose {hose} needs a first reading, but its meter can't be read: {e.reason}")
+    fail CannotStart { reason: "hose {hose} needs a first reading: {e.reason}" }
   }
 
   Account.new(fitting.meter().counter, first)

@@ -1,6 +1,7 @@
 // The truck's settings, and its meters as Linux shows them.
 import io
 import json { Json }
+import tasks
 import ./account { Reading }
 import ./meter { Count, CountSize, Counter, Flow, Meter, Rollover }
 import ./liters { max_volume }
@@ -19,6 +20,9 @@ pub data Fitting {
 } where liters_per_count * rollover <= max_volume, "a turn of the counter is over a trillion liters"
 
 pub data Unreadable { reason: Text }
+
+// sysfs says that each of its files is a page long, and a page can be 64 KB.
+const max_file_bytes = 1 << 16
 
 // With the meter's own delay, this has to fit in `meter.reading_lag`.
 const slowest_read = 1s
@@ -52,7 +56,10 @@ pub fn Fitting.read(self, boot: Str) -> Reading {
   claim if succeeds { result.count < @rollover }
 
   before = stamp.now(boot)
-  text = io.read_text(@count_file, max_bytes: 4096) catch e { fail Unreadable { reason: "{e}" } }
+  text = tasks.limit_waits(slowest_read, () => io.read_text(@count_file, max_file_bytes)) catch e {
+    fail Unreadable { reason: "{e.unquoted()}" }
+  }
+
   at = stamp.now(boot)
 
   // Otherwise a count from before a pause would get a time from after it.

@@ -36,8 +36,12 @@ says() {
   grep -qF -- "$text" out || { echo "$*: expected '$text', but got: $(cat out)"; exit 1; }
 }
 
-show_count a 999500
+# A meter that hangs counts as unreadable.
+mkfifo a
 show_count b 0
+says 'hose A needs a first reading' record truck.json
+
+show_count a 999500
 switch_on
 says 'another recorder' record truck.json
 [ "$(stat -c %a records)" = 700 ]
