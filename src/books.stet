@@ -13,6 +13,7 @@ pub type Books {
   opening: [Mark; 2],
 }
   claim @opening[0].totals.in_progress == 0 and @opening[1].totals.in_progress == 0
+  claim every at in 0..2 { @opening[at].differences <= @accounts[at].differences.size }
 
 pub Books is Bytes
 

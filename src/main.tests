@@ -1,5 +1,7 @@
 // These tests run the real main on a simulated truck.
-import server/scenarios { CommandResult, kill, remove_file, run_command, wait, write_file }
+import server/scenarios {
+  CommandResult, kill, read_file_bytes, remove_file, run_command, wait, write_file,
+}
 import ./rig { crew, pump, switch_on, totals, truck_json, with_truck }
 
 with scenarios
@@ -193,5 +195,23 @@ test "a mistake is explained, and changes nothing" {
     result = run_command(mistake.command)
     expect result.exit_code == mistake.exit_code and result.stderr.contains(mistake.message)
     expect crew("summary") == before
+  })
+}
+
+test "a damaged journal is reported, and isn't started afresh" {
+  with_truck(main, () => {
+    _ = switch_on()
+    _ = crew("start A N123AB")
+    _ = crew("finish A")
+    kill()
+
+    var saved = read_file_bytes("data/journal.0") else panic("that's the first of its two files")
+    at = saved.find_bytes("N123AB") else panic("the order is in the journal")
+    saved[at] = 'M'
+    write_file("data/journal.0", saved)
+
+    result = run_command(each("record truck.json", "ticket A-T1"))
+    expect result.exit_code == 3 and result.stderr.contains("damaged")
+    expect read_file_bytes("data/journal.0") == saved
   })
 }
