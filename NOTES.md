@@ -14,3 +14,21 @@ SPEC.md is a brief, so these were decided without the owner.
 3. **A rollover never loses or invents fuel.** If the counters, the elapsed time and the maximum flow allow more than one amount, or none, the crew is asked.
 4. **A ticket is never changed or erased.** A correction is a new ticket that names the one it corrects, and only the newest counts.
 5. **What the crew was told is done stays done,** through a crash or a power cut.
+
+## Other rules
+- Fuel that flows with no delivery open, or while one is on hold, is unexplained too. It joins one difference until the crew answers that one, or starts or resumes a delivery.
+- `assign` adds to the hose's open delivery if that's for the same aircraft, and otherwise issues a ticket of its own. Without `--liters` it takes all that's in the difference at that moment.
+- `assign` resumes a held delivery only if it gives that aircraft all of the difference that's still growing.
+- One difference can be assigned to an aircraft only once, so it's safe to repeat the command. More goes on by `correct --from`.
+- A difference that was left unexplained can still be assigned, even in a later shift.
+- Fuel stays with its hose. A ticket can't take any from the other hose's differences.
+- Only a delivery's newest ticket can be corrected. Fuel that's taken off it becomes unexplained, and `--liters 0` voids it.
+- A closed shift's summary never changes. A late correction or assignment counts in the shift that makes it, whose ticketed or unexplained liters can then be negative.
+- A shift can't close with a delivery open or a question unanswered. Open questions don't stop a new delivery.
+- A delivery can't start while its meter is unreadable. It can finish, and a shift can close, at the last good count, with a warning. Any fuel since then becomes a difference when the meter is back.
+- The meters are read twice a second and before each command. An impossible count is ignored if it's gone within a second of the last good one. The maximum flow is allowed 2 seconds and one count of slack.
+- An idle meter's count is saved once a minute, so an outage can seem up to a minute longer than it was.
+- The first start needs both meters. After it, a hose's `rollover` and `liters_per_count` can't change, so a different kind of meter needs a new folder of records.
+- If the journal can't be written, the recorder exits, and its next start reconciles as after a crash. It won't start on a damaged journal, though damage in the very last write is taken for a power cut, and that write is dropped.
+- Liters are exact to 0.001, times are in UTC, and registrations are kept in capitals.
+- So that totals can't overflow, a counter has at most 12 digits, one turn of it is at most a trillion liters, and a settlement can't take a meter's total past that.
