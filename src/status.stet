@@ -48,7 +48,9 @@ fn ask_about_difference(id: DifferenceId, difference: Difference) -> Text {
 }
 
 fn ask_about_check(id: CheckId, check: Check, state: Account) -> Text {
-  least = state.counter.advance(check.from.count, check.to.count)
+  (from, to) = (check.from, check.to)
+  least = state.counter.advance(from.count, to.count)
+  turn = amount(state.counter.turn())
   (why, answer) = match check.doubt {
     :could_have_turned => ("There was time for the counter to go all the way round.", figure(least))
     :time_unknown => ("The clock is wrong, so the counter may have gone round.", figure(least))
@@ -57,8 +59,8 @@ fn ask_about_check(id: CheckId, check: Check, state: Account) -> Text {
   }
 
   """
-      {id}: how much fuel moved from {timestamp(check.from.at.date)} to {timestamp(check.to.at.date)}?
-        Count {check.from.count} to {check.to.count} is {amount(least)}, and a full turn is {amount(state.counter.turn())} more.
+      {id}: how much fuel moved from {timestamp(from.at.date)} to {timestamp(to.at.date)}?
+        Count {from.count} to {to.count} is {amount(least)}, and a full turn is {turn} more.
         {why}
         If the counter is right:      fuelrec settle {id} --liters {answer} --by NAME
         If it was reset or replaced:  fuelrec settle {id} --liters L --reset --by NAME
