@@ -64,6 +64,6 @@ The same goes for any 5 seconds without a reading, as when the computer is suspe
 - An order that the books refuse leaves them as they were.
 
 ## What's only tested
-Reading the meters and clocks, the loop that passes those readings and the crew's orders to the books, the printed text, and that what the crew was told survives a crash. The tests run the whole program on a simulated truck, against a plain model, and with kills, power cuts, bad disks and crews who act at once. The scripts in test/ use real processes and signals. It hasn't been tried on a real meter.
+That the crew isn't asked more often than it has to be, reading the meters and clocks, the loop that passes those readings and the crew's orders to the books, the printed text, and that what the crew was told survives a crash. The tests run the whole program on a simulated truck, against a plain model, and with kills, power cuts, bad disks and crews who act at once. The scripts in test/ use real processes and signals. It hasn't been tried on a real meter.
 
 The totals above are also checked whenever a saved snapshot is loaded.

@@ -82,7 +82,7 @@ test "a date that jumps doesn't interrupt a delivery" {
   })
 }
 
-test "a meter that was replaced isn't taken for a rollover" {
+test "a reset that the pump had no time for isn't taken for a rollover" {
   while_fueling(_ => {
     kill()
     pump("b", 0, 1m)
