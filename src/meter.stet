@@ -42,9 +42,28 @@ fn Meter.can_pump(self, liters: Liters, elapsed: Duration) -> Bool {
     <= i128(@max_flow) * (elapsed + reading_lag).ms()
 }
 
+// The maximum flow, with its slack of 2 seconds and one count. That's milliliters on the left, and
+// liters a minute times milliseconds on the right.
+pub spec fn Meter.allows(self, ticks: Int, time: Duration) -> Bool {
+  (ticks - 1) * @counter.liters_per_count.units * 60 <= @max_flow * (time + 2s).ms()
+}
+
 // Returns none if the fuel between two readings can only be the counter's `advance`.
 pub fn Meter.doubt(self, from: Count, to: Count, elapsed: Duration?) -> Doubt? {
   require from < @counter.rollover, to < @counter.rollover
+
+  // There's a doubt just if the time is unknown, or it allows no amount or more than one.
+  claim if elapsed is some(time) {
+    fewest = if to >= from { to - from } else { to + @counter.rollover - from }
+    match result {
+      none => @allows(fewest, time) and not @allows(fewest + @counter.rollover, time)
+      some(:too_fast) => not @allows(fewest, time)
+      some(:could_have_turned) => @allows(fewest + @counter.rollover, time)
+      some(:time_unknown) => false
+    }
+  } else {
+    result == :time_unknown
+  }
 
   time = elapsed else return :time_unknown
   least = @counter.advance(from, to)
@@ -65,9 +84,7 @@ pub proof fn finds_the_true_movement(
 ) {
   require from < meter.counter.rollover, elapsed >= 0s
   require to == (from + ticks) % meter.counter.rollover
-
-  // Milliliters on the left, and liters a minute times milliseconds on the right.
-  require (ticks - 1) * meter.counter.liters_per_count.units * 60 <= meter.max_flow * elapsed.ms()
+  require meter.allows(ticks, elapsed)
   claim meter.doubt(from, to, elapsed) is none | some(:could_have_turned)
   claim if meter.doubt(from, to, elapsed) is none {
     meter.counter.advance(from, to).units == ticks * meter.counter.liters_per_count.units

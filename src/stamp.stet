@@ -13,6 +13,11 @@ pub fn now(boot: Str) -> Stamp {
   Stamp { boot, uptime, date: Clock.now() }
 }
 
+// Whether the clock that spans both stamps went on by at least the time that really `passed`.
+pub spec fn Stamp.kept_up(self, earlier: Stamp, passed: Duration) -> Bool {
+  passed <= if @boot == earlier.boot { @uptime - earlier.uptime } else { @date - earlier.date }
+}
+
 // Returns none if the clocks are plainly wrong.
 pub fn Stamp.since(self, earlier: Stamp) -> Duration? {
   claim if result is some(elapsed) { elapsed >= 0s }
@@ -20,6 +25,17 @@ pub fn Stamp.since(self, earlier: Stamp) -> Duration? {
   // Setting the date makes no difference unless the computer was rebooted.
   claim if @boot == earlier.boot and @uptime >= earlier.uptime {
     result == @uptime - earlier.uptime
+  }
+
+  // Across a reboot it's the change in the date, if that leaves time for this boot so far.
+  claim if @boot != earlier.boot {
+    by_date = @date - earlier.date
+    if by_date >= 0s and by_date >= @uptime { result == by_date } else { result is none }
+  }
+
+  // Too short a time could hide a turn of the counter, and only a slow clock can give one.
+  claim every passed: Duration {
+    if @kept_up(earlier, passed) and result is some(elapsed) { elapsed >= passed }
   }
 
   // An earlier boot ended before this one began, so at least this one's uptime has passed.
