@@ -69,6 +69,8 @@ pub type Account {
   claim every check in @checks { max(check.from.count, check.to.count) < @counter.rollover }
   claim if @collecting is some(at) { at < @differences.size }
 
+  claim every method { @counter == old @counter }
+  claim every method except [record] { @last == old @last }
   claim every method except [record, settle] { @moved == old @moved }
 
   // Only a reading adds metered fuel, and only the crew's word moves fuel out of a difference.

@@ -10,7 +10,7 @@ import ./journal { Journal }
 import ./names { Hose }
 import ./stamp
 import ./status
-import ./truck { Truck }
+import ./truck { Fitting, Truck }
 import ./watch { Watch }
 
 pub data CannotStart { reason: Text }
@@ -22,6 +22,13 @@ unique type Recorder {
   watches: [Watch; 2],
   faults: [Text?; 2] = [none, none],  // Why each meter's latest reading was no good.
 }
+  // Each hose is judged by its own meter's settings, and from the count that's in its account.
+  claim @watches[0].meter == @settings.hose_a.meter()
+  claim @watches[1].meter == @settings.hose_b.meter()
+  claim every at in 0..2 {
+    @watches[at].meter.counter == @ledger.books.accounts[at].counter
+      and @watches[at].is_at(@ledger.books.accounts[at].last)
+  }
 
 // Runs until the task is canceled, or until something can't be saved.
 pub fn run(folder: Path, settings: Truck) {
@@ -115,23 +122,50 @@ fn Recorder.read_meters(edit self) {
 }
 
 fn Recorder.read_meter(edit self, hose: Hose) {
-  reading = @settings.fitting(hose).read(@boot) catch e { return @set_fault(hose, e.reason) }
+  // A hose's account gets its own meter's reading, with just what its watch made of that.
+  claim before Fitting.read(fitting, boot) {
+    identical(fitting, if hose is :a { old @settings.hose_a } else { old @settings.hose_b })
+      and boot == old @boot
+  }
+
+  claim before Watch.judge(judging, saved, judged) {
+    identical(judging, (old @watches)[Int(hose)])
+      and saved == (old @ledger.books).account(hose).last
+      and last Fitting.read returned got
+      and got == judged
+  }
+
+  claim before Journal.record(_, booked_to, booked, found) {
+    booked_to == hose and Watch.judge(reading: booked) returned :save(found)
+  }
+
+  // No reading is passed over, and none is booked twice.
+  claim after Fitting.read returned got { Watch.judge(reading: got) called }
+  claim after Watch.judge returned :save(_) { Journal.record called }
+  claim Journal.record.calls.size <= 1
+  claim fails == Journal.record failed
+
+  reading = @settings.fitting(hose).read(@boot) catch e {
+    return set_fault(edit @faults, hose, e.reason)
+  }
+
   verdict = @watches[Int(hose)].judge(@ledger.books.account(hose).last, reading)
-  @set_fault(hose, if verdict is :misread { "its count jumped to {reading.count}" } else { none })
+  fault = if verdict is :misread { "its count jumped to {reading.count}" } else { none }
+  set_fault(edit @faults, hose, fault)
 
   :save(finding) = verdict else return
   @ledger.record(hose, reading, finding)
   if finding is not :watched { announce(status.of_hose(@ledger.books, hose)) }
 }
 
-fn Recorder.set_fault(edit self, hose: Hose, fault: Text?) {
-  match (@faults[Int(hose)], fault) {
+fn set_fault(edit faults: [Text?; 2], hose: Hose, fault: Text?) {
+  match (faults[Int(hose)], fault) {
     (none, some(reason)) => announce(unreadable(hose, reason))
     (some(_), none) => announce("Hose {hose}'s meter can be read again\n")
     else => {}
   }
 
-  @faults[Int(hose)] = fault
+  faults[Int(hose)] = fault
 }
 
 // The recorder's output is only a copy of what `status` shows, so recording goes on without it.

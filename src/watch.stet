@@ -1,6 +1,6 @@
 // Decides what each reading of a meter means, and whether it's worth saving.
 import ./account { Finding, Reading }
-import ./meter { Meter }
+import ./meter { Meter, finds_the_true_movement }
 
 // How often each meter is read.
 pub const interval = 500ms
@@ -16,7 +16,12 @@ const misread_patience = 1s
 const heartbeat = 1m
 
 // `seen` is this process's latest reading. It's never saved, so a restart has none.
-pub type Watch { meter: Meter, pub readonly seen: Reading? = none }
+pub type Watch { pub readonly meter: Meter, pub readonly seen: Reading? = none }
+  claim every method { @meter == old @meter }
+
+pub spec fn Watch.is_at(self, saved: Reading) -> Bool {
+  @seen is none or @seen?.count == saved.count
+}
 
 pub type Verdict = misread | nothing_new | save(Finding)
 
@@ -33,6 +38,31 @@ pub fn can_follow(meter: Meter) -> Bool { meter.doubt(0, 0, longest_blink) is no
 pub fn Watch.judge(edit self, saved: Reading, reading: Reading) -> Verdict {
   require max(saved.count, reading.count) < @meter.counter.rollover
 
+  // The fuel is counted from `saved`, but the time from `seen`, so they need the same count.
+  proved require @is_at(saved)
+  claim @is_at(if result is :save(_) { reading } else { saved })
+
+  // **A rollover never loses or invents fuel.** However often the counter really ticked since the
+  // previous reading, that's the fuel that gets booked, unless the crew is asked.
+  claim every ticks: Size, passed: Duration {
+    if reading.count == ((old @seen else saved).count + ticks) % @meter.counter.rollover
+        and @meter.allows(ticks, passed)
+        and reading.at.kept_up((old @seen else saved).at, passed) {
+      match result {
+        :nothing_new => ticks == 0
+        :save(:watched | :missed(_)) => @meter.counter.advance(saved.count, reading.count).units
+          == ticks * @meter.counter.liters_per_count.units
+        :save(:doubtful(reason)) => reason != :too_fast
+        :misread => false
+      }
+    }
+  } by {
+    // The measured time is at least the true one, so it allows those ticks too.
+    if reading.at.since((old @seen else saved).at) is some(time) {
+      finds_the_true_movement(@meter, saved.count, reading.count, ticks, time)
+    }
+  }
+
   // Fuel only counts as watched if this very process read the meter at most 5 s before.
   claim if result is :save(:watched) {
     old @seen is some(before) and reading.at.since(before.at) is some(time) and time <= 5s
@@ -47,6 +77,19 @@ pub fn Watch.judge(edit self, saved: Reading, reading: Reading) -> Verdict {
   claim if old @seen is none { result is :save(:missed(_) | :doubtful(_)) }
   claim if result is :nothing_new { reading.count == saved.count }
   claim if result is :misread { @seen == old @seen } else { @seen == reading }
+
+  // An outage is saved with its length even if nothing moved, since a long one holds a delivery.
+  // A count is only dropped if it's impossible, and within a second of a good one.
+  claim {
+    gap = reading.at.since((old @seen else saved).at)
+    why = @meter.doubt(saved.count, reading.count, gap)
+    match result {
+      :save(:watched) | :nothing_new => gap is some(time) and time <= 5s
+      :save(:missed(time)) => gap == time and (old @seen is none or time > 5s)
+      :save(:doubtful(reason)) => why == reason
+      :misread => why == :too_fast and gap is some(time) and time < 1s
+    }
+  }
 
   elapsed = reading.at.since((@seen else saved).at)
   doubt = @meter.doubt(saved.count, reading.count, elapsed)
