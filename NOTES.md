@@ -27,6 +27,7 @@ SPEC.md is a brief, so these were decided without the owner.
 - A closed shift's summary never changes. A late correction or assignment counts in the shift that makes it, whose ticketed or unexplained liters can then be negative.
 - A shift can't close with a delivery open or a question unanswered. Open questions don't stop a new delivery.
 - A delivery can't start while its meter is unreadable. It can finish, and a shift can close, at the last good count, with a warning. Any fuel since then becomes a difference when the meter is back.
+- A delivery can resume while its meter is unreadable, but goes back on hold if the next good count has moved, since some of that fuel may be from the hold.
 - The meters are read twice a second and before each command. An impossible count is ignored if it's gone within a second of the last good one. The maximum flow is allowed 2 seconds and one count of slack.
 - An idle meter's count is saved once a minute, so an outage can seem up to a minute longer than it was.
 - The first start needs both meters. After it, a hose's `rollover` and `liters_per_count` can't change, so a different kind of meter needs a new folder of records.

@@ -163,6 +163,9 @@ pub fn Account.totals(self) -> Totals {
   }
 }
 
+// Whether watched fuel goes to an aircraft.
+pub fn Account.is_fueling(self) -> Bool { @delivery?.is_held == false }
+
 // Whether a delivery is open, or a question is waiting for the crew.
 pub fn Account.is_unfinished(self) -> Bool {
   @delivery is not none

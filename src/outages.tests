@@ -135,3 +135,41 @@ test "one wild count is ignored" {
     expect crew("finish B").ends_with("Total     12.0 L\n")
   })
 }
+
+test "fuel that flowed on hold stays off a delivery that resumes while its meter can't be read" {
+  while_fueling(_ => {
+    kill()
+    pump("b", 50, 1m)
+    _ = switch_on()
+
+    // The meter drops out for two seconds, in which 8 liters flow before the crew's order.
+    remove_file("meters/b")
+    wait(2s)
+    (order, total) = each(("resume B", 10), ("assign B-D1 N1 --by Ann", 50))
+    _ = crew(order)
+    pump("b", 58, 0s)
+    expect crew("status").contains("N1 is ON HOLD at {total}.0 L")
+  })
+}
+
+test "a delivery that resumes while its meter can't be read goes on if no fuel has moved" {
+  while_fueling(_ => {
+    kill()
+    pump("b", 50, 1m)
+    _ = switch_on()
+    remove_file("meters/b")
+    _ = crew("resume B")
+    pump("b", 50, 1s)
+    pump("b", 55, 0s)
+    expect crew("status").contains("fueling N1, 15.0 L so far")
+  })
+}
+
+test "a meter that drops out for a moment doesn't interrupt a delivery, even during an order" {
+  while_fueling(_ => {
+    remove_file("meters/b")
+    _ = crew("start A N2")
+    pump("b", 18, 2s)
+    expect crew("finish B").ends_with("Total     18.0 L\n")
+  })
+}

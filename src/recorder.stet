@@ -80,6 +80,12 @@ fn new_account(settings: Truck, hose: Hose, boot: Str) -> Account {
 }
 
 fn Recorder.handle(edit self, request: Request) -> Reply {
+  claim before Recorder.carry_out(_, given) {
+    request == :order(given)
+      and Recorder.read_meter(hose: Hose.a) returned _
+      and Recorder.read_meter(hose: Hose.b) returned _
+  }
+
   // So that the fuel up to this moment is booked before the order changes where fuel goes.
   @read_meters()
   match request {
@@ -89,11 +95,21 @@ fn Recorder.handle(edit self, request: Request) -> Reply {
 }
 
 fn Recorder.carry_out(edit self, order: Order) -> Reply {
+  // Fuel from before a delivery starts or resumes can't count as watched. Either the latest reading
+  // has booked it, or the next one ends an outage.
+  claim every at in 0..2 {
+    if @ledger.books.accounts[at].is_fueling()
+        and not (old @ledger.books).accounts[at].is_fueling() {
+      @faults[at] is none or @watches[at].seen is none or fails
+    }
+  }
+
   // Without a starting count, fuel from before the delivery could end up on its ticket.
   if order is :start(hose, _) and @faults[Int(hose)] is some(reason) {
     return :refused("hose {hose}'s meter can't be read: {reason}")
   }
 
+  was_fueling = [@ledger.books.accounts[0].is_fueling(), @ledger.books.accounts[1].is_fueling()]
   outcome = @ledger.carry_out(order, Clock.now()) catch e {
     return match e {
       account.Refusal(refusal) => :refused(desk.explain(refusal))
@@ -101,6 +117,12 @@ fn Recorder.carry_out(edit self, order: Order) -> Reply {
         :refused("hose {open.hose} has a delivery or a question open; see `fuelrec status`")
       journal.NotSaved(failure) => fail failure
     }
+  }
+
+  // With no count for the moment that it resumed, the next reading may have fuel from the hold.
+  for at in 0..2 {
+    has_resumed = @ledger.books.accounts[at].is_fueling() and not was_fueling[at]
+    if has_resumed and @faults[at] is not none { @watches[at].lose_sight() }
   }
 
   desk.confirm(@ledger.books, outcome, @fault_notice())
@@ -144,6 +166,10 @@ fn Recorder.read_meter(edit self, hose: Hose) {
   claim after Watch.judge returned :save(_) { Journal.record called }
   claim Journal.record.calls.size <= 1
   claim fails == Journal.record failed
+
+  // A meter is in order only if this reading was good.
+  claim (@faults[Int(hose)] is none) == Watch.judge returned :nothing_new | :save(_)
+  claim @faults[1 - Int(hose)] == (old @faults)[1 - Int(hose)]
 
   reading = @settings.fitting(hose).read(@boot) catch e {
     return set_fault(edit @faults, hose, e.reason)

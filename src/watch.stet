@@ -31,6 +31,9 @@ pub fn Watch.new(meter: Meter) -> Watch {
   Watch { meter }
 }
 
+// The next reading then counts as the end of an outage, however soon it comes.
+pub fn Watch.lose_sight(edit self) { @seen = none }
+
 // Whether the meter's readings can be trusted even while it's being watched.
 pub fn can_follow(meter: Meter) -> Bool { meter.doubt(0, 0, longest_blink) is none }
 
