@@ -7,6 +7,8 @@ import ./names { Aircraft, Number, Words }
 import ./stamp { Stamp }
 import ./tickets { Confirmation, Correction, Delivery, Load, Signature, Ticket }
 
+part account_rules
+
 pub data Reading { count: Count, at: Stamp }
 
 // What the recorder knows of the time between two readings.
@@ -176,26 +178,7 @@ pub fn Account.is_unfinished(self) -> Bool {
 // Books the fuel between the last reading and this one.
 pub fn Account.record(edit self, reading: Reading, finding: Finding) {
   require reading.count < @counter.rollover
-  claim @last == reading
-  claim if finding is :doubtful(doubt) {
-    @moved == old @moved
-      and @checks == old @checks + [Check { doubt, from: old @last, to: reading }]
-  } else {
-    @moved == old @moved + @counter.advance(old @last.count, reading.count)
-  }
-
-  // **No aircraft is charged for fuel that the recorder didn't see go into it.** A delivery gets
-  // all that was watched while it was running, and nothing else.
-  claim @tickets == old @tickets
-  claim (@delivery is none) == (old @delivery is none)
-  claim if old @delivery is some(was) and @delivery is some(now) {
-    now.aircraft == was.aircraft
-      and if finding is :watched and not was.is_held {
-        now.load.liters == was.load.liters + @moved - old @moved and not now.is_held
-      } else {
-        now.load == was.load and (now.is_held or (@moved == old @moved and not was.is_held))
-      }
-  }
+  claim @has_recorded(old self, reading, finding)
 
   var step = @counter.advance(@last.count, reading.count)
   if finding is :doubtful(doubt) {
@@ -247,7 +230,7 @@ fn Difference.add(edit self, step: Volume, finding: Finding, now: Moment) {
 
 pub fn Account.start(edit self, aircraft: Aircraft, now: Moment) {
   claim fails == (old @delivery is not none)
-  claim if fails { identical(self, old self) }
+  claim if fails { identical(self, old self) } else { @has_started(old self, aircraft, now) }
 
   if @delivery is not none { fail Refusal.delivery_is_open }
   @delivery = Delivery { aircraft, started: now, start_count: @last.count, load: Load.new() }
@@ -258,7 +241,7 @@ pub fn Account.start(edit self, aircraft: Aircraft, now: Moment) {
 // fuel that has moved meanwhile.
 pub fn Account.resume(edit self) {
   claim succeeds == (old @delivery is some(was) and was.is_held)
-  claim @delivery?.load == old @delivery?.load
+  claim if fails { identical(self, old self) } else { @has_resumed(old self) }
 
   edit delivery = @delivery else fail Refusal.no_delivery
   if not delivery.is_held { fail Refusal.not_held }
@@ -270,11 +253,7 @@ pub fn Account.resume(edit self) {
 pub fn Account.finish(edit self, now: Moment) -> Number {
   claim fails == (old @delivery is none)
   claim if fails { identical(self, old self) }
-  claim if succeeds and old @delivery is some(ended) {
-    result == @tickets.size
-      and @tickets[result - 1].ticket.aircraft == ended.aircraft
-      and @tickets[result - 1].ticket.load == ended.load
-  }
+  claim if succeeds { @has_finished(old self, now) and result == @tickets.size }
 
   delivery = @delivery else fail Refusal.no_delivery
   @tickets.push(Filed { ticket: delivery.ticket(@last.count, now) })
@@ -291,25 +270,18 @@ pub fn Account.assign(
   liters: Volume?,
   by: Signature,
 ) -> Assigned {
+  claim succeeds == (old self).can_assign(number, aircraft, liters)
   claim if fails { identical(self, old self) }
-
-  // The aircraft that the crew named gets just the liters that they named, under their name.
   claim if succeeds {
-    load = match result {
-      :to_delivery => if @delivery?.aircraft == aircraft { @delivery?.load } else { none }
-      :to_ticket(issued) => if @tickets[issued - 1].ticket.aircraft == aircraft {
-        @tickets[issued - 1].ticket.load
-      } else {
-        none
-      }
+    @has_assigned(old self, number, aircraft, liters, by) and match result {
+      :to_delivery => @tickets.size == old @tickets.size
+      :to_ticket(issued) => issued == @tickets.size and issued > old @tickets.size
     }
+  }
 
-    had = (old @differences)[number - 1].unexplained
-    load?.confirmations.last() is some(latest)
-      and latest.by == by
-      and latest.difference == number
-      and latest.liters == (liters else had)
-      and @differences[number - 1].unexplained == had - latest.liters
+  // However the command is repeated, the aircraft isn't charged twice.
+  claim if succeeds {
+    every again: Volume? { not @can_assign(number, aircraft, again) }
   }
 
   difference = @differences.get(number - 1) else fail Refusal.no_such_difference
@@ -345,7 +317,8 @@ fn Difference.confirm(self, number: Number, liters: Liters, by: Signature) -> Co
 
 // The crew can't explain what's left of a difference. It can still be assigned later.
 pub fn Account.leave(edit self, number: Number, by: Signature) {
-  claim if fails { identical(self, old self) }
+  claim succeeds == (old self).can_leave(number)
+  claim if fails { identical(self, old self) } else { @has_left(old self, number, by) }
 
   edit difference = @differences.get(number - 1) else fail Refusal.no_such_difference
   if not difference.needs_answer() { fail Refusal.already_answered }
@@ -356,18 +329,8 @@ pub fn Account.leave(edit self, number: Number, by: Signature) {
 // The crew says how much fuel moved between a check's two readings. That's unexplained until they
 // assign it, so this returns the number of its difference, unless there was no fuel.
 pub fn Account.settle(edit self, number: Number, settlement: Settlement) -> Number? {
-  claim if fails { identical(self, old self) }
-  claim @tickets == old @tickets and @delivery == old @delivery
-
-  // A check is settled once, and for an amount that the counts allow, unless the meter was reset.
-  claim if succeeds {
-    was = (old @checks)[number - 1]
-    counted = @counter.advance(was.from.count, was.to.count)
-    was.settlement is none
-      and @checks[number - 1].settlement == settlement
-      and @moved == old @moved + settlement.liters
-      and (settlement.was_reset or settlement.liters % @counter.turn() == counted)
-  }
+  claim succeeds == (old self).can_settle(number, settlement)
+  claim if fails { identical(self, old self) } else { @has_settled(old self, number, settlement) }
 
   edit check = @checks.get(number - 1) else fail Refusal.no_such_check
   if check.settlement is not none { fail Refusal.already_answered }
@@ -408,25 +371,11 @@ pub fn Account.correct(
   reason: Words,
   by: Signature,
 ) -> Number {
+  claim succeeds == (old self).can_correct(original, change)
   claim if fails { identical(self, old self) }
-
-  // The new ticket refers to the original, takes its place and says what the crew asked.
   claim if succeeds {
-    was = @tickets[original - 1].ticket
-    now = @tickets[result - 1].ticket
-    result == old @tickets.size + 1
-      and @tickets[original - 1].corrected_by == result
-      and now.correction == Correction { original, reason, by }
-      and now.aircraft == (change.aircraft else was.aircraft)
-      and (change.liters is none or change.liters == now.load.liters)
-      and if now.load.liters > was.load.liters {
-        now.load.confirmations.last() is some(latest)
-          and latest.by == by
-          and latest.difference == change.from
-          and latest.liters == now.load.liters - was.load.liters
-      } else {
-        true
-      }
+    @has_corrected(old self, change, Correction { original, reason, by })
+      and result == @tickets.size
   }
 
   filed = @tickets.get(original - 1) else fail Refusal.no_such_ticket
