@@ -329,7 +329,7 @@ pub fn Account.leave(edit self, number: Number, by: Signature) {
 // The crew says how much fuel moved between a check's two readings. That's unexplained until they
 // assign it, so this returns the number of its difference, unless there was no fuel.
 pub fn Account.settle(edit self, number: Number, settlement: Settlement) -> Number? {
-  claim succeeds == (old self).can_settle(number, settlement)
+  claim succeeds == (old self).can_settle(number, settlement.liters, settlement.was_reset)
   claim if fails { identical(self, old self) } else { @has_settled(old self, number, settlement) }
 
   edit check = @checks.get(number - 1) else fail Refusal.no_such_check

@@ -144,12 +144,12 @@ pub spec fn Account.has_left(self, was: Account, number: Number, by: Signature) 
 }
 
 // A check is settled once, and for an amount that the counts allow, unless the meter was reset.
-pub spec fn Account.can_settle(self, number: Number, settlement: Settlement) -> Bool {
+pub spec fn Account.can_settle(self, number: Number, liters: Volume, was_reset: Bool) -> Bool {
   check = @checks.get(number - 1) else return false
   counted = @counter.advance(check.from.count, check.to.count)
   check.settlement is none
-    and (settlement.was_reset or settlement.liters % @counter.turn() == counted)
-    and (settlement.liters == 0 or @moved + settlement.liters <= 1_000_000_000_000)
+    and (was_reset or liters % (@counter.liters_per_count * @counter.rollover) == counted)
+    and (liters == 0 or @moved + liters <= 1_000_000_000_000)
 }
 
 // The crew's liters are booked, and all of them are unexplained.
@@ -225,6 +225,14 @@ pub spec fn Account.has_corrected(
     and (change.from is not none or @collecting == was.collecting)
     and @delivery == was.delivery
     and @has_same_movement(was)
+}
+
+pub spec fn Account.can_close(self) -> Bool {
+  @delivery is none
+    and (every check in @checks { check.settlement is not none })
+    and every difference in @differences {
+      difference.unexplained == 0 or difference.left_by is not none
+    }
 }
 
 spec fn Account.has_same_movement(self, was: Account) -> Bool {

@@ -4,7 +4,7 @@ import ./account { Account, Assigned, Change, Finding, Reading, Settlement }
 import ./liters { Volume }
 import ./names { Aircraft, CheckId, DifferenceId, Hose, Number, TicketId, Words }
 import ./shifts { HoseShift, Mark, Shift }
-import ./tickets { Signature }
+import ./tickets { Correction, Signature }
 
 pub type Books {
   pub readonly accounts: [Account; 2],
@@ -14,6 +14,20 @@ pub type Books {
 }
   claim @opening[0].totals.in_progress == 0 and @opening[1].totals.in_progress == 0
   claim every at in 0..2 { @opening[at].differences <= @accounts[at].differences.size }
+
+  // **A closed shift never changes.**
+  claim every method {
+    @closed_shifts.size >= old @closed_shifts.size
+      and @closed_shifts[..old @closed_shifts.size] == old @closed_shifts
+  }
+
+  // **A ticket is never changed or erased,** even by putting another account in its hose's place.
+  claim every method {
+    every hose in 0..2 {
+      (was, now) = ((old @accounts)[hose].tickets, @accounts[hose].tickets)
+      now.size >= was.size and every at, filed in was { now[at].ticket == filed.ticket }
+    }
+  }
 
 pub Books is Bytes
 
@@ -40,6 +54,8 @@ pub data Unfinished { hose: Hose }
 
 pub fn Books.new(accounts: [Account; 2], now: Moment) -> Books {
   require accounts[0].delivery is none, accounts[1].delivery is none
+  claim result.accounts == accounts and result.closed_shifts.is_empty()
+  claim every at in 0..2 { result.opening[at].is_of(accounts[at]) }
 
   Books { accounts, opened: now, opening: [Mark.of(accounts[0]), Mark.of(accounts[1])] }
 }
@@ -47,6 +63,10 @@ pub fn Books.new(accounts: [Account; 2], now: Moment) -> Books {
 pub fn Books.account(self, hose: Hose) -> read Account { @accounts[Int(hose)] }
 
 pub fn Books.current_shift(self) -> Shift {
+  claim every at in 0..2 {
+    result.hoses[at].opening == @opening[at] and result.hoses[at].closing.is_of(@accounts[at])
+  }
+
   Shift {
     number: @closed_shifts.size + 1,
     opened: @opened,
@@ -56,11 +76,85 @@ pub fn Books.current_shift(self) -> Shift {
 }
 
 pub fn Books.record(edit self, hose: Hose, reading: Reading, finding: Finding) {
+  claim @account(hose).has_recorded((old self).account(hose), reading, finding)
+  claim @has_changed_only(old self, hose)
+
   @accounts[Int(hose)].record(reading, finding)
 }
 
+// The other hose and the shifts are as they were.
+spec fn Books.has_changed_only(self, was: Books, hose: Hose) -> Bool {
+  other = if hose is :a { 1 } else { 0 }
+  @accounts[other] == was.accounts[other]
+    and @closed_shifts == was.closed_shifts
+    and @opened == was.opened
+    and @opening == was.opening
+}
+
+spec fn Order.named_hose(self) -> Hose? {
+  match self {
+    :start(hose, _) | :resume(hose) | :finish(hose) => hose
+    :assign(id, _, _, _) | :leave(id, _) => id.hose
+    :settle(id, _, _, _) => id.hose
+    :correct(id, _, _, _) => id.hose
+    :close_shift(_) => none
+  }
+}
+
+// The journal replays old orders, so whatever this has allowed, it has to go on allowing.
+spec fn Books.allows(self, order: Order) -> Bool {
+  match order {
+    :start(hose, _) => @account(hose).delivery is none
+    :resume(hose) => @account(hose).delivery?.is_held == true
+    :finish(hose) => @account(hose).delivery is not none
+    :assign(id, aircraft, liters, _) => @account(id.hose).can_assign(id.number, aircraft, liters)
+    :leave(id, _) => @account(id.hose).can_leave(id.number)
+    :settle(id, liters, was_reset, _) => @account(id.hose).can_settle(id.number, liters, was_reset)
+    :correct(id, change, _, _) => @account(id.hose).can_correct(id.number, change)
+    :close_shift(_) => @accounts[0].can_close() and @accounts[1].can_close()
+  }
+}
+
+// Whether an order takes the account of the hose that it names from `was` to `now`.
+spec fn Order.leads_to(self, was: Account, now: Account, at: Moment) -> Bool {
+  match self {
+    :start(_, aircraft) => now.has_started(was, aircraft, at)
+    :resume(_) => now.has_resumed(was)
+    :finish(_) => now.has_finished(was, at)
+    :assign(id, aircraft, liters, crew) =>
+      now.has_assigned(was, id.number, aircraft, liters, Signature { crew, at })
+    :leave(id, crew) => now.has_left(was, id.number, Signature { crew, at })
+    :settle(id, liters, was_reset, crew) =>
+      now.has_settled(was, id.number, Settlement { liters, was_reset, by: Signature { crew, at } })
+    :correct(id, change, reason, crew) => {
+      correction = Correction { original: id.number, reason, by: Signature { crew, at } }
+      now.has_corrected(was, change, correction)
+    }
+    :close_shift(_) => false
+  }
+}
+
 pub fn Books.carry_out(edit self, order: Order, now: Moment) -> Outcome {
+  claim succeeds == (old self).allows(order)
   claim if fails { identical(self, old self) }
+
+  // The hose that the crew named gets just what they asked for, and they're shown any new ticket.
+  claim if succeeds and order.named_hose() is some(hose) {
+    (was, changed) = ((old self).account(hose), @account(hose))
+    order.leads_to(was, changed, now)
+      and @has_changed_only(old self, hose)
+      and if result is :ticket_issued(id) {
+        id.hose == hose and id.number == changed.tickets.size and id.number > was.tickets.size
+      } else {
+        changed.tickets == was.tickets
+      }
+  }
+
+  claim if succeeds and order is :close_shift(crew) {
+    @has_closed(old self, Signature { crew, at: now })
+      and result is :shift_closed(number)
+      and number == @closed_shifts.size
+  }
 
   match order {
     :start(hose, aircraft) => {
@@ -96,19 +190,31 @@ pub fn Books.carry_out(edit self, order: Order, now: Moment) -> Outcome {
 }
 
 // The next shift opens at the same marks, so no fuel falls between two.
+spec fn Books.has_closed(self, was: Books, by: Signature) -> Bool {
+  shift = @closed_shifts.last() else return false
+  @closed_shifts == was.closed_shifts + [shift]
+    and @accounts == was.accounts
+    and shift.number == @closed_shifts.size
+    and shift.opened == was.opened
+    and shift.closed == by
+    and @opened == by.at
+    and every at, part in shift.hoses {
+      part.opening == was.opening[at]
+        and part.closing == @opening[at]
+        and part.closing.is_of(@accounts[at])
+        and part.differences == @accounts[at].differences[part.opening.differences..]
+    }
+}
+
 fn Books.close_shift(edit self, by: Signature) -> Number {
   claim if fails { identical(self, old self) }
+  claim if succeeds { @has_closed(old self, by) and result == @closed_shifts.size }
 
   // **Ticketed and unexplained liters together equal the meters' movement exactly.**
   claim if succeeds {
-    @closed_shifts[..result - 1] == old @closed_shifts and every at in 0..2 {
-      part = @closed_shifts[result - 1].hoses[at]
+    every part in @closed_shifts[result - 1].hoses {
       (was, now) = (part.opening.totals, part.closing.totals)
-      part.opening == (old @opening)[at]
-        and part.closing == @opening[at]
-        and now.moved == @accounts[at].moved
-        and (now.ticketed - was.ticketed) + (now.unexplained - was.unexplained)
-          == now.moved - was.moved
+      (now.ticketed - was.ticketed) + (now.unexplained - was.unexplained) == now.moved - was.moved
     }
   }
 

@@ -7,7 +7,19 @@ import ./tickets { Signature }
 // Where an account stood at one time, and how long its lists were.
 pub data Mark { count: Count, totals: Totals, tickets: Size, differences: Size, checks: Size }
 
+pub spec fn Mark.is_of(self, account: Account) -> Bool {
+  @count == account.last.count
+    and @totals.moved == account.moved
+    and @totals.unexplained == account.differences.sum(difference => difference.unexplained)
+    and @totals.in_progress == (account.delivery?.load.liters else 0)
+    and @tickets == account.tickets.size
+    and @differences == account.differences.size
+    and @checks == account.checks.size
+}
+
 pub fn Mark.of(account: Account) -> Mark {
+  claim result.is_of(account)
+
   Mark {
     count: account.last.count,
     totals: account.totals(),
