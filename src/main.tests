@@ -1,6 +1,6 @@
 // These tests run the real main on a simulated truck.
 import server/scenarios {
-  CommandResult, kill, read_file_bytes, remove_file, run_command, wait, write_file,
+  CommandResult, kill, read_file, read_file_bytes, remove_file, run_command, wait, write_file,
 }
 import ./rig { crew, pump, switch_on, totals, truck_json, with_truck }
 
@@ -213,5 +213,18 @@ test "a damaged journal is reported, and isn't started afresh" {
     result = run_command(each("record truck.json", "ticket A-T1"))
     expect result.exit_code == 3 and result.stderr.contains("damaged")
     expect read_file_bytes("data/journal.0") == saved
+  })
+}
+
+// The first release wrote this journal, which is a snapshot and then every kind of entry. If this
+// test fails, an upgrade would change a truck's old tickets, so don't write the journal again.
+const old_records = embed "old_records/"
+
+test "the first release's records still say the same" {
+  with_truck(main, () => {
+    for (name, contents) in old_records { write_file("old/{name}", contents) }
+    printed =
+      ["status", "summary 1", "summary 2", "ticket B-T2"].map(query => crew("--data old {query}"))
+    expect read_file("old/printed.txt") == printed.join("")
   })
 }
