@@ -14,6 +14,9 @@ type Entry = snapshot(Books) | reading(Hose, Reading, Finding) | order(Order, Mo
 
 Entry is Bytes { is_saved = true }
 
+// Whatever is saved reads back as it was, even a snapshot.
+claim every entry: Entry { bytes.try_decode<Entry>(bytes.encode(entry)) == entry }
+
 // The books in memory are ahead of the disk, so the recorder has to stop. Its next start then
 // treats whatever wasn't saved as it would after any other crash.
 pub data NotSaved { cause: error.Error }

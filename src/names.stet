@@ -15,6 +15,8 @@ pub Hose is Shown, FromText {
 
 // A registration, in capitals, so that one aircraft has one spelling.
 pub type Aircraft { registration: Text }
+  claim @registration.size > 0
+    and every c in @registration.bytes { c is 'A'..='Z' | '0'..='9' | '-' }
 
 pub Aircraft is Equal
 
@@ -78,3 +80,10 @@ fn read_id(text: Str, kind: Str) -> (Hose, Number)? {
   digits = try rest.strip_prefix(kind)
   (try Hose.read(letter), try Number.of(try digits.parse_digits(10)))
 }
+
+// The journal saves each of these as its text.
+claim every hose: Hose { Hose.read(hose.text()) == hose }
+claim every aircraft: Aircraft { Aircraft.read(aircraft.text()) == aircraft }
+claim every id: TicketId { TicketId.read(id.text()) == id }
+claim every id: DifferenceId { DifferenceId.read(id.text()) == id }
+claim every id: CheckId { CheckId.read(id.text()) == id }
