@@ -75,9 +75,18 @@ pub fn Books.current_shift(self) -> Shift {
   }
 }
 
+pub spec fn Books.has_recorded(
+  self,
+  was: Books,
+  hose: Hose,
+  reading: Reading,
+  finding: Finding,
+) -> Bool {
+  @account(hose).has_recorded(was.account(hose), reading, finding) and @has_changed_only(was, hose)
+}
+
 pub fn Books.record(edit self, hose: Hose, reading: Reading, finding: Finding) {
-  claim @account(hose).has_recorded((old self).account(hose), reading, finding)
-  claim @has_changed_only(old self, hose)
+  claim @has_recorded(old self, hose, reading, finding)
 
   @accounts[Int(hose)].record(reading, finding)
 }
@@ -102,7 +111,7 @@ spec fn Order.named_hose(self) -> Hose? {
 }
 
 // The journal replays old orders, so whatever this has allowed, it has to go on allowing.
-spec fn Books.allows(self, order: Order) -> Bool {
+pub spec fn Books.allows(self, order: Order) -> Bool {
   match order {
     :start(hose, _) => @account(hose).delivery is none
     :resume(hose) => @account(hose).delivery?.is_held == true
@@ -134,26 +143,31 @@ spec fn Order.leads_to(self, was: Account, now: Account, at: Moment) -> Bool {
   }
 }
 
+// The hose that the crew named gets just what they asked for.
+pub spec fn Books.has_carried_out(self, was: Books, order: Order, at: Moment) -> Bool {
+  if order.named_hose() is some(hose) {
+    order.leads_to(was.account(hose), @account(hose), at) and @has_changed_only(was, hose)
+  } else {
+    order is :close_shift(crew) and @has_closed(was, Signature { crew, at })
+  }
+}
+
 pub fn Books.carry_out(edit self, order: Order, now: Moment) -> Outcome {
   claim succeeds == (old self).allows(order)
-  claim if fails { identical(self, old self) }
+  claim if fails { identical(self, old self) } else { @has_carried_out(old self, order, now) }
 
-  // The hose that the crew named gets just what they asked for, and they're shown any new ticket.
+  // The crew is shown any ticket or summary that the order made.
   claim if succeeds and order.named_hose() is some(hose) {
-    (was, changed) = ((old self).account(hose), @account(hose))
-    order.leads_to(was, changed, now)
-      and @has_changed_only(old self, hose)
-      and if result is :ticket_issued(id) {
-        id.hose == hose and id.number == changed.tickets.size and id.number > was.tickets.size
-      } else {
-        changed.tickets == was.tickets
-      }
+    (had, has) = ((old self).account(hose).tickets.size, @account(hose).tickets.size)
+    if result is :ticket_issued(id) {
+      id.hose == hose and id.number == has and has > had
+    } else {
+      has == had
+    }
   }
 
-  claim if succeeds and order is :close_shift(crew) {
-    @has_closed(old self, Signature { crew, at: now })
-      and result is :shift_closed(number)
-      and number == @closed_shifts.size
+  claim if succeeds and order is :close_shift(_) {
+    result is :shift_closed(number) and number == @closed_shifts.size
   }
 
   match order {

@@ -64,16 +64,40 @@ fn replay(edit saved: Books?, record: [u8]) -> Bool {
   true
 }
 
+// For the claims: the books that a restart makes of a record, after those that made `saved`.
+fn replayed(take saved: Books?, record: [u8]) -> Books? {
+  if replay(edit saved, record) { saved } else { none }
+}
+
 pub fn Journal.record(edit self, hose: Hose, reading: Reading, finding: Finding) {
-  claim if succeeds { wal.BlockingLog.append returned _ }
+  claim @books.has_recorded(old @books, hose, reading, finding)
+
+  // It appends one record, and replaying that makes the same change.
+  claim wal.BlockingLog.append.calls.size <= 1
+  claim if succeeds {
+    last wal.BlockingLog.append(_, record) returned _ and replayed(old @books, record) == @books
+  }
 
   @books.record(hose, reading, finding)
   @save(:reading(hose, reading, finding))
 }
 
 pub fn Journal.carry_out(edit self, order: Order, now: Moment) -> Outcome {
-  // **What the crew was told is done stays done.** There's no outcome until the order is on disk.
-  claim if succeeds { wal.BlockingLog.append returned _ }
+  claim if succeeds { @books.has_carried_out(old @books, order, now) }
+
+  // **What the crew was told is done stays done.** There's no outcome until there's a record on
+  // disk whose replay makes the same change.
+  claim wal.BlockingLog.append.calls.size <= 1
+  claim if succeeds {
+    last wal.BlockingLog.append(_, record) returned _ and replayed(old @books, record) == @books
+  }
+
+  // A refused order leaves no trace, and only the disk can fail any other.
+  claim if (old @books).allows(order) {
+    succeeds or fails NotSaved
+  } else {
+    fails and @books == old @books and wal.BlockingLog.append never called
+  }
 
   outcome = @books.carry_out(order, now)
   @save(:order(order, now))
@@ -81,8 +105,24 @@ pub fn Journal.carry_out(edit self, order: Order, now: Moment) -> Outcome {
 }
 
 fn Journal.save(edit self, entry: Entry) {
+  claim @books == old @books
+  claim wal.BlockingLog.append.calls.size <= 1
+  claim if succeeds {
+    last wal.BlockingLog.append(_, record) returned _ and bytes.spells(record, entry)
+  }
+
+  // A checkpoint takes the place of all the earlier records, so it has to give the books by itself.
+  claim before put_snapshot(record, _) { replayed(none, record) == old @books }
+
   @log.append(bytes.encode(entry)) catch cause { fail NotSaved { cause } }
 
   // A snapshot has every ticket, but only the latest readings, which keeps a restart quick.
-  @log.checkpoint_if_due(put => put(bytes.encode(Entry.snapshot(@books))))
+  @log.checkpoint_if_due(put => {
+    claim put_snapshot called
+
+    put_snapshot(bytes.encode(Entry.snapshot(@books)), put)
+  })
 }
+
+// A claim can't name the calls of `put` itself.
+fn put_snapshot(record: [u8], put: fn([u8])) { put(record) }

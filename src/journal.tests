@@ -1,3 +1,4 @@
+import sim
 import system { FakeDisk, FakeLog }
 import ./account { Change }
 import ./helpers { new_books, noon, plane, reading }
@@ -66,8 +67,36 @@ test "there are no books before the first start" { expect read("data") is none }
 test "a record that can't follow the others is refused" {
   var saved: Books? = none
   expect not replay(edit saved, bytes.encode(Entry.order(:finish(:a), noon)))
+  expect not replay(edit saved, bytes.encode(Entry.reading(:a, reading(0), :watched)))
   saved = new_books()
   expect not replay(edit saved, bytes.encode(Entry.order(:finish(:a), noon)))
   expect not replay(edit saved, bytes.encode(Entry.reading(:a, reading(10_000), :watched)))
   expect not replay(edit saved, "junk")
+}
+
+test "a restart has every order that was confirmed, whatever failed while a snapshot was made" {
+  // The long name makes a snapshot due.
+  orders: List<Order> = [:close_shift("Ann".repeat(1000)), :start(:a, plane("N1"))]
+  var states: List<Books> = [new_books()]
+  for order in orders {
+    var next = states[states.size - 1]
+    _ = next.carry_out(order, noon)
+    states.push(next)
+  }
+
+  _ = Journal.open("data", new_books)
+  var confirmed = 0
+  simulate(() => {
+    var journal = Journal.open("data", new_books) catch _ { return }
+    journal.log.set_checkpoint_size(1)
+    for order in orders {
+      _ = journal.carry_out(order, noon) catch _ { return }
+      confirmed += 1
+    }
+  })
+
+  // An order that failed may still have been saved.
+  Disk.restart(Sim.below(9))
+  restarted = Journal.open("data", () => panic("the books were lost"))
+  expect states[confirmed..].first_items(2).has(restarted.books)
 }
