@@ -152,11 +152,21 @@ pub spec fn Books.has_carried_out(self, was: Books, order: Order, at: Moment) ->
   }
 }
 
+// Whether the books have the ticket or the summary that the outcome names.
+pub spec fn Books.can_show(self, outcome: Outcome) -> Bool {
+  match outcome {
+    :ticket_issued(id) => id.number <= @account(id.hose).tickets.size
+    :shift_closed(number) => number <= @closed_shifts.size
+    :delivery_changed(_) | :difference_changed(_) | :check_settled(_) => true
+  }
+}
+
 pub fn Books.carry_out(edit self, order: Order, now: Moment) -> Outcome {
   claim succeeds == (old self).allows(order)
   claim if fails { identical(self, old self) } else { @has_carried_out(old self, order, now) }
 
   // The crew is shown any ticket or summary that the order made.
+  claim if succeeds { @can_show(result) }
   claim if succeeds and order.named_hose() is some(hose) {
     (had, has) = ((old self).account(hose).tickets.size, @account(hose).tickets.size)
     if result is :ticket_issued(id) {

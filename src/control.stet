@@ -64,6 +64,8 @@ pub fn Switchboard.wait(edit self, time: Duration) {
 }
 
 pub fn Switchboard.next(edit self) -> (Caller, Request)? {
+  claim never uses Conns.add except [Switchboard.admit]
+
   while @callers.next() is some(event) {
     match take event {
       :accepted(connection, _) => @admit(connection)
@@ -87,6 +89,11 @@ pub fn Switchboard.reply(edit self, caller: Caller, reply: Reply) {
 
 // The kernel says who is calling, so this holds whatever the folder's permissions are.
 fn Switchboard.admit(edit self, take connection: net.Conn) {
+  claim before Conns.add(_, _, _) {
+    last Sockets.peer_credentials returned :known(caller)
+      and (caller.user == 0 or Process.user returned caller.user)
+  }
+
   :known(peer) = Sockets.peer_credentials(connection) else return
   if peer.user != Process.user() and peer.user != 0 { return }
 

@@ -16,6 +16,12 @@ pub Request is Json
 pub Reply is Json
 
 pub fn answer(all: Books, query: Query, notice: Str) -> Reply {
+  claim (result is :done(_, _)) == match query {
+    :ticket(id) => id.number <= all.account(id.hose).tickets.size
+    :summary(some(number)) => number <= all.closed_shifts.size + 1
+    :status | :summary(none) => true
+  }
+
   text = match query {
     :status => status.of_hose(all, :a) + status.of_hose(all, :b)
     :ticket(id) => paperwork.ticket(all, id) else return :refused("there's no ticket {id}")
@@ -31,6 +37,8 @@ pub fn answer(all: Books, query: Query, notice: Str) -> Reply {
 
 // The reply to an order that has been carried out and saved.
 pub fn confirm(all: Books, outcome: Outcome, notice: Str) -> Reply {
+  claim if all.can_show(outcome) { result is :done(_, _) }
+
   match outcome {
     :delivery_changed(hose) => :done(status.of_hose(all, hose), notice)
     :difference_changed(id) => :done(status.of_hose(all, id.hose), notice)

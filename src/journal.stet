@@ -22,6 +22,7 @@ claim every entry: Entry { bytes.try_decode<Entry>(bytes.encode(entry)) == entry
 pub data NotSaved { cause: error.Error }
 
 pub unique type Journal { log: wal.BlockingLog, pub readonly books: Books }
+  claim every method except [record, carry_out] { @books == old @books }
 
 // Locks the journal until the program ends. If it's new, it begins with `first_books`.
 pub fn Journal.open<E>(folder: Path, first_books: fn() -> Books fails E) -> Journal {
@@ -83,7 +84,9 @@ pub fn Journal.record(edit self, hose: Hose, reading: Reading, finding: Finding)
 }
 
 pub fn Journal.carry_out(edit self, order: Order, now: Moment) -> Outcome {
-  claim if succeeds { @books.has_carried_out(old @books, order, now) }
+  claim if succeeds {
+    @books.has_carried_out(old @books, order, now) and @books.can_show(result)
+  }
 
   // **What the crew was told is done stays done.** There's no outcome until there's a record on
   // disk whose replay makes the same change.
@@ -105,7 +108,6 @@ pub fn Journal.carry_out(edit self, order: Order, now: Moment) -> Outcome {
 }
 
 fn Journal.save(edit self, entry: Entry) {
-  claim @books == old @books
   claim wal.BlockingLog.append.calls.size <= 1
   claim if succeeds {
     last wal.BlockingLog.append(_, record) returned _ and bytes.spells(record, entry)

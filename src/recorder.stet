@@ -32,12 +32,27 @@ unique type Recorder {
 
 // Runs until the task is canceled, or until something can't be saved.
 pub fn run(folder: Path, settings: Truck) {
+  // Once the books are ahead of the disk, the crew is told nothing more.
+  claim before Switchboard.reply(_, _, reply) {
+    Journal.save never failed
+      and (reply is :refused(_) or (last Recorder.handle returned answer and answer == reply))
+  }
+
+  // There's no other way to change the books.
+  claim never uses Journal.record except [Recorder.read_meter]
+  claim never uses Journal.carry_out except [Recorder.carry_out]
+
   var recorder = Recorder.open(folder, settings)
   var switchboard = Switchboard.open(folder)
 
   // The first readings are due at once. They reconcile the saved books with the counters.
   var due = Clock.monotonic()
   while not tasks.is_canceled() {
+    invariant Journal.save never failed
+    invariant every at in 0..2 {
+      recorder.watches[at].is_at(recorder.ledger.books.accounts[at].last)
+    }
+
     if Clock.monotonic() >= due {
       recorder.read_meters()
       due = Clock.monotonic() + watch.interval
@@ -80,6 +95,7 @@ fn new_account(settings: Truck, hose: Hose, boot: Str) -> Account {
 }
 
 fn Recorder.handle(edit self, request: Request) -> Reply {
+  claim if succeeds { Journal.save never failed }
   claim before Recorder.carry_out(_, given) {
     request == :order(given)
       and Recorder.read_meter(hose: Hose.a) returned _
@@ -95,6 +111,21 @@ fn Recorder.handle(edit self, request: Request) -> Reply {
 }
 
 fn Recorder.carry_out(edit self, order: Order) -> Reply {
+  // The crew is told "done" only of an order that's been saved, and "refused" only of one that
+  // changed nothing.
+  claim Journal.carry_out.calls.size <= 1
+  claim if succeeds {
+    match result {
+      :done(_, _) => Journal.carry_out(order: order) returned _
+      :refused(_) => @ledger.books == old @ledger.books
+    }
+  }
+
+  claim if succeeds {
+    lacks_a_count = order is :start(hose, _) and (old @faults)[Int(hose)] is not none
+    (result is :done(_, _)) == ((old @ledger.books).allows(order) and not lacks_a_count)
+  }
+
   // Fuel from before a delivery starts or resumes can't count as watched. Either the latest reading
   // has booked it, or the next one ends an outage.
   claim every at in 0..2 {
@@ -140,6 +171,8 @@ fn Recorder.fault_notice(self) -> Text {
 fn unreadable(hose: Hose, reason: Str) -> Text { "Hose {hose}'s meter can't be read: {reason}\n" }
 
 fn Recorder.read_meters(edit self) {
+  claim if succeeds { Journal.save never failed }
+
   for hose in Hose.all { @read_meter(hose) }
 }
 
