@@ -1,65 +1,132 @@
-// Compares the whole program with a plain model of one hose, which knows how much fuel really
+// Compares the whole program with a plain model of the truck, which knows how much fuel really
 // moved, and so nothing of counters, clocks or journals.
-import server/scenarios { kill, power_loss, run_command }
+import arrays
+import server/scenarios { kill, power_loss, run_command, wait, write_file }
 import ./main
-import ./rig { crew, pump, switch_on, totals, with_truck }
+import ./rig { crew, switch_on, with_truck }
 
-type Plane = n1 | n2
+table Side | letter: Str | turn: Int | counts_per_liter: Int {
+  a        | "A"         | 100_000   | 10
+  b        | "B"         | 10_000    | 1
+}
+
+table Plane | registration: Str {
+  n1        | "N1"
+  n2        | "N2"
+}
+
+table Outage | time: Duration {
+  brief      | 4m
+  long       | 11m  // A delivery doesn't resume by itself.
+  overnight  | 8h   // Either counter could have gone round.
+}
+
 type Amount = Int where 0 <= it <= 10
+
+// Counts back from the newest ticket, difference or check, so that a step usually names a real one.
 type Place = Int where 1 <= it <= 3
 
-type Step =
-  | flow(Amount)
-  | outage(hundreds: Amount, is_power_cut: Bool)
+type Answer = by_the_counter | a_turn_more | a_liter_more | after_reset(Amount)
+
+type Action =
   | start(Plane)
   | resume
   | finish
   | assign(Place, Plane, Amount?)
   | leave(Place)
-  | lower(ticket: Place, Amount)
-  | raise(ticket: Place, from: Place)
+  | settle(Place, Answer)
+  | correct(ticket: Place, Plane?, Amount?)
+  | raise(ticket: Place, Plane?, more: Amount?, from: Place)
+
+type Step =
+  | flow(Side, Amount)
+  | outage(Outage, hundreds: [Amount; 2], is_power_cut: Bool)
+  | reset(Side)  // The count goes back by a liter.
+  | order(Side, Action)
+  | close
+  | wrap_up  // Answers all that's open, and then closes the shift.
 
 type Steps = List<Step> where it.size <= 24
 
 data Open { plane: Plane, liters: Int = 0, is_held: Bool = false }
+data Paper { plane: Plane, liters: Int, corrected_by: Int? = none }
 data Stray { liters: Int, given_to: List<Plane> = [], is_left: Bool = false }
 
-data Model {
+data Line {
+  side: Side,
+  dial: Int = -100,  // In liters, so that it soon rolls over.
   moved: Int = 0,
   open: Open? = none,
-  tickets: List<Int?> = [],  // None once it's corrected.
+  tickets: List<Paper> = [],
   strays: List<Stray> = [],
+  checks: List<Int?> = [],  // The least liters that fit the counts, until it's settled.
   growing: Int? = none,
+  at_opening: [Int; 3] = [0; 3],
 }
 
-fn Model.lose(edit self, liters: Int) {
-  if liters == 0 { return }
-  if @growing is none { @strays.push(Stray { liters: 0 }) }
-  number = @growing else @strays.size
-  @strays[number - 1].liters += liters
-  @growing = number
+data Model {
+  lines: [Line; 2] = [Line { side: :a }, Line { side: :b }],
+  summaries: List<Text> = [],  // As each was printed when its shift closed.
 }
 
-fn Model.answered(edit self, number: Place) {
+fn number_at(place: Place, size: Int) -> Int {
+  if place <= size { size + 1 - place } else { 1 }
+}
+
+fn Stray.is_open(self) -> Bool { @liters > 0 and not @is_left }
+
+// The liters that have moved, are ticketed and are unexplained.
+fn Line.totals(self) -> [Int; 3] {
+  counting = @tickets.filter(paper => paper.corrected_by is none)
+  [@moved, counting.sum(paper => paper.liters), @strays.sum(stray => stray.liters)]
+}
+
+fn Line.hold(edit self) {
+  if edit @open is some(open) { open.is_held = true }
+}
+
+fn Line.flow(edit self, liters: Int) {
+  @dial += liters
+  @moved += liters
+  if edit @open is some(open) and not open.is_held {
+    open.liters += liters
+  } else if liters > 0 {
+    if @growing is none { @strays.push(Stray { liters: 0 }) }
+    number = @growing else @strays.size
+    @strays[number - 1].liters += liters
+    @growing = number
+  }
+}
+
+fn Line.lose_track(edit self, liters: Int) {
+  @dial += liters
+  @checks.push(liters.floor_mod(@side.turn))
+  @growing = none
+  @hold()
+}
+
+fn Line.answered(edit self, number: Int) {
   if @growing == number { @growing = none }
 }
 
-// Returns whether the recorder should accept the step.
-fn Model.take_step(edit self, step: Step) -> Bool {
-  match step {
-    :flow(liters) => {
-      @moved += liters
-      if edit @open is some(open) and not open.is_held {
-        open.liters += liters
-      } else {
-        @lose(liters)
-      }
-    }
-    :outage(hundreds, _) => {
-      @moved += hundreds * 100
-      if hundreds > 0 and edit @open is some(open) { open.is_held = true }
-      @lose(hundreds * 100)
-    }
+fn Line.reissue(edit self, number: Int, plane: Plane?, liters: Int) {
+  @tickets.push(Paper { plane: plane else @tickets[number - 1].plane, liters })
+  @tickets[number - 1].corrected_by = @tickets.size
+}
+
+fn Line.liters_for(self, check: Int, answer: Answer) -> Int {
+  least = if @checks.get(check - 1) is some(some(liters)) { liters } else { 0 }
+  match answer {
+    :by_the_counter => least
+    :a_turn_more => least + @side.turn
+    :a_liter_more => least + 1
+    :after_reset(liters) => liters
+  }
+}
+
+// Returns whether the recorder should accept the action.
+fn Line.act(edit self, action: Action) -> Bool {
+  match action {
     :start(plane) => {
       if @open is not none { return false }
       (@open, @growing) = (Open { plane }, none)
@@ -70,8 +137,12 @@ fn Model.take_step(edit self, step: Step) -> Bool {
       open.is_held = false
       @growing = none
     }
-    :finish => @tickets.push((@open.take() else return false).liters)
-    :assign(number, plane, wanted) => {
+    :finish => {
+      open = @open.take() else return false
+      @tickets.push(Paper { plane: open.plane, liters: open.liters })
+    }
+    :assign(place, plane, wanted) => {
+      number = number_at(place, @strays.size)
       edit stray = @strays.get(number - 1) else return false
       liters = wanted else stray.liters
       if liters == 0 or liters > stray.liters or stray.given_to.has(plane) { return false }
@@ -81,86 +152,296 @@ fn Model.take_step(edit self, step: Step) -> Bool {
         open.liters += liters
         if @growing == number and stray.liters == 0 { open.is_held = false }
       } else {
-        @tickets.push(liters)
+        @tickets.push(Paper { plane, liters })
       }
 
       @answered(number)
     }
-    :leave(number) => {
+    :leave(place) => {
+      number = number_at(place, @strays.size)
       edit stray = @strays.get(number - 1) else return false
-      if stray.is_left or stray.liters == 0 { return false }
+      if not stray.is_open() { return false }
       stray.is_left = true
       @answered(number)
     }
-    :lower(ticket, liters) => {
-      some(some(had)) = @tickets.get(ticket - 1) else return false
-      if liters >= had { return false }
-      @strays.push(Stray { liters: had - liters, is_left: true })
-      @tickets[ticket - 1] = none
-      @tickets.push(liters)
+    :settle(place, answer) => {
+      number = number_at(place, @checks.size)
+      if @checks.get(number - 1) is not some(some(_)) or answer is :a_liter_more { return false }
+      liters = @liters_for(number, answer)
+      @checks[number - 1] = none
+      @moved += liters
+      if liters > 0 { @strays.push(Stray { liters }) }
     }
-    :raise(ticket, number) => {
-      some(some(had)) = @tickets.get(ticket - 1) else return false
-      edit stray = @strays.get(number - 1) else return false
-      if stray.liters == 0 { return false }
-      @tickets.push(had + replace(edit stray.liters, 0))
-      @tickets[ticket - 1] = none
-      @answered(number)
+    :correct(place, plane, wanted) => {
+      number = number_at(place, @tickets.size)
+      paper = @tickets.get(number - 1) else return false
+      liters = wanted else paper.liters
+      if paper.corrected_by is not none or liters > paper.liters { return false }
+      if liters == paper.liters and (plane else paper.plane) == paper.plane { return false }
+      if liters < paper.liters {
+        @strays.push(Stray { liters: paper.liters - liters, is_left: true })
+      }
+
+      @reissue(number, plane, liters)
+    }
+    :raise(place, plane, wanted, from) => {
+      (number, source) = (number_at(place, @tickets.size), number_at(from, @strays.size))
+      paper = @tickets.get(number - 1) else return false
+      edit stray = @strays.get(source - 1) else return false
+      more = wanted else stray.liters
+      if paper.corrected_by is not none or more == 0 or more > stray.liters { return false }
+      stray.liters -= more
+      @reissue(number, plane, paper.liters + more)
+      @answered(source)
     }
   }
 
   true
 }
 
-fn accepts(command: Str) -> Bool {
-  exit_code = run_command(command).exit_code
-  expect exit_code is 0 | 1
-  exit_code == 0
+fn option<T: Shown>(name: Str, given: T?) -> Text {
+  if given is some(value) { " --{name} {value}" } else { "" }
 }
 
-// Hose A's counter rolls over after the first 100 liters.
-fn play(step: Step, moved: Int) -> Bool {
-  count = (999_000 + moved * 10) % 1_000_000
+fn Line.command(self, action: Action) -> Text {
+  hose = @side.letter
+  match action {
+    :start(plane) => "start {hose} {plane}"
+    :resume => "resume {hose}"
+    :finish => "finish {hose}"
+    :assign(place, plane, liters) =>
+      "assign {hose}-D{number_at(place, @strays.size)} {plane} --by Ann" + option("liters", liters)
+    :leave(place) => "leave {hose}-D{number_at(place, @strays.size)} --by Ann"
+    :settle(place, answer) => {
+      number = number_at(place, @checks.size)
+      flag = if answer is :after_reset(_) { " --reset" } else { "" }
+      "settle {hose}-C{number} --liters {@liters_for(number, answer)} --by Ann{flag}"
+    }
+    :correct(place, plane, liters) => @correction(place, plane, liters)
+    :raise(place, plane, more, from) => {
+      had = @tickets.get(number_at(place, @tickets.size) - 1)?.liters else 0
+      @correction(place, plane, more.map(liters => had + liters))
+        + " --from {hose}-D{number_at(from, @strays.size)}"
+    }
+  }
+}
+
+fn Line.correction(self, place: Place, plane: Plane?, liters: Int?) -> Text {
+  "correct {@side.letter}-T{number_at(place, @tickets.size)} --reason x --by Ann"
+    + option("aircraft", plane)
+    + option("liters", liters)
+}
+
+fn Line.count(self) -> Int { @dial.floor_mod(@side.turn) * @side.counts_per_liter }
+
+// How each line of `status` should begin, apart from its advice.
+fn Line.headings(self) -> List<Text> {
+  activity = match @open {
+    none => "no delivery"
+    some(open) if open.is_held => "{open.plane.registration} is ON HOLD at {open.liters}.0 L"
+    some(open) => "fueling {open.plane.registration}, {open.liters}.0 L"
+  }
+
+  var lines: List<Text> = ["Hose {@side.letter} at count {@count()}: {activity}"]
+  for at, check in @checks {
+    if check is not none {
+      lines.push("  {@side.letter}-C{at + 1}: how much fuel moved")
+    }
+  }
+
+  for at, stray in @strays {
+    if stray.is_open() {
+      lines.push("  {@side.letter}-D{at + 1}: where did {stray.liters}.0 L go?")
+    }
+  }
+
+  lines
+}
+
+fn Model.show_counts(self) {
+  for line in @lines { write_file("meters/{line.side}", "{line.count()}\n") }
+}
+
+// Takes the step both here and on the truck, and returns false if both refuse it.
+fn Model.play(edit self, step: Step) -> Bool {
   match step {
-    :flow(_) => pump("a", count, 0s)
-    :outage(_, is_power_cut) => {
+    :flow(side, liters) => @lines[Int(side)].flow(liters)
+    :reset(side) => @lines[Int(side)].lose_track(-1)
+    :outage(outage, hundreds, is_power_cut) => {
       if is_power_cut { power_loss() } else { kill() }
-      pump("a", count, 1m)
+      for edit line in @lines {
+        liters = hundreds[Int(line.side)] * 100
+        if outage is :long or liters > 0 { line.hold() }
+        if outage is :overnight { line.lose_track(liters) } else { line.flow(liters) }
+      }
+
+      wait(outage.time)
+      @show_counts()
       _ = switch_on()
     }
-    :start(plane) => return accepts("start A {plane}")
-    :resume => return accepts("resume A")
-    :finish => return accepts("finish A")
-    :assign(number, plane, wanted) => {
-      option = if wanted is some(liters) { "--liters {liters}" } else { "" }
-      return accepts("assign A-D{number} {plane} --by Ann {option}")
+    :order(side, action) => return @order(side, action)
+    :close => return @close()
+    :wrap_up => {
+      for side in Side.all { @answer_everything(side) }
+      expect @close()
     }
-    :leave(number) => return accepts("leave A-D{number} --by Ann")
-    :lower(ticket, liters) =>
-      return accepts("correct A-T{ticket} --liters {liters} --reason x --by Ann")
-    :raise(ticket, number) =>
-      return accepts("correct A-T{ticket} --from A-D{number} --reason x --by Ann")
   }
 
+  @show_counts()
+  wait(2s)
   true
 }
 
-test "the recorder agrees with a plain model" (steps: Steps) with scenarios {
-  with_truck(main.main, () => {
-    _ = switch_on()
-    var model = Model {}
-    for step in steps {
-      is_allowed = model.take_step(step)
-      expect play(step, model.moved) == is_allowed
+fn Model.order(edit self, side: Side, action: Action) -> Bool {
+  edit line = @lines[Int(side)]
+  exit_code = run_command(line.command(action)).exit_code
+  is_allowed = line.act(action)
+  expect exit_code == if is_allowed { 0 } else { 1 }
+  is_allowed
+}
 
-      ticketed = model.tickets.sum(liters => liters else 0)
-      unexplained = model.strays.sum(stray => stray.liters)
-      expect totals(crew("summary")) == "{model.moved}.0 {ticketed}.0 {unexplained}.0"
+fn Model.answer_everything(edit self, side: Side) {
+  _ = @order(side, :finish)
+  edit line = @lines[Int(side)]
+  for at, edit check in line.checks {
+    if check.take() is not none {
+      _ = crew("settle {side.letter}-C{at + 1} --liters 0 --reset --by Ann")
     }
+  }
 
-    for at, ticket in model.tickets {
-      ending = if ticket is some(liters) { " {liters}.0 L\n" } else { ".\n" }
-      expect crew("ticket A-T{at + 1}").ends_with(ending)
-    }
+  for at, edit stray in line.strays {
+    if not stray.is_open() { continue }
+    _ = crew("leave {side.letter}-D{at + 1} --by Ann")
+    stray.is_left = true
+  }
+
+  line.growing = none
+}
+
+fn Model.close(edit self) -> Bool {
+  is_allowed = @lines.all(line => {
+    line.open is none
+      and line.checks.all(check => check is none)
+      and not line.strays.any(stray => stray.is_open())
   })
+
+  result = run_command("close --by Ann")
+  expect result.exit_code == if is_allowed { 0 } else { 1 }
+  if not is_allowed { return false }
+
+  @check_summary(result.stdout)
+  @summaries.push(result.stdout)
+  for edit line in @lines { line.at_opening = line.totals() }
+  true
+}
+
+fn Model.check_summary(self, summary: Str) {
+  expect summary.starts_with("SHIFT {@summaries.size + 1} ")
+  for at, label in ["Liters moved", "Ticketed", "Unexplained"] {
+    [a, b] = arrays.map(@lines, line => line.totals()[at] - line.at_opening[at])
+    expect rows(summary).has("{label} {a}.0 {b}.0 {a + b}.0")
+    if label == "Ticketed" { expect listed_liters(summary, "Tickets") == a + b }
+    if label == "Unexplained" { expect listed_liters(summary, "Unexplained") == a + b }
+  }
+}
+
+// The lines, without the padding of their columns.
+fn rows(text: Str) -> List<Text> { text.lines().map(line => line.words().list().join(" ")) }
+
+// Adds up the first amount on each line of a summary's section.
+fn listed_liters(summary: Str, title: Str) -> Int {
+  (_, some(rest)) = summary.cut_text("\n{title}\n") else return 0
+  rest.cut_text("\n\n").0.lines().sum(line => {
+    line.cut_text(".0 L").0.words().last()?.to_int() else panic("each line has an amount")
+  })
+}
+
+fn Model.check_now(self) {
+  @check_summary(crew("summary"))
+  status = crew("status")
+  shown = status.lines().filter(line => not line.starts_with("    "))
+  headings = @lines.flat_map(line => line.headings())
+  expect shown.size == headings.size
+  for at, heading in headings { expect shown[at].starts_with(heading) }
+}
+
+fn Model.check_history(self) {
+  for at, summary in @summaries { expect crew("summary {at + 1}") == summary }
+  for line in @lines {
+    for at, paper in line.tickets {
+      printed = crew("ticket {line.side.letter}-T{at + 1}")
+      expect rows(printed).has("Aircraft {paper.plane.registration}")
+      expect rows(printed).has("Total {paper.liters}.0 L")
+      expect printed.ends_with(match paper.corrected_by {
+        some(number) => "corrected by {line.side.letter}-T{number}.\n"
+        none => " {paper.liters}.0 L\n"
+      })
+    }
+  }
+}
+
+// Returns the number of steps that were refused.
+fn compare(steps: [Step]) -> Int {
+  var refused = 0
+  with_truck(main.main, () => {
+    var model = Model {}
+    model.show_counts()
+    _ = switch_on()
+    for step in steps {
+      if not model.play(step) { refused += 1 }
+      model.check_now()
+    }
+
+    model.check_history()
+
+    // The journal alone tells the same story.
+    power_loss()
+    model.check_now()
+    model.check_history()
+  })
+
+  refused
+}
+
+// Leaves each hose with a ticket, a held delivery, a difference and a check, which random steps
+// would seldom have all at once.
+const busy_morning: List<Step> = [
+  :order(:a, :start(:n1)),
+  :order(:b, :start(:n2)),
+  :outage(:brief, [2, 3], false),
+  :order(:a, :assign(1, :n2, 5)),
+  :order(:b, :assign(1, :n1, 5)),
+  :outage(:overnight, [1, 0], true),
+]
+
+test "the recorder agrees with a plain model" (steps: Steps, is_busy: Bool) with scenarios {
+  _ = compare(if is_busy { busy_morning + steps } else { steps })
+}
+
+type Orders = List<(Side, Action)> where it.size <= 24
+
+test "so do the crew's answers after a busy morning" (orders: Orders) with scenarios {
+  _ = compare(busy_morning + orders.map(((side, action)) => Step.order(side, action)) + [:wrap_up])
+}
+
+test "every kind of step is accepted in its turn, over three shifts" with scenarios {
+  afternoon: List<Step> = [
+    :order(:a, :settle(1, :a_turn_more)),
+    :order(:b, :settle(1, :by_the_counter)),
+    :order(:a, :assign(1, :n1, none)),
+    :order(:a, :resume),
+    :flow(:a, 7),
+    :outage(:long, [0, 0], true),
+    :reset(:b),
+    :order(:b, :settle(1, :after_reset(4))),
+    :order(:b, :leave(1)),
+    :wrap_up,
+    :order(:a, :correct(1, :n2, none)),
+    :order(:b, :raise(2, :n2, 3, 1)),
+    :order(:a, :correct(1, none, 0)),
+    :close,
+    :order(:b, :assign(2, :n2, none)),
+  ]
+
+  expect compare(busy_morning + afternoon) == 0
 }

@@ -55,6 +55,15 @@ pub fn Truck.mistake(self) -> Text? {
 pub fn Fitting.read(self, boot: Str) -> Reading {
   claim if succeeds { result.count < @rollover }
 
+  // The count is the one in the file, and is at most a second older than its time.
+  claim before io.read_text(_, _) { stamp.now returned _ }
+  claim after io.read_text returned _ { stamp.now called }
+  claim if succeeds {
+    (last io.read_text returned contents and contents.trim().parse_digits(10) == Int(result.count))
+      and (last stamp.now returned latest and latest == result.at)
+      and every stamp.now returned earlier { result.at.uptime - earlier.uptime <= 1s }
+  }
+
   before = stamp.now(boot)
   text = tasks.limit_waits(slowest_read, () => io.read_text(@count_file, max_file_bytes)) catch e {
     fail Unreadable { reason: "{e.unquoted()}" }
