@@ -166,7 +166,11 @@ pub fn Account.totals(self) -> Totals {
 }
 
 // Whether watched fuel goes to an aircraft.
-pub fn Account.is_fueling(self) -> Bool { @delivery?.is_held == false }
+pub fn Account.is_fueling(self) -> Bool {
+  claim result == (@delivery is some(open) and not open.is_held)
+
+  @delivery?.is_held == false
+}
 
 // Whether a delivery is open, or a question is waiting for the crew.
 pub fn Account.is_unfinished(self) -> Bool {

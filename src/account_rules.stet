@@ -50,6 +50,7 @@ spec fn Account.has_collected(self, was: Account, liters: Liters) -> Bool {
   @collecting == at
     and @differences.size == max(was.differences.size, at + 1)
     and @differences[at].unexplained == (was.differences.get(at)?.unexplained else 0) + liters
+    and @differences[at].left_by == was.differences.get(at)?.left_by
     and every other, difference in was.differences {
       other == at or @differences[other] == difference
     }

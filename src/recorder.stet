@@ -96,6 +96,10 @@ fn new_account(settings: Truck, hose: Hose, boot: Str) -> Account {
 
 fn Recorder.handle(edit self, request: Request) -> Reply {
   claim if succeeds { Journal.save never failed }
+  claim if succeeds and request is :order(given) {
+    last Recorder.carry_out(order: given) returned reply and reply == result
+  }
+
   claim before Recorder.carry_out(_, given) {
     request == :order(given)
       and Recorder.read_meter(hose: Hose.a) returned _
