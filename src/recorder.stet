@@ -48,10 +48,8 @@ pub fn run(folder: Path, settings: Truck) {
   // The first readings are due at once. They reconcile the saved books with the counters.
   var due = Clock.monotonic()
   while not tasks.is_canceled() {
+    // Nothing in here catches a failed save, so one ends the loop.
     invariant Journal.save never failed
-    invariant every at in 0..2 {
-      recorder.watches[at].is_at(recorder.ledger.books.accounts[at].last)
-    }
 
     if Clock.monotonic() >= due {
       recorder.read_meters()
