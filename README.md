@@ -57,13 +57,26 @@ The exit code is 1 for a refusal, 2 for a wrong command line or settings, 3 if t
 The same goes for any 5 seconds without a reading, as when the computer is suspended or a meter doesn't answer. Within one boot, time comes from the kernel's uptime, so setting the date does no harm. Across a reboot there's only the date, and one that's slow by as long as a full turn of the counter takes could hide that turn.
 
 ## What's proved
-- On each hose, the liters on current tickets, those unexplained and those of an open delivery always add up to the movement that's been booked. A closed shift has only the first two, and the next shift opens where it closed.
-- If the elapsed time is right and the pump keeps to its maximum flow, two counts give either the true movement or a doubt, however often the counter rolled over. A doubt books nothing until the crew settles it.
-- A reading counts as watched only if the same process read that meter at most 5 seconds before. A delivery gets no other reading's fuel, and any other fuel on a ticket has a confirmation with a name.
-- No ticket is ever changed or removed from the books. One stops counting only for a later one that names it.
-- An order that the books refuse leaves them as they were.
+**The liters balance.** On each hose, the liters on current tickets, those unexplained and those of an open delivery always add up to the movement that's been booked. A shift closes just when no delivery or question is open, so it has only the first two. The next shift opens where it closed, and a closed shift's figures never change. Printing them is only tested.
+
+**A rollover never loses or invents fuel.** However often the counter rolled over between two readings, the recorder books the true movement or asks the crew. It asks just when the time is unknown, or allows no amount or several, and books nothing until they answer. It drops a count only if that's impossible and within a second of a good one. This supposes that the pump keeps to its maximum flow, that the meter wasn't swapped or reset, and that the clock didn't lose time. That clock is the uptime within one boot, and the date across a reboot.
+
+**Unseen fuel needs the crew's word.** A reading counts as watched only if the same process read that meter at most 5 seconds before. A delivery gets no other reading's fuel, and none while it's on hold. Any other fuel on a ticket has a confirmation with a name. Both meters are read before each order, and if a delivery resumes without a good count, the next one doesn't count as watched. Each hose's readings come from its own file, and took at most a second. Loading the settings, and asking Linux for the time and the boot, are only tested.
+
+**An order does just what was asked.** The books accept each order just when its rule in src/account_rules.stet or src/books.stet allows it. The named hose gets the named aircraft and liters, a new delivery starts empty at the meter's latest count, and the other hose is left alone. The recorder replies "refused" only if the order changed nothing. Turning a command line into an order, and carrying it and its reply over the socket, are only tested.
+
+**No ticket is ever changed or removed** from the books. One stops counting only for a later one that names it.
+
+**What the crew was told is in the journal.** The recorder replies "done" to an order only once the journal has taken a record of it, and sends no reply after a save has failed. Replaying an order's or a reading's record on the books from before it gives the books from after it, and replaying a checkpoint's snapshot gives the books by itself. That supposes that the replay finishes, and is by the same version of the program. The proof stops at the library server/wal: that a restart gets those records back from the disk, all of them and in order, is only tested.
+
+**A caller is admitted only if** the kernel says that it's the recorder's own user or root.
+
+No proof says that the recorder can't crash.
 
 ## What's only tested
-That the crew isn't asked more often than it has to be, reading the meters and clocks, the loop that passes those readings and the crew's orders to the books, the printed text, and that what the crew was told survives a crash. The tests run the whole program on a simulated truck, against a plain model, and with kills, power cuts, bad disks and crews who act at once. The scripts in test/ use real processes and signals. It hasn't been tried on a real meter.
+Besides what's named above: the exit codes, how often the meters are read and saved, and the first start of a new journal.
 
-The totals above are also checked whenever a saved snapshot is loaded.
+The tests run the whole program on a simulated truck, with kills, power cuts, bad disks, wrong clocks and crews who act at once. They compare it with a plain model of both hoses that has every order, and they replay a journal that the first release wrote. Callers who are another user are only simulated. The scripts in test/ use real processes and signals. It hasn't been tried on a real meter.
+
+## What's checked as it runs
+A snapshot's totals are checked whenever it's loaded. A journal is refused as damaged if it has an order that the books refuse, or a count that the counter can't show.
