@@ -1,6 +1,5 @@
 // Compares the whole program with a plain model of the truck, which knows how much fuel really
 // moved, and so nothing of counters, clocks or journals.
-import arrays
 import server/scenarios { kill, power_loss, run_command, wait, write_file }
 import ./main
 import ./rig { crew, switch_on, with_truck }
@@ -338,7 +337,8 @@ fn Model.close(edit self) -> Bool {
 fn Model.check_summary(self, summary: Str) {
   expect summary.starts_with("SHIFT {@summaries.size + 1} ")
   for at, label in ["Liters moved", "Ticketed", "Unexplained"] {
-    [a, b] = arrays.map(@lines, line => line.totals()[at] - line.at_opening[at])
+    figures = @lines.map(line => line.totals()[at] - line.at_opening[at])
+    (a, b) = (figures[0], figures[1])
     expect rows(summary).has("{label} {a}.0 {b}.0 {a + b}.0")
     if label == "Ticketed" { expect listed_liters(summary, "Tickets") == a + b }
     if label == "Unexplained" { expect listed_liters(summary, "Unexplained") == a + b }
