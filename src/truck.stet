@@ -56,7 +56,7 @@ pub fn Fitting.read(self, boot: Str) -> Reading {
   claim if succeeds { result.count < @rollover }
 
   // The count is the one in the file, and is at most a second older than its time.
-  claim before io.read_text(_, _) { stamp.now returned _ }
+  claim before io.read_text(file, _) { identical(file, @count_file) and stamp.now returned _ }
   claim after io.read_text returned _ { stamp.now called }
   claim if succeeds {
     (last io.read_text returned contents and contents.trim().parse_digits(10) == Int(result.count))
