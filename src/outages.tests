@@ -173,3 +173,19 @@ test "a meter that drops out for a moment doesn't interrupt a delivery, even dur
     expect crew("finish B").ends_with("Total     18.0 L\n")
   })
 }
+
+test "an order that the crew gave up on doesn't confirm fuel that was pumped after it" {
+  while_fueling(_ => {
+    kill()
+    pump("b", 50, 1m)
+    process = switch_on()
+
+    // Ann confirms 40 liters, gets no reply, and fuels another aircraft.
+    process.signal(:stop)
+    expect run_command("assign B-D1 N1 --by Ann").exit_code == 3
+    pump("b", 550, 5m)
+    process.signal(:cont)
+    wait(2s)
+    expect crew("status").contains("N1 is ON HOLD at 10.0 L")
+  })
+}
