@@ -1,0 +1,60 @@
+// Orders that wait for a recorder which isn't getting on with its work.
+import server/scenarios { kill, set_disk_fault, start_command, wait }
+import ./main
+import ./rig { crew, pump, switch_on, with_truck }
+
+with scenarios
+
+// Each would be accepted, with or without the open questions, as its last column says.
+table Command | line: Str                                     | has_questions: Bool {
+  start       | "start A N2"                                  | false
+  resume      | "resume B"                                    | true
+  finish      | "finish B"                                    | true
+  assign      | "assign B-D1 N1 --by Ann"                     | true
+  leave       | "leave B-D1 --by Ann"                         | true
+  settle      | "settle B-C1 --liters 0 --reset --by Ann"     | true
+  correct     | "correct B-T1 --liters 5 --reason x --by Ann" | true
+  close       | "close --by Ann"                              | false
+}
+
+type Stall = frozen | stuck_on_a_meter
+type Seconds = Int where 0 <= it <= 60
+
+// Leaves hose B with a ticket, a held delivery, a difference and a check.
+fn raise_questions() {
+  _ = crew("start B N3")
+  pump("b", 10, 1s)
+  _ = crew("finish B")
+  _ = crew("start B N1")
+  pump("b", 0, 1s)
+  pump("b", 5, 1s)
+}
+
+fn papers() -> Text { crew("status") + crew("summary") }
+
+test "an order is carried out within 10 seconds or never" (
+  command: Command,
+  stall: Stall,
+  seconds: Seconds,
+) {
+  with_truck(main.main, () => {
+    recorder = switch_on()
+    if command.has_questions { raise_questions() }
+    before = papers()
+
+    match stall {
+      :frozen => recorder.signal(:stop)
+      :stuck_on_a_meter => set_disk_fault(:stalled("meters/b"), optional: true)
+    }
+
+    caller = start_command(command.line)
+    wait(1s * seconds + 500ms)
+    recorder.signal(:cont)
+    set_disk_fault(:ok)
+    wait(2s)
+
+    is_in_time = seconds < 10
+    expect (papers() != before) == is_in_time
+    expect (caller.exit_code() == 0) == is_in_time
+  })
+}
