@@ -14,6 +14,7 @@ import ./desk { Reply, Request }
 // Linux allows no longer command line.
 const max_request_bytes = 8 << 20
 
+// Longer than the recorder lets an order wait, so that none begins after its caller has given up.
 const patience = 30s
 
 // Nothing was sent.

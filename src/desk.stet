@@ -1,5 +1,6 @@
 // What the crew can ask the recorder, and its replies.
 import json { Json }
+import time
 import ./account { Refusal }
 import ./books { Books, Order, Outcome }
 import ./names { Number, TicketId }
@@ -7,7 +8,9 @@ import ./paperwork { amount }
 import ./status
 
 pub type Query = status | ticket(TicketId) | summary(shift: Number?)
-pub type Request = query(Query) | order(Order)
+
+// An order comes with the computer's uptime when the crew gave it.
+pub type Request = query(Query) | order(Order, given_at: time.Milliseconds)
 
 // A `notice` is for the crew's eyes, and is no part of a ticket or a summary.
 pub type Reply = done(text: Text, notice: Text) | refused(Text)

@@ -16,6 +16,7 @@ import ./journal
 import ./liters { Volume }
 import ./names { Aircraft, CheckId, DifferenceId, Hose, Number, TicketId, Words }
 import ./recorder
+import ./stamp
 import ./truck { Truck }
 
 // Records a fuel truck's deliveries, and reconciles them with its meters after a crash.
@@ -151,7 +152,7 @@ fn look_up_saved(folder: Path, query: Query) -> u8 {
 }
 
 fn give(folder: Path, order: Order) -> u8 {
-  reply = control.call(folder, :order(order)) catch e {
+  reply = control.call(folder, :order(order, stamp.uptime())) catch e {
     return complain(:unavailable, match e {
       control.NotRunning(failure) =>
         "the recorder can't be reached, so nothing was done: {failure.cause}"

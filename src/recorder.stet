@@ -15,6 +15,10 @@ import ./watch { Watch }
 
 pub data CannotStart { reason: Text }
 
+// An order is about the hoses as they were when it was given, so it can't wait for long. This
+// leaves time for two meters that don't answer.
+const longest_wait = 10s
+
 unique type Recorder {
   settings: Truck,
   boot: Text,
@@ -94,21 +98,35 @@ fn new_account(settings: Truck, hose: Hose, boot: Str) -> Account {
 
 fn Recorder.handle(edit self, request: Request) -> Reply {
   claim if succeeds { Journal.save never failed }
-  claim if succeeds and request is :order(given) {
-    last Recorder.carry_out(order: given) returned reply and reply == result
+
+  // An order that's in time gets the books' answer, and any other is refused.
+  claim if succeeds and request is :order(given, given_at) {
+    last stamp.uptime returned now
+      and if 0s <= now - given_at <= 10s {
+        last Recorder.carry_out(order: given) returned reply and reply == result
+      } else {
+        result is :refused(_) and Recorder.carry_out never called
+      }
   }
 
   claim before Recorder.carry_out(_, given) {
-    request == :order(given)
+    request is :order(sent, given_at)
+      and sent == given
       and Recorder.read_meter(hose: Hose.a) returned _
       and Recorder.read_meter(hose: Hose.b) returned _
+      and last stamp.uptime returned now
+      and 0s <= now - given_at <= 10s
   }
 
   // So that the fuel up to this moment is booked before the order changes where fuel goes.
   @read_meters()
   match request {
     :query(query) => desk.answer(@ledger.books, query, @fault_notice())
-    :order(order) => @carry_out(order)
+    :order(order, given_at) => if 0s <= stamp.uptime() - given_at <= longest_wait {
+      @carry_out(order)
+    } else {
+      :refused("the recorder was held up, so nothing was done; see `fuelrec status`, and try again")
+    }
   }
 }
 

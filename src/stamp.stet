@@ -8,10 +8,9 @@ pub data Stamp { boot: Text, uptime: Duration, date: Moment }
 // Linux makes up a new id each time that it starts.
 pub fn boot_id() -> Text { io.read_text("/proc/sys/kernel/random/boot_id").trim() }
 
-pub fn now(boot: Str) -> Stamp {
-  uptime = 1us * (unix.Process.read_clock(:since_boot) / 1000)
-  Stamp { boot, uptime, date: Clock.now() }
-}
+pub fn uptime() -> Duration { 1us * (unix.Process.read_clock(:since_boot) / 1000) }
+
+pub fn now(boot: Str) -> Stamp { Stamp { boot, uptime: uptime(), date: Clock.now() } }
 
 // Whether the clock that spans both stamps went on by at least the time that really `passed`.
 pub spec fn Stamp.kept_up(self, earlier: Stamp, passed: Duration) -> Bool {

@@ -45,8 +45,13 @@ def send(line):
         return json.loads(caller.makefile("rb").readline())
 
 
+def send_order(request, age_ms=0):
+    uptime_ms = int(time.clock_gettime(time.CLOCK_BOOTTIME) * 1000)
+    return send(json.dumps({"order": [request, uptime_ms - age_ms]}).encode())
+
+
 def order(**request):
-    reply = send(json.dumps({"order": request}).encode())
+    reply = send_order(request)
     assert "done" in reply, reply
 
 
@@ -64,8 +69,10 @@ recorder = switch_on()
 try:
     silent, halfway = connect(), connect()
     halfway.sendall(b'{"query":')
-    for junk in [b"", b"\xff\xfe", b'{"order":{"start":["A","two\\nlines"]}}', b"[" * 1_000_000]:
-        assert "refused" in send(junk)
+    for junk in [b"", b"\xff\xfe", b'{"order":[{"start":["A","two\\nlines"]},0]}', b"[" * 1_000_000]:
+        assert "understand" in send(junk)["refused"]
+    for age_ms in [10_001, 10**15, -(10**15)]:
+        assert "held up" in send_order({"start": ["A", "N1"]}, age_ms)["refused"]
     with connect() as hasty:
         hasty.sendall(b'{"query":"status"}\n')
 
