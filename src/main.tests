@@ -1,6 +1,7 @@
 // These tests run the real main on a simulated truck.
 import server/scenarios {
-  CommandResult, kill, read_file, read_file_bytes, remove_file, run_command, wait, write_file,
+  CommandResult, kill, read_file, read_file_bytes, remove_file, run_command, start_command, wait,
+  write_file,
 }
 import ./rig { crew, pump, switch_on, totals, truck_json, with_truck }
 
@@ -226,5 +227,23 @@ test "the first release's records still say the same" {
     printed =
       ["status", "summary 1", "summary 2", "ticket B-T2"].map(query => crew("--data old {query}"))
     expect read_file("old/printed.txt") == printed.join("")
+  })
+}
+
+test "a journal that was cut short is reported, and its ticket numbers aren't used again" {
+  with_truck(main, () => {
+    _ = switch_on()
+    for aircraft in ["N111", "N222", "N333"] {
+      _ = crew("start A {aircraft}")
+      _ = crew("finish A")
+    }
+
+    kill()
+    saved = read_file_bytes("data/journal.0") else panic("that's the first of its two files")
+    at = saved.find_bytes("N222") else panic("the order is in the journal")
+    write_file("data/journal.0", saved[..at])
+
+    process = start_command(each("record truck.json", "ticket A-T3"))
+    expect process.wait_for_exit(5s) == 3 and process.stderr().contains("damaged")
   })
 }
