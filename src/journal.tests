@@ -100,3 +100,62 @@ test "a restart has every order that was confirmed, whatever failed while a snap
   restarted = Journal.open("data", () => panic("the books were lost"))
   expect states[confirmed..].first_items(2).has(restarted.books)
 }
+
+type Offset = Int where 0 <= it <= 4095
+
+type Damage =
+  | cut_at(Offset)
+  | zeroed_from(Offset)
+  | changed_at(Offset)
+  | put_back_to_older_copy
+  | removed
+
+type Damaged = first_file | second_file | both_files
+
+// Returns none if the file is gone. An offset counts only the bytes before its padding.
+fn damaged(take contents: List<u8>, older: [u8], damage: Damage) -> List<u8>? {
+  used = (contents.find_last_where(byte => byte != 0) else return contents) + 1
+  match damage {
+    :cut_at(offset) => contents.truncate(offset % used)
+    :zeroed_from(offset) => for at in offset % used..used { contents[at] = 0 }
+    :changed_at(offset) => contents[offset % used] ^= 1
+    :put_back_to_older_copy => return copy older
+    :removed => return none
+  }
+
+  contents
+}
+
+fn load(is_reopened: Bool) -> Books? {
+  if is_reopened { Journal.open("data", new_books).books } else { read("data") }
+}
+
+test "whatever happens to the journal's files, it has every order that was done or is refused" (
+  damage: Damage,
+  which: Damaged,
+  has_checkpoints: Bool,
+  is_reopened: Bool,
+) {
+  var journal = Journal.open("data", new_books)
+  if has_checkpoints { journal.log.set_checkpoint_size(1) }
+  older = copy Fs.files
+  work_a_shift(edit journal)
+  Disk.restart(0)
+
+  paths: List<Text> = match which {
+    :first_file => ["data/journal.0"]
+    :second_file => ["data/journal.1"]
+    :both_files => ["data/journal.0", "data/journal.1"]
+  }
+
+  for path in paths {
+    match damaged(Fs.files[path], older[path], damage) {
+      some(contents) => Fs.files[path] = contents
+      none => _ = Fs.files.swap_remove(path)
+    }
+  }
+
+  found = load(is_reopened) catch error.Error { cause: :damaged, .. } { return }
+
+  expect found == journal.books
+}
