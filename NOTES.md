@@ -32,6 +32,7 @@ SPEC.md is a brief, so these were decided without the owner.
 - The meters are read twice a second and before each command. An impossible count is ignored if it's gone within a second of the last good one. The maximum flow is allowed 2 seconds and one count of slack.
 - An idle meter's count is saved once a minute, so an outage can seem up to a minute longer than it was.
 - The first start needs both meters. After it, a hose's `rollover` and `liters_per_count` can't change, so a different kind of meter needs a new folder of records.
-- If the journal can't be written, the recorder exits, and its next start reconciles as after a crash. It won't start on a damaged journal, though damage in the very last write is taken for a power cut, and that write is dropped.
+- If the journal can't be written, the recorder exits, and its next start reconciles as after a crash.
+- The recorder won't start on a damaged journal, or on one that has fewer orders than the file `orders_done` beside it says, and nothing is printed from one. Removing that file accepts the loss. If only the latest readings are lost, their fuel is reconciled as after a crash.
 - Liters are exact to 0.001, times are in UTC, and registrations are kept in capitals.
 - So that totals can't overflow, a counter has at most 12 digits, one turn of it is at most a trillion liters, and a settlement can't take a meter's total past that.

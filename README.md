@@ -67,7 +67,7 @@ The same goes for any 5 seconds without a reading, as when the computer is suspe
 
 **No ticket is ever changed or removed** from the books. One stops counting only for a later one that names it.
 
-**What the crew was told is in the journal.** The recorder replies "done" to an order only once the journal has taken a record of it, and sends no reply after a save has failed. Replaying an order's or a reading's record on the books from before it gives the books from after it, and replaying a checkpoint's snapshot gives the books by itself. That supposes that the replay finishes, and is by the same version of the program. The proof stops at the library server/wal: that a restart gets those records back from the disk, all of them and in order, is only tested.
+**What the crew was told is in the journal.** The recorder replies "done" to an order only once the journal has taken a record of it, and sends no reply after a save has failed. Replaying an order's or a reading's record on the books from before it gives the books from after it, and replaying a checkpoint's snapshot gives the books by itself. That supposes that the replay finishes, and is by the same version of the program. The proof stops at the library server/wal: that a restart gets those records back from the disk, all of them and in order, is only tested. So is refusing a journal that has lost some orders.
 
 **A caller is admitted only if** the kernel says that it's the recorder's own user or root.
 

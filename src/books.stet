@@ -9,9 +9,11 @@ import ./tickets { Correction, Signature }
 pub type Books {
   pub readonly accounts: [Account; 2],
   pub readonly closed_shifts: List<Shift> = [],
+  pub readonly orders_done: Int = 0,  // Shows whether a journal has lost any.
   opened: Moment,
   opening: [Mark; 2],
 }
+  claim every method except [carry_out] { @orders_done == old @orders_done }
   claim @opening[0].totals.in_progress == 0 and @opening[1].totals.in_progress == 0
   claim every at in 0..2 { @opening[at].differences <= @accounts[at].differences.size }
 
@@ -164,6 +166,7 @@ pub spec fn Books.can_show(self, outcome: Outcome) -> Bool {
 pub fn Books.carry_out(edit self, order: Order, now: Moment) -> Outcome {
   claim succeeds == (old self).allows(order)
   claim if fails { identical(self, old self) } else { @has_carried_out(old self, order, now) }
+  claim if succeeds { @orders_done == old @orders_done + 1 }
 
   // The crew is shown any ticket or summary that the order made.
   claim if succeeds { @can_show(result) }
@@ -180,7 +183,7 @@ pub fn Books.carry_out(edit self, order: Order, now: Moment) -> Outcome {
     result is :shift_closed(number) and number == @closed_shifts.size
   }
 
-  match order {
+  outcome: Outcome = match order {
     :start(hose, aircraft) => {
       @accounts[Int(hose)].start(aircraft, now)
       :delivery_changed(hose)
@@ -211,6 +214,9 @@ pub fn Books.carry_out(edit self, order: Order, now: Moment) -> Outcome {
     }
     :close_shift(crew) => :shift_closed(@close_shift(Signature { crew, at: now }))
   }
+
+  @orders_done += 1
+  outcome
 }
 
 // The next shift opens at the same marks, so no fuel falls between two.

@@ -2,12 +2,17 @@
 // call returns.
 import bytes { Bytes }
 import error
+import io
 import server/wal
 import ./account { Finding, Reading }
 import ./books { Books, Order, Outcome }
 import ./names { Hose }
 
 const name = "journal"
+
+// A log that has lost its end looks like one whose last write met a power cut. So the number of
+// orders that it should have is kept beside it.
+fn tally_file(folder: Path) -> Path { "{folder}/orders_done" }
 
 // A reading is saved with what was made of it, so that a replay doesn't depend on the settings.
 type Entry = snapshot(Books) | reading(Hose, Reading, Finding) | order(Order, Moment)
@@ -21,29 +26,51 @@ claim every entry: Entry { bytes.try_decode<Entry>(bytes.encode(entry)) == entry
 // treats whatever wasn't saved as it would after any other crash.
 pub data NotSaved { cause: error.Error }
 
-pub unique type Journal { log: wal.BlockingLog, pub readonly books: Books }
+pub unique type Journal { folder: Path, log: wal.BlockingLog, pub readonly books: Books }
   claim every method except [record, carry_out] { @books == old @books }
 
 // Locks the journal until the program ends. If it's new, it begins with `first_books`.
 pub fn Journal.open<E>(folder: Path, first_books: fn() -> Books fails E) -> Journal {
   var saved: Books? = none
   log = wal.open_blocking(folder, name, record => replay(edit saved, record))
-  if take saved is some(books) { return Journal { log, books } }
+  check_whole(saved, read_tally(folder))
+  if take saved is some(books) { return Journal { folder, log, books } }
 
-  var journal = Journal { log, books: first_books() }
+  var journal = Journal { folder, log, books: first_books() }
   journal.save(:snapshot(journal.books))
   journal
 }
 
 // Reads the books without changing anything. It's none if the recorder never got to save any.
 pub fn read(folder: Path) -> Books? {
+  tally = read_tally(folder)  // First, since a recorder may be adding to both.
   var saved: Books? = none
   wal.read(
     folder,
     name,
     record => replay(edit saved, record),
   ) catch error.Error { cause: :missing, .. } {}
+  check_whole(saved, tally)
   saved
+}
+
+fn read_tally(folder: Path) -> Int {
+  text = io.read(tally_file(folder)) catch io.Error { reason: :missing, .. } { return 0 }
+  text.trim().parse_digits(10) else fail error.failed(
+    "the records' file orders_done is damaged; remove it to trust the journal as it is",
+    :damaged,
+    :store,
+  )
+}
+
+// The journal can be ahead of the tally, by an order that the crew was never told of.
+fn check_whole(saved: Books?, tally: Int) {
+  if (saved?.orders_done else 0) >= tally { return }
+  fail error.failed(
+    "the journal is damaged and has lost orders; restore it, or remove orders_done to accept that",
+    :damaged,
+    :store,
+  )
 }
 
 // Returns false if the record can't follow those before it.
@@ -113,10 +140,21 @@ fn Journal.save(edit self, entry: Entry) {
     last wal.BlockingLog.append(_, record) returned _ and bytes.spells(record, entry)
   }
 
+  // The tally is saved for each order, and only once the log has that order.
+  claim if succeeds and entry is :order(_, _) { io.save returned _ }
+  claim before io.save(_, _) { wal.BlockingLog.append returned _ }
+
   // A checkpoint takes the place of all the earlier records, so it has to give the books by itself.
   claim before put_snapshot(record, _) { replayed(none, record) == old @books }
 
   @log.append(bytes.encode(entry)) catch cause { fail NotSaved { cause } }
+
+  // The order is done, so a signal to stop mustn't keep it out of the tally.
+  if entry is :order(_, _) {
+    as_cleanup(() => io.save(tally_file(@folder), "{@books.orders_done}\n")) catch e {
+      fail NotSaved { cause: error.other("{e}") }
+    }
+  }
 
   // A snapshot has every ticket, but only the latest readings, which keeps a restart quick.
   @log.checkpoint_if_due(put => {

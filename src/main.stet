@@ -146,7 +146,13 @@ fn look_up(folder: Path, query: Query) -> u8 {
 }
 
 fn look_up_saved(folder: Path, query: Query) -> u8 {
-  saved = journal.read(folder) catch e { return complain(:unavailable, e.operator_message()) }
+  saved = journal.read(folder) catch e {
+    return complain(:unavailable, match e {
+      error.Error(failure) => failure.operator_message()
+      io.Error(failure) => "{failure}"
+    })
+  }
+
   all = saved else return complain(:unavailable, "there are no records in {folder.display()}")
   show(desk.answer(all, query, "The recorder isn't running. This is what it last saved."))
 }

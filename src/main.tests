@@ -247,3 +247,19 @@ test "a journal that was cut short is reported, and its ticket numbers aren't us
     expect process.wait_for_exit(5s) == 3 and process.stderr().contains("damaged")
   })
 }
+
+test "without its tally of orders, a journal is taken as it is" {
+  with_truck(main, () => {
+    _ = switch_on()
+    _ = crew("start A N1")
+    kill()
+    write_file("data/orders_done", each("2\n", "", "junk"))
+    result = run_command("record truck.json")
+    expect result.exit_code == 3 and result.stderr.contains("orders_done")
+
+    remove_file("data/orders_done")
+    expect switch_on().stdout().contains("fueling N1")
+    _ = crew("finish A")
+    expect read_file("data/orders_done") == "2\n"
+  })
+}
