@@ -263,3 +263,17 @@ test "without its tally of orders, a journal is taken as it is" {
     expect read_file("data/orders_done") == "2\n"
   })
 }
+
+test "one meter's fuel isn't booked to both hoses, even if its file appears after the start" {
+  with_truck(main, () => {
+    write_file("meters/a", "0")
+    _ = switch_on()
+    kill()
+
+    write_file("truck.json", truck_json.replace("meters/b", "meters/a"))
+    remove_file("meters/a")
+    _ = switch_on()
+    pump("a", 10, 1s)
+    expect not crew("status").contains("B-D1")
+  })
+}
