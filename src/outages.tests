@@ -3,6 +3,8 @@ import server/scenarios {
   becomes_true, kill, main_host, move_clock, power_loss, remove_file, run_command, set_disk_fault,
   wait, write_file,
 }
+import file_details
+import io
 import unix { Process }
 import ./main
 import ./rig { boot_id_file, crew, pump, switch_on, totals, with_truck }
@@ -187,5 +189,32 @@ test "an order that the crew gave up on doesn't confirm fuel that was pumped aft
     process.signal(:cont)
     wait(2s)
     expect crew("status").contains("N1 is ON HOLD at 10.0 L")
+  })
+}
+
+test "no fuel is booked while both hoses' files lead to one meter, whenever that begins" {
+  (linked, target) = each(("a", "b"), ("b", "a"))
+  is_before_start = each(false, true)
+  with_truck(main.main, () => {
+    write_file("meters/a", "0")
+    _ = switch_on()
+    remove_file("meters/{linked}")
+    remove_file("meters/{target}")
+    main_host().run_function(
+      () => file_details.make_symlink_below(io.Folder.open_to_edit("meters"), linked, target)
+    )
+    if is_before_start {
+      kill()
+      _ = switch_on()
+    }
+
+    pump(target, 10, 1s)
+    expect totals(crew("summary")) == "0.0 0.0 0.0"
+    expect run_command("start A N1").stderr.contains("both hoses have the same count_file")
+
+    // Once that's mended, the fuel goes to its own hose.
+    remove_file("meters/{linked}")
+    pump(linked, 0, 1s)
+    expect totals(crew("summary")) == if target == "a" { "1.0 0.0 1.0" } else { "10.0 0.0 10.0" }
   })
 }
