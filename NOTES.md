@@ -30,6 +30,7 @@ SPEC.md is a brief, so these were decided without the owner.
 - A delivery can't start while its meter is unreadable. It can finish, and a shift can close, at the last good count, with a warning. Any fuel since then becomes a difference when the meter is back.
 - A delivery can resume while its meter is unreadable, but goes back on hold if the next good count has moved, since some of that fuel may be from the hold.
 - The meters are read twice a second and before each command. An impossible count is ignored if it's gone within a second of the last good one. The maximum flow is allowed 2 seconds and one count of slack.
+- While both hoses' `count_file`s lead to one file, both meters count as unreadable.
 - An idle meter's count is saved once a minute, so an outage can seem up to a minute longer than it was.
 - The first start needs both meters. After it, a hose's `rollover` and `liters_per_count` can't change, so a different kind of meter needs a new folder of records.
 - If the journal can't be written, the recorder exits, and its next start reconciles as after a crash.

@@ -61,7 +61,7 @@ The same goes for any 5 seconds without a reading, as when the computer is suspe
 
 **A rollover never loses or invents fuel.** However often the counter rolled over between two readings, the recorder books the true movement or asks the crew. It asks just when the time is unknown, or allows no amount or several, and books nothing until they answer. It drops a count only if that's impossible and within a second of a good one. This supposes that the pump keeps to its maximum flow, that the meter wasn't swapped or reset, and that the clock didn't lose time. That clock is the uptime within one boot, and the date across a reboot.
 
-**Unseen fuel needs the crew's word.** A reading counts as watched only if the same process read that meter at most 5 seconds before. A delivery gets no other reading's fuel, and none while it's on hold. Any other fuel on a ticket has a confirmation with a name. Both meters are read before each order, and if a delivery resumes without a good count, the next one doesn't count as watched. Each hose's readings come from its own file, and took at most a second. Loading the settings, and asking Linux for the time and the boot, are only tested.
+**Unseen fuel needs the crew's word.** A reading counts as watched only if the same process read that meter at most 5 seconds before. A delivery gets no other reading's fuel, and none while it's on hold. Any other fuel on a ticket has a confirmation with a name. Both meters are read before each order, and if a delivery resumes without a good count, the next one doesn't count as watched. Each hose's readings come from its own file, and took at most a second. Loading the settings, noticing that two hoses share a file, and asking Linux for the time and the boot, are only tested.
 
 **An order does just what was asked.** The books accept each order just when its rule in src/account_rules.stet or src/books.stet allows it. The named hose gets the named aircraft and liters, a new delivery starts empty at the meter's latest count, and the other hose is left alone. An order is refused if it was given more than 10 seconds before the recorder got to it. The recorder replies "refused" only if the order changed nothing. Turning a command line into an order, and carrying it and its reply over the socket, are only tested.
 

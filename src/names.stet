@@ -7,6 +7,10 @@ pub table Hose | letter: Str {
   b            | "B"
 }
 
+pub fn Hose.other(self) -> Hose {
+  if self is :a { :b } else { :a }
+}
+
 pub Hose is Shown, FromText {
   misfit = "must be A or B"
   fn text(self) -> Text { @letter }

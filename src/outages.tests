@@ -213,7 +213,7 @@ test "no fuel is booked while both hoses' files lead to one meter, whenever that
     expect run_command("start A N1").stderr.contains("both hoses have the same count_file")
 
     // Once that's mended, the fuel goes to its own hose.
-    remove_file("meters/{linked}")
+    main_host().run_function(() => io.remove("meters/{linked}"))
     pump(linked, 0, 1s)
     expect totals(crew("summary")) == if target == "a" { "1.0 0.0 1.0" } else { "10.0 0.0 10.0" }
   })

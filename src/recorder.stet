@@ -89,7 +89,7 @@ fn Recorder.open(folder: Path, settings: Truck) -> Recorder {
 
 fn new_account(settings: Truck, hose: Hose, boot: Str) -> Account {
   fitting = settings.fitting(hose)
-  first = fitting.read(boot) catch e {
+  first = fitting.read(settings.fitting(hose.other()), boot) catch e {
     fail CannotStart { reason: "hose {hose} needs a first reading: {e.reason}" }
   }
 
@@ -198,7 +198,7 @@ fn Recorder.read_meters(edit self) {
 
 fn Recorder.read_meter(edit self, hose: Hose) {
   // A hose's account gets its own meter's reading, with just what its watch made of that.
-  claim before Fitting.read(fitting, boot) {
+  claim before Fitting.read(fitting, _, boot) {
     identical(fitting, if hose is :a { old @settings.hose_a } else { old @settings.hose_b })
       and boot == old @boot
   }
@@ -224,7 +224,7 @@ fn Recorder.read_meter(edit self, hose: Hose) {
   claim (@faults[Int(hose)] is none) == Watch.judge returned :nothing_new | :save(_)
   claim @faults[1 - Int(hose)] == (old @faults)[1 - Int(hose)]
 
-  reading = @settings.fitting(hose).read(@boot) catch e {
+  reading = @settings.fitting(hose).read(@settings.fitting(hose.other()), @boot) catch e {
     return set_fault(edit @faults, hose, e.reason)
   }
 

@@ -27,6 +27,8 @@ const max_file_bytes = 1 << 16
 // With the meter's own delay, this has to fit in `meter.reading_lag`.
 const slowest_read = 1s
 
+const shared_file = "both hoses have the same count_file"
+
 pub fn Truck.fitting(self, hose: Hose) -> read Fitting {
   match hose {
     :a => @hose_a
@@ -47,12 +49,16 @@ pub fn Truck.mistake(self) -> Text? {
     }
   }
 
-  // Each liter would be booked twice.
-  is_shared = io.is_same_file(@hose_a.count_file, @hose_b.count_file) catch _ { false }
-  if is_shared { "both hoses have the same count_file" } else { none }
+  if @hose_a.shares_file(@hose_b) { shared_file } else { none }
 }
 
-pub fn Fitting.read(self, boot: Str) -> Reading {
+// Each liter would then be booked twice. A file that can't be looked up can't be read either.
+fn Fitting.shares_file(self, other: Fitting) -> Bool {
+  io.is_same_file(@count_file, other.count_file) catch _ { false }
+}
+
+// `other` is the other hose's.
+pub fn Fitting.read(self, other: Fitting, boot: Str) -> Reading {
   claim if succeeds { result.count < @rollover }
 
   // The count is the one in the file, and is at most a second older than its time.
@@ -73,6 +79,9 @@ pub fn Fitting.read(self, boot: Str) -> Reading {
 
   // Otherwise a count from before a pause would get a time from after it.
   if at.uptime - before.uptime > slowest_read { fail Unreadable { reason: "it was too slow" } }
+
+  // The settings were checked for this, but a file or a link may have appeared since.
+  if @shares_file(other) { fail Unreadable { reason: shared_file } }
 
   number = text.trim().parse_digits(10) else fail Unreadable { reason: "its file holds no count" }
   if number >= @rollover {

@@ -15,7 +15,7 @@ fn read_showing(text: Str, time: Duration) -> Reading {
   Fs.files["a"] = copy text.bytes
   Process.read_clock.answer_next(0)
   Process.read_clock.answer_next(time.micros() * 1000)
-  fitting.read("x")
+  fitting.read(Fitting { ..fitting, count_file: "b" }, "x")
 }
 
 test "a count that took over a second to read isn't used" {
