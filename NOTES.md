@@ -3,11 +3,15 @@
 ## Open questions
 SPEC.md is a brief, so these were decided without the owner.
 
-1. **How are the meters wired?** Each one is taken to be a file that holds its count in decimal, as Linux's counter drivers give in sysfs. A register on a serial line needs a bridge that keeps such a file.
+1. **How are the meters wired?** Each one is taken to be a file that holds its count in decimal, as Linux's counter drivers give in sysfs. A register on a serial line needs a bridge that keeps such a file, and that removes it whenever it's out of date. The recorder can't tell an old count from a pump that's standing still. If one is left over from before a crash, the delivery resumes, and when the file catches up, as much as 2.5 seconds' maximum flow from the outage goes on the ticket unconfirmed. Should the bridge have to give the time of each count?
 2. **Who may confirm fuel?** Anyone who can run commands as the recorder's user. The name that they give is recorded, and isn't checked.
 3. **What if the counter doesn't tell how much moved?** After a long outage it may have gone all the way round, and a meter can be reset. The recorder doesn't guess. It leaves that stretch out of the movement, says so, and asks the crew for the liters.
-4. **May the crew write off movement?** If a meter is swapped during an outage, and its new count is one that the pump could have reached, that looks just like pumping and is booked as unexplained. There's no command to remove it, since one could also hide a theft. After a planned swap, start a new folder of records.
+4. **May the crew write off movement?** If a meter is swapped during an outage, and its new count is one that the pump could have reached, that looks just like pumping and is booked as unexplained. There's no command to remove it, since one could also hide a theft. After a planned swap, start a new folder of records. But at a counter check, `settle --liters 0 --reset` does write off what the counter shows, and a night with the computer off is usually enough to raise one. The summary lists the counts and the name, but not the liters. Should that need a second person?
 5. **Where does an unfinished delivery count?** It's neither ticketed nor unexplained, so a summary in the middle of a shift has a third line for it. A shift can't close until that line is zero.
+6. **Does the truck's clock run while it's off?** It's taken to. If the date instead goes on from where it stopped, a night looks like seconds, so an open delivery resumes by itself and a turn of the counter can be missed. The alternative is to ask the crew after every reboot.
+7. **Should `assign` need `--liters`?** Without it, the crew confirms all that's in the difference, even fuel that joined it after they last looked. That lets them confirm while the pump runs.
+8. **Should a ticket say that its meter was unreadable at the end?** It doesn't, and nor does a shift's summary. Only the crew is warned, so the paper looks complete and may be short.
+9. **Should a correction let an aircraft be assigned a difference again?** It doesn't. If N1 was given part of one by mistake, and that ticket was corrected to N2, `assign` still refuses N1 the rest. The crew has to use `correct --from` on another of N1's tickets, or assign it to another aircraft and correct that.
 
 ## Rules that must always hold
 1. **Every liter is accounted for, once.** On each hose, ticketed and unexplained liters, with those of a delivery in progress, equal the meter's movement exactly.
