@@ -47,13 +47,16 @@ test "an order is carried out within 10 seconds or never" (
       :stuck_on_a_meter => set_disk_fault(:stalled("meters/b"), optional: true)
     }
 
+    began = Clock.monotonic()
     caller = start_command(command.line)
     wait(1s * seconds + 500ms)
     recorder.signal(:cont)
     set_disk_fault(:ok)
-    wait(2s)
+    expect caller.wait_for_exit(2s) is not none
 
-    is_in_time = seconds < 10
+    // A simulated stall outlasts its wait by up to 2 seconds, so its length has to be measured.
+    is_in_time = if stall is :frozen { seconds < 10 } else { Clock.monotonic() - began <= 10s }
+    wait(2s)
     expect (papers() != before) == is_in_time
     expect (caller.exit_code() == 0) == is_in_time
   })
