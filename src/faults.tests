@@ -98,7 +98,7 @@ test "a signal in the middle of an order stops the recorder cleanly" {
       () => tasks.all(
         () => run_command("start B N1"),
         () => {
-          wait(1ms * Sim.below(8))
+          wait(1ms * Sim.below(40))
           process.signal(:term)
         },
       ),
