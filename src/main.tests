@@ -230,6 +230,23 @@ test "the first release's records still say the same" {
   })
 }
 
+// A release with laxer rules wrote this one, so don't write it again either. Shift 1 is in its
+// snapshot, and shift 2 is in the entries after that. Each has an `assign` and a `correct --from`
+// with no liters, names with no letter, and a `settle --reset` for less than the counts show.
+const lax_records = embed "lax_records/"
+
+test "records from before the rules were tightened still say the same" {
+  is_running = each(false, true)
+  with_truck(main, () => {
+    for (name, contents) in lax_records { write_file("data/{name}", contents) }
+    if is_running { _ = switch_on() }
+
+    var printed = crew("summary 1") + crew("summary 2")
+    for number in 1..=8 { printed.add(crew("ticket A-T{number}")) }
+    expect read_file("data/printed.txt") == printed
+  })
+}
+
 test "a journal that was cut short is reported, and its ticket numbers aren't used again" {
   with_truck(main, () => {
     _ = switch_on()
