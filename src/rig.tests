@@ -36,6 +36,15 @@ pub fn switch_on() -> HostProcess {
   process
 }
 
+// The recorder is running on new records, with hose A at count 1000.
+pub fn from_count_1000(main: concurrent fn() -> u8, scene: fn()) {
+  with_truck(main, () => {
+    write_file("meters/a", "1000\n")
+    _ = switch_on()
+    scene()
+  })
+}
+
 // Lets the time pass, and then has the meter show the count for long enough to be read.
 pub fn pump(meter: Str, count: Int, time: Duration) {
   wait(time)

@@ -1,0 +1,49 @@
+// What the crew may confirm, on a simulated truck.
+import server/scenarios { kill, run_command }
+import ./main
+import ./rig { crew, from_count_1000, pump, switch_on, totals }
+
+with scenarios
+
+// N1 is on hold at 30 liters, and A-D1 has 80.
+fn after_a_crash(scene: fn()) {
+  from_count_1000(main.main, () => {
+    _ = crew("start A N1")
+    pump("a", 1300, 1s)
+    kill()
+    pump("a", 2100, 2s)
+    _ = switch_on()
+    scene()
+  })
+}
+
+// The order has to be refused, and to change nothing. Returns its message.
+fn refusal(command: Str) -> Text {
+  before = crew("status") + crew("summary")
+  result = run_command(command)
+  expect result.exit_code == 1 and crew("status") + crew("summary") == before
+  result.stderr
+}
+
+test "a finished aircraft isn't charged for the next one's fuel" {
+  after_a_crash(() => {
+    expect crew("finish A").ends_with("Total        30.0 L\n")
+    for count in 2300..=7100 by 200 { pump("a", count, 0s) }
+    expect refusal("assign A-D1 N1 --by Ann").contains("580.0 L")
+    expect refusal("correct A-T1 --from A-D1 --reason rest --by Ann").contains("580.0 L")
+
+    corrected = crew("correct A-T1 --from A-D1 --liters 110 --reason rest --by Ann")
+    expect corrected.starts_with("FUEL TICKET A-T2\n")
+    expect corrected.ends_with("Total        110.0 L\n")
+    expect crew("status").contains("A-D1: where did 500.0 L go?")
+  })
+}
+
+test "only the aircraft that's being fueled can be confirmed without liters" {
+  after_a_crash(() => {
+    pump("a", 2400, 1s)
+    expect refusal("assign A-D1 N2 --by Ann").contains("110.0 L")
+    expect crew("assign A-D1 N1 --by Ann").contains("fueling N1, 140.0 L so far")
+    expect totals(crew("summary")) == "140.0 0.0 0.0"
+  })
+}
