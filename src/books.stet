@@ -154,6 +154,24 @@ pub spec fn Books.has_carried_out(self, was: Books, order: Order, at: Moment) ->
   }
 }
 
+// **Unless it joins an open delivery, fuel leaves a difference only in an amount that the crew
+// gave.**
+pub spec fn Books.took_only_known_liters(self, was: Books, order: Order) -> Bool {
+  every hose in 0..2 {
+    (before, now) = (was.accounts[hose], @accounts[hose])
+    joined = (now.delivery?.load.liters else 0) - (before.delivery?.load.liters else 0)
+    every at, difference in before.differences {
+      taken = difference.unexplained - now.differences[at].unexplained
+      taken == 0 or taken == joined or match order {
+        :assign(_, _, some(liters), _) => taken == liters
+        :correct(id, Change { liters: some(total), .. }, _, _) =>
+          taken == total - before.tickets[id.number - 1].ticket.load.liters
+        else => false
+      }
+    }
+  }
+}
+
 // Whether the books have the ticket or the summary that the outcome names.
 pub spec fn Books.can_show(self, outcome: Outcome) -> Bool {
   match outcome {

@@ -115,6 +115,8 @@ pub fn Journal.carry_out(edit self, order: Order, now: Moment) -> Outcome {
     @books.has_carried_out(old @books, order, now) and @books.can_show(result)
   }
 
+  claim if succeeds { @books.took_only_known_liters(old @books, order) }
+
   // **What the crew was told is done stays done.** There's no outcome until there's a record on
   // disk whose replay makes the same change.
   claim wal.BlockingLog.append.calls.size <= 1

@@ -143,6 +143,7 @@ fn Line.act(edit self, action: Action) -> Bool {
     :assign(place, plane, wanted) => {
       number = number_at(place, @strays.size)
       edit stray = @strays.get(number - 1) else return false
+      if wanted is none and @open?.plane != plane { return false }
       liters = wanted else stray.liters
       if liters == 0 or liters > stray.liters or stray.given_to.has(plane) { return false }
       stray.liters -= liters
@@ -187,7 +188,7 @@ fn Line.act(edit self, action: Action) -> Bool {
       (number, source) = (number_at(place, @tickets.size), number_at(from, @strays.size))
       paper = @tickets.get(number - 1) else return false
       edit stray = @strays.get(source - 1) else return false
-      more = wanted else stray.liters
+      more = wanted else return false
       if paper.corrected_by is not none or more == 0 or more > stray.liters { return false }
       stray.liters -= more
       @reissue(number, plane, paper.liters + more)
