@@ -9,9 +9,8 @@ SPEC.md is a brief, so these were decided without the owner.
 4. **May the crew write off movement?** If a meter is swapped during an outage, and its new count is one that the pump could have reached, that looks just like pumping and is booked as unexplained. There's no command to remove it, since one could also hide a theft. After a planned swap, start a new folder of records. But at a counter check, `settle --liters 0 --reset` does write off what the counter shows, and a night with the computer off is usually enough to raise one. The summary lists the counts and the name, but not the liters. Should that need a second person?
 5. **Where does an unfinished delivery count?** It's neither ticketed nor unexplained, so a summary in the middle of a shift has a third line for it. A shift can't close until that line is zero.
 6. **Does the truck's clock run while it's off?** It's taken to. If the date instead goes on from where it stopped, a night looks like seconds, so an open delivery resumes by itself and a turn of the counter can be missed. The alternative is to ask the crew after every reboot.
-7. **Should `assign` need `--liters`?** Without it, the crew confirms all that's in the difference, even fuel that joined it after they last looked. That lets them confirm while the pump runs.
-8. **Should a ticket say that its meter was unreadable at the end?** It doesn't, and nor does a shift's summary. Only the crew is warned, so the paper looks complete and may be short.
-9. **Should a correction let an aircraft be assigned a difference again?** It doesn't. If N1 was given part of one by mistake, and that ticket was corrected to N2, `assign` still refuses N1 the rest. The crew has to use `correct --from` on another of N1's tickets, or assign it to another aircraft and correct that.
+7. **Should a ticket say that its meter was unreadable at the end?** It doesn't, and nor does a shift's summary. Only the crew is warned, so the paper looks complete and may be short.
+8. **Should a correction let an aircraft be assigned a difference again?** It doesn't. If N1 was given part of one by mistake, and that ticket was corrected to N2, `assign` still refuses N1 the rest. The crew has to use `correct --from` on another of N1's tickets, or assign it to another aircraft and correct that.
 
 ## Rules that must always hold
 1. **Every liter is accounted for, once.** On each hose, ticketed and unexplained liters, with those of a delivery in progress, equal the meter's movement exactly.
@@ -19,10 +18,12 @@ SPEC.md is a brief, so these were decided without the owner.
 3. **A rollover never loses or invents fuel.** If the counters, the elapsed time and the maximum flow allow more than one amount, or none, the crew is asked.
 4. **A ticket is never changed or erased.** A correction is a new ticket that names the one it corrects, and only the newest counts.
 5. **What the crew was told is done stays done,** through a crash or a power cut.
+6. **Unless it joins an open delivery, fuel leaves a difference only in an amount that the crew gave.**
+7. **An earlier release's records still open, with the same figures,** even if they hold orders that would now be refused. Their tickets and closed shifts print as they did.
 
 ## Other rules
 - Fuel that flows with no delivery open, or while one is on hold, is unexplained too. It joins one difference until the crew answers that one, or starts or resumes a delivery.
-- `assign` adds to the hose's open delivery if that's for the same aircraft, and otherwise issues a ticket of its own. Without `--liters` it takes all that's in the difference at that moment.
+- `assign` adds to the hose's open delivery if that's for the same aircraft, and otherwise issues a ticket of its own. Only the first may leave out `--liters`, even if the delivery is on hold, and it then takes all that's in the difference at that moment. Any other `assign` or `correct --from` without it is refused, and told the liters now in the difference.
 - `assign` resumes a held delivery only if it gives that aircraft all of the difference that's still growing.
 - One difference can be assigned to an aircraft only once, so it's safe to repeat the command. More goes on by `correct --from`.
 - A difference that was left unexplained can still be assigned, even in a later shift.

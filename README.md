@@ -38,10 +38,10 @@ Have the system start `fuelrec record SETTINGS` at boot, and again whenever it e
 | `status` | Shows each hose, and each question with the commands that answer it |
 | `start HOSE AIRCRAFT`, `finish HOSE` | Begins a delivery, or ends it and prints its ticket |
 | `resume HOSE` | Goes on with a delivery that's on hold, and confirms no fuel |
-| `assign A-D1 AIRCRAFT --by NAME [--liters L]` | Confirms that a difference, or part of it, went into an aircraft |
+| `assign A-D1 AIRCRAFT --liters L --by NAME` | Confirms that those liters of a difference went into an aircraft. If its delivery is open on that hose, leave out `--liters` to confirm them all |
 | `leave A-D1 --by NAME` | Leaves a difference unexplained |
 | `settle A-C1 --liters L --by NAME [--reset]` | Says how much moved, where the counter doesn't tell |
-| `correct A-T1 --reason TEXT --by NAME [--aircraft A] [--liters L] [--from A-D1]` | Issues a ticket in place of another |
+| `correct A-T1 --reason TEXT --by NAME [--aircraft A] [--liters L [--from A-D1]]` | Issues a ticket in place of another. L is its new total |
 | `ticket A-T1`, `summary [SHIFT]` | Prints a ticket or a summary. Like `status`, these work while the recorder is down |
 | `close --by NAME` | Closes the shift, and prints its summary |
 
@@ -62,6 +62,8 @@ The same goes for any 5 seconds without a reading, as when the computer is suspe
 **A rollover never loses or invents fuel.** However often the counter rolled over between two readings, the recorder books the true movement or asks the crew. It asks just when the time is unknown, or allows no amount or several, and books nothing until they answer. It drops a count only if that's impossible and within a second of a good one. This supposes that the pump keeps to its maximum flow, that the meter wasn't swapped or reset, that its file is up to date, and that the clock didn't lose time. That clock is the uptime within one boot, and the date across a reboot.
 
 **Unseen fuel needs the crew's word.** A reading counts as watched only if the same process read that meter at most 5 seconds before. A delivery gets no other reading's fuel, and none while it's on hold. Any other fuel on a ticket has a confirmation with a name. This too supposes that the meter's file is up to date, since fuel that it shows late can count as watched. Both meters are read before each order, and if a delivery resumes without a good count, the next one doesn't count as watched. Each hose's readings come from its own file, and took at most a second. Loading the settings, noticing that two hoses share a file, and asking Linux for the time and the boot, are only tested.
+
+**The crew gives the amount.** Unless it joins an open delivery, fuel leaves a difference only in the amount that the order named, or that brings a ticket to the total that it named. Orders that an earlier release took are replayed as they were.
 
 **An order does just what was asked.** The books accept each order just when its rule in src/account_rules.stet or src/books.stet allows it. The named hose gets the named aircraft and liters, a new delivery starts empty at the meter's latest count, and the other hose is left alone. An order is refused if it was given more than 10 seconds before the recorder got to it. The recorder replies "refused" only if the order changed nothing. Turning a command line into an order, and carrying it and its reply over the socket, are only tested.
 

@@ -123,6 +123,8 @@ pub type Refusal =
   | already_corrected(by: Number)
   | nothing_to_correct
   | needs_a_difference
+  | needs_liters(unexplained: Liters)
+  | needs_a_total(unexplained: Liters)
 
 // Where `assign` put the fuel.
 pub type Assigned = to_delivery | to_ticket(Number)
@@ -163,6 +165,10 @@ pub fn Account.totals(self) -> Totals {
     unexplained: @differences.sum(difference => difference.unexplained),
     in_progress: @delivery?.load.liters else 0,
   }
+}
+
+pub fn Account.unexplained_in(self, difference: Number) -> Liters {
+  @differences.get(difference - 1)?.unexplained else fail Refusal.no_such_difference
 }
 
 // Whether watched fuel goes to an aircraft.

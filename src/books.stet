@@ -1,6 +1,6 @@
 // All that the recorder knows: both hoses' accounts, and the shifts.
 import bytes { Bytes }
-import ./account { Account, Assigned, Change, Finding, Reading, Settlement }
+import ./account { Account, Assigned, Change, Finding, Reading, Refusal, Settlement }
 import ./liters { Volume }
 import ./names { Aircraft, CheckId, DifferenceId, Hose, Number, TicketId, Words }
 import ./shifts { HoseShift, Mark, Shift }
@@ -123,6 +123,29 @@ pub spec fn Books.allows(self, order: Order) -> Bool {
     :settle(id, liters, was_reset, _) => @account(id.hose).can_settle(id.number, liters, was_reset)
     :correct(id, change, _, _) => @account(id.hose).can_correct(id.number, change)
     :close_shift(_) => @accounts[0].can_close() and @accounts[1].can_close()
+  }
+}
+
+// What a new order has to meet as well. One from an earlier release's journal may not.
+pub spec fn Books.admits(self, order: Order) -> Bool {
+  match order {
+    :assign(id, aircraft, none, _) => @account(id.hose).delivery?.aircraft == aircraft
+    :correct(_, change, _, _) => change.from is none or change.liters is not none
+    else => true
+  }
+}
+
+// Refuses a new order that only an earlier release would have taken.
+pub fn Books.admit(self, order: Order) {
+  claim succeeds == @admits(order)
+
+  // A difference can grow after the crew has looked at it.
+  match order {
+    :assign(id, aircraft, none, _) if @account(id.hose).delivery?.aircraft != aircraft =>
+      fail Refusal.needs_liters(@account(id.hose).unexplained_in(id.number))
+    :correct(id, Change { from: some(number), liters: none, .. }, _, _) =>
+      fail Refusal.needs_a_total(@account(id.hose).unexplained_in(number))
+    else => {}
   }
 }
 

@@ -47,3 +47,13 @@ test "only the aircraft that's being fueled can be confirmed without liters" {
     expect totals(crew("summary")) == "140.0 0.0 0.0"
   })
 }
+
+test "the command that `status` suggests works for any aircraft" {
+  aircraft = each("N1", "N2")
+  after_a_crash(() => {
+    status = crew("status")
+    (_, some(rest)) = status.cut_text("Into an aircraft:  fuelrec ") else panic("A-D1 is open")
+    _ = crew(rest.cut('\n').0.replace("AIRCRAFT", aircraft).replace(" L ", " 80 "))
+    expect not crew("status").contains("where did")
+  })
+}

@@ -125,12 +125,13 @@ pub fn Journal.carry_out(edit self, order: Order, now: Moment) -> Outcome {
   }
 
   // A refused order leaves no trace, and only the disk can fail any other.
-  claim if (old @books).allows(order) {
+  claim if (old @books).admits(order) and (old @books).allows(order) {
     succeeds or fails NotSaved
   } else {
     fails and @books == old @books and wal.BlockingLog.append never called
   }
 
+  @books.admit(order)
   outcome = @books.carry_out(order, now)
   @save(:order(order, now))
   outcome

@@ -56,7 +56,7 @@ data Signed {
 }
 
 data Assign {
-  liters: Volume?,  // how much, if it's not all that's left
+  liters: Volume?,  // how much; required unless the aircraft's delivery is open on that hose
   by: Words,        // who confirms it
 }
 
@@ -68,7 +68,7 @@ data Settle {
 
 data Correct {
   aircraft: Aircraft?,  // the right aircraft
-  liters: Volume?,      // the right total
+  liters: Volume?,      // the right total; required with --from
   from: DifferenceId?,  // the difference that any more fuel comes from
   reason: Words,        // why, for the ticket
   by: Words,            // who says so

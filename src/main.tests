@@ -178,6 +178,7 @@ table Mistake   | command: Str                                   | exit_code: In
   running       | "resume A"                                     | 1              | "isn't on hold"
   no_difference | "assign A-D1 N1 --by Ann"                      | 1              | "no such difference"
   too_much      | "assign B-D1 N1 --liters 9.001 --by Ann"       | 1              | "only 9.0 L"
+  no_liters     | "assign B-D1 N1 --by Ann"                      | 1              | "now has 9.0 L"
   no_check      | "settle A-C1 --liters 0 --by Ann"              | 1              | "no such counter check"
   no_ticket     | "correct B-T1 --liters 0 --reason x --by Ann"  | 1              | "no such ticket"
   other_hose    | "correct A-T1 --from B-D1 --reason x --by Ann" | 1              | "through hose A"

@@ -441,7 +441,7 @@ test "every kind of step is accepted in its turn, over three shifts" with scenar
     :order(:b, :raise(2, :n2, 3, 1)),
     :order(:a, :correct(1, none, 0)),
     :close,
-    :order(:b, :assign(2, :n2, none)),
+    :order(:b, :assign(2, :n2, 4)),
   ]
 
   expect compare(busy_morning + afternoon) == 0

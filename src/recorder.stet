@@ -143,7 +143,8 @@ fn Recorder.carry_out(edit self, order: Order) -> Reply {
 
   claim if succeeds {
     lacks_a_count = order is :start(hose, _) and (old @faults)[Int(hose)] is not none
-    (result is :done(_, _)) == ((old @ledger.books).allows(order) and not lacks_a_count)
+    is_allowed = (old @ledger.books).admits(order) and (old @ledger.books).allows(order)
+    (result is :done(_, _)) == (is_allowed and not lacks_a_count)
   }
 
   // Fuel from before a delivery starts or resumes can't count as watched. Either the latest reading

@@ -41,7 +41,7 @@ fn ask_about_difference(id: DifferenceId, difference: Difference) -> Text {
   """
       {id}: where did {amount(difference.unexplained)} go?
         {paperwork.origin(id.hose, difference)}.
-        Into an aircraft:  fuelrec assign {id} AIRCRAFT --by NAME [--liters L]
+        Into an aircraft:  fuelrec assign {id} AIRCRAFT --liters L --by NAME
         Nobody knows:      fuelrec leave {id} --by NAME
 
     """

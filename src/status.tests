@@ -19,7 +19,7 @@ test "after an outage, the crew is asked about the delivery and the difference" 
         If it isn't:                 fuelrec finish A
       A-D1: where did 305.0 L go?
         305.0 L moved from 1970-01-01 12:00:00Z to 1970-01-01 12:00:00Z, 300.0 L of it in an outage.
-        Into an aircraft:  fuelrec assign A-D1 AIRCRAFT --by NAME [--liters L]
+        Into an aircraft:  fuelrec assign A-D1 AIRCRAFT --liters L --by NAME
         Nobody knows:      fuelrec leave A-D1 --by NAME
 
     """
