@@ -2,7 +2,7 @@
 // moved, and so nothing of counters, clocks or journals.
 import server/scenarios { kill, power_loss, run_command, wait, write_file }
 import ./main
-import ./rig { crew, switch_on, with_truck }
+import ./rig { crew, rows, switch_on, with_truck }
 
 table Side | letter: Str | turn: Int | counts_per_liter: Int {
   a        | "A"         | 100_000   | 10
@@ -345,9 +345,6 @@ fn Model.check_summary(self, summary: Str) {
     if label == "Unexplained" { expect listed_liters(summary, "Unexplained") == a + b }
   }
 }
-
-// The lines, without the padding of their columns.
-fn rows(text: Str) -> List<Text> { text.lines().map(line => line.words().list().join(" ")) }
 
 // Adds up the first amount on each line of a summary's section.
 fn listed_liters(summary: Str, title: Str) -> Int {

@@ -59,6 +59,9 @@ pub fn crew(command: Str) -> Text {
   result.stdout
 }
 
+// The lines, without the padding of their columns.
+pub fn rows(text: Str) -> List<Text> { text.lines().map(line => line.words().list().join(" ")) }
+
 // The liters that moved, were ticketed and were unexplained in a summary, for both hoses together.
 pub fn totals(summary: Str) -> Text {
   ["Liters moved ", "Ticketed ", "Unexplained "]

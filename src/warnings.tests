@@ -1,0 +1,47 @@
+// What tickets and summaries say about fuel that they may lack, on a simulated truck.
+import server/scenarios { kill, remove_file }
+import ./main
+import ./rig { crew, from_count_1000, pump, rows, switch_on }
+
+with scenarios
+
+const ticket_warning = "Warning meter unreadable at the end, so the total may be short"
+const close_warning = "Hose A's meter was unreadable at the close, so its figures may be short"
+
+// N1 has had 30 liters, and hose A's meter has just died.
+fn with_a_dead_meter(scene: fn()) {
+  from_count_1000(main.main, () => {
+    _ = crew("start A N1")
+    pump("a", 1300, 1s)
+    remove_file("meters/a")
+    scene()
+  })
+}
+
+test "a ticket and a summary that ended on a dead meter say so for good" {
+  with_a_dead_meter(() => {
+    issued = crew("finish A")
+    expect rows(issued).last_items(2) == [ticket_warning, "Total 30.0 L"]
+    closed = crew("close --by Ann")
+    expect closed.lines()[2].starts_with("Closed by Ann")
+    expect closed.lines()[3..5] == [close_warning, ""]
+
+    pump("a", 2100, 10s)
+    kill()
+    _ = switch_on()
+    expect crew("ticket A-T1") == issued and crew("summary 1") == closed
+
+    corrected = crew(`correct A-T1 --from A-D1 --liters 110 --reason "meter cable" --by Bo`)
+    expect corrected.starts_with("FUEL TICKET A-T2\n")
+    expect rows(corrected).last_items(2) == [ticket_warning, "Total 110.0 L"]
+    expect not crew("close --by Bo").contains("unreadable")
+  })
+}
+
+test "a meter that's back in time leaves no warning" {
+  with_a_dead_meter(() => {
+    pump("a", 1300, 10s)
+    expect not crew("finish A").contains("unreadable")
+    expect not crew("close --by Ann").contains("unreadable")
+  })
+}
