@@ -1,6 +1,6 @@
 // Compares the whole program with a plain model of the truck, which knows how much fuel really
 // moved, and so nothing of counters, clocks or journals.
-import server/scenarios { kill, power_loss, run_command, wait, write_file }
+import server/scenarios { kill, power_loss, remove_file, run_command, wait, write_file }
 import ./main
 import ./rig { crew, rows, switch_on, with_truck }
 
@@ -43,17 +43,21 @@ type Step =
   | reset(Side)  // The count goes back by a liter.
   | order(Side, Action)
   | close
-  | wrap_up  // Answers all that's open, and then closes the shift.
+  | wrap_up                               // Answers all that's open, and then closes the shift.
+  | unplugged(meters: [Bool; 2], Ending)  // Those meters are dead for just that long.
+
+type Ending = finish(Side) | wrap_up
 
 type Steps = List<Step> where it.size <= 24
 
 data Open { plane: Plane, liters: Int = 0, is_held: Bool = false }
-data Paper { plane: Plane, liters: Int, corrected_by: Int? = none }
+data Paper { plane: Plane, liters: Int, has_warning: Bool = false, corrected_by: Int? = none }
 data Stray { liters: Int, given_to: List<Plane> = [], is_left: Bool = false }
 
 data Line {
   side: Side,
   dial: Int = -100,  // In liters, so that it soon rolls over.
+  is_dead: Bool = false,
   moved: Int = 0,
   open: Open? = none,
   tickets: List<Paper> = [],
@@ -109,7 +113,8 @@ fn Line.answered(edit self, number: Int) {
 }
 
 fn Line.reissue(edit self, number: Int, plane: Plane?, liters: Int) {
-  @tickets.push(Paper { plane: plane else @tickets[number - 1].plane, liters })
+  original = @tickets[number - 1]
+  @tickets.push(Paper { ..original, plane: plane else original.plane, liters })
   @tickets[number - 1].corrected_by = @tickets.size
 }
 
@@ -138,7 +143,7 @@ fn Line.act(edit self, action: Action) -> Bool {
     }
     :finish => {
       open = @open.take() else return false
-      @tickets.push(Paper { plane: open.plane, liters: open.liters })
+      @tickets.push(Paper { plane: open.plane, liters: open.liters, has_warning: @is_dead })
     }
     :assign(place, plane, wanted) => {
       number = number_at(place, @strays.size)
@@ -259,7 +264,10 @@ fn Line.headings(self) -> List<Text> {
 }
 
 fn Model.show_counts(self) {
-  for line in @lines { write_file("meters/{line.side}", "{line.count()}\n") }
+  for line in @lines {
+    file = "meters/{line.side}"
+    if line.is_dead { remove_file(file) } else { write_file(file, "{line.count()}\n") }
+  }
 }
 
 // Takes the step both here and on the truck, and returns false if both refuse it.
@@ -281,9 +289,19 @@ fn Model.play(edit self, step: Step) -> Bool {
     }
     :order(side, action) => return @order(side, action)
     :close => return @close()
-    :wrap_up => {
-      for side in Side.all { @answer_everything(side) }
-      expect @close()
+    :wrap_up => expect @wrap_up()
+    :unplugged(meters, ending) => {
+      for edit line in @lines { line.is_dead = meters[Int(line.side)] }
+      @show_counts()
+      is_allowed = match ending {
+        :finish(side) => @order(side, :finish)
+        :wrap_up => @wrap_up()
+      }
+
+      for edit line in @lines { line.is_dead = false }
+      @show_counts()
+      wait(2s)
+      return is_allowed
     }
   }
 
@@ -298,6 +316,11 @@ fn Model.order(edit self, side: Side, action: Action) -> Bool {
   is_allowed = line.act(action)
   expect exit_code == if is_allowed { 0 } else { 1 }
   is_allowed
+}
+
+fn Model.wrap_up(edit self) -> Bool {
+  for side in Side.all { @answer_everything(side) }
+  @close()
 }
 
 fn Model.answer_everything(edit self, side: Side) {
@@ -337,6 +360,11 @@ fn Model.close(edit self) -> Bool {
 
 fn Model.check_summary(self, summary: Str) {
   expect summary.starts_with("SHIFT {@summaries.size + 1} ")
+  warnings = @lines.filter(line => line.is_dead).map(line => {
+    "Hose {line.side.letter}'s meter was unreadable at the close, so its figures may be short"
+  })
+
+  expect rows(summary.cut_text("\n\n").0)[3..] == warnings
   for at, label in ["Liters moved", "Ticketed", "Unexplained"] {
     figures = @lines.map(line => line.totals()[at] - line.at_opening[at])
     (a, b) = (figures[0], figures[1])
@@ -370,6 +398,7 @@ fn Model.check_history(self) {
       printed = crew("ticket {line.side.letter}-T{at + 1}")
       expect rows(printed).has("Aircraft {paper.plane.registration}")
       expect rows(printed).has("Total {paper.liters}.0 L")
+      expect printed.contains("so the total may be short\nTotal ") == paper.has_warning
       expect printed.ends_with(match paper.corrected_by {
         some(number) => "corrected by {line.side.letter}-T{number}.\n"
         none => " {paper.liters}.0 L\n"
@@ -433,12 +462,14 @@ test "every kind of step is accepted in its turn, over three shifts" with scenar
     :reset(:b),
     :order(:b, :settle(1, :after_reset(4))),
     :order(:b, :leave(1)),
+    :unplugged([true, false], :finish(:a)),
     :wrap_up,
     :order(:a, :correct(1, :n2, none)),
     :order(:b, :raise(2, :n2, 3, 1)),
     :order(:a, :correct(1, none, 0)),
     :close,
     :order(:b, :assign(2, :n2, 4)),
+    :unplugged([true, true], :wrap_up),
   ]
 
   expect compare(busy_morning + afternoon) == 0

@@ -1,5 +1,5 @@
 // What tickets and summaries say about fuel that they may lack, on a simulated truck.
-import server/scenarios { kill, remove_file }
+import server/scenarios { kill, power_loss, remove_file, write_file }
 import ./main
 import ./rig { crew, from_count_1000, pump, rows, switch_on }
 
@@ -43,5 +43,34 @@ test "a meter that's back in time leaves no warning" {
     pump("a", 1300, 10s)
     expect not crew("finish A").contains("unreadable")
     expect not crew("close --by Ann").contains("unreadable")
+  })
+}
+
+type Failure = missing | junk | past_the_rollover | wild_count
+
+fn break_meter(meter: Str, failure: Failure?) {
+  match failure {
+    none => {}
+    some(:missing) => remove_file("meters/{meter}")
+    some(:junk) => write_file("meters/{meter}", "ERR")
+    some(:past_the_rollover) => write_file("meters/{meter}", "1000000")
+    some(:wild_count) => write_file("meters/{meter}", "7000")
+  }
+}
+
+test "however a meter fails, just its own hose's paper warns of that" (failures: [Failure?; 2]) {
+  from_count_1000(main.main, () => {
+    for hose in ["A", "B"] { _ = crew("start {hose} N1") }
+    for at, meter in ["a", "b"] { break_meter(meter, failures[at]) }
+    for hose in ["A", "B"] { _ = crew("finish {hose}") }
+    closed = crew("close --by Ann")
+
+    power_loss()
+    expect crew("summary 1") == closed
+    for at, hose in ["A", "B"] {
+      has_failed = failures[at] is not none
+      expect rows(crew("ticket {hose}-T1")).has(ticket_warning) == has_failed
+      expect closed.contains("Hose {hose}'s meter was unreadable") == has_failed
+    }
   })
 }
