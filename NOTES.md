@@ -9,8 +9,7 @@ SPEC.md is a brief, so these were decided without the owner.
 4. **May the crew write off movement?** If a meter is swapped during an outage, and its new count is one that the pump could have reached, that looks just like pumping and is booked as unexplained. There's no command to remove it, since one could also hide a theft. After a planned swap, start a new folder of records. But at a counter check, `settle --liters 0 --reset` does write off what the counter shows, and a night with the computer off is usually enough to raise one. The summary lists the counts and the name, but not the liters. Should that need a second person?
 5. **Where does an unfinished delivery count?** It's neither ticketed nor unexplained, so a summary in the middle of a shift has a third line for it. A shift can't close until that line is zero.
 6. **Does the truck's clock run while it's off?** It's taken to. If the date instead goes on from where it stopped, a night looks like seconds, so an open delivery resumes by itself and a turn of the counter can be missed. The alternative is to ask the crew after every reboot.
-7. **Should a ticket say that its meter was unreadable at the end?** It doesn't, and nor does a shift's summary. Only the crew is warned, so the paper looks complete and may be short.
-8. **Should a correction let an aircraft be assigned a difference again?** It doesn't. If N1 was given part of one by mistake, and that ticket was corrected to N2, `assign` still refuses N1 the rest. The crew has to use `correct --from` on another of N1's tickets, or assign it to another aircraft and correct that.
+7. **Should a correction let an aircraft be assigned a difference again?** It doesn't. If N1 was given part of one by mistake, and that ticket was corrected to N2, `assign` still refuses N1 the rest. The crew has to use `correct --from` on another of N1's tickets, or assign it to another aircraft and correct that.
 
 ## Rules that must always hold
 1. **Every liter is accounted for, once.** On each hose, ticketed and unexplained liters, with those of a delivery in progress, equal the meter's movement exactly.
@@ -19,7 +18,8 @@ SPEC.md is a brief, so these were decided without the owner.
 4. **A ticket is never changed or erased.** A correction is a new ticket that names the one it corrects, and only the newest counts.
 5. **What the crew was told is done stays done,** through a crash or a power cut.
 6. **Unless it joins an open delivery, fuel leaves a difference only in an amount that the crew gave.**
-7. **An earlier release's records still open, with the same figures,** even if they hold orders that would now be refused. Their tickets and closed shifts print as they did.
+7. **A ticket or a closed summary, once issued, never gains or loses a warning.**
+8. **An earlier release's records still open, with the same figures,** even if they hold orders that would now be refused. Their tickets and closed shifts print as they did.
 
 ## Other rules
 - Fuel that flows with no delivery open, or while one is on hold, is unexplained too. It joins one difference until the crew answers that one, or starts or resumes a delivery.
@@ -32,7 +32,7 @@ SPEC.md is a brief, so these were decided without the owner.
 - A closed shift's summary never changes. A late correction or assignment counts in the shift that makes it, whose ticketed or unexplained liters can then be negative.
 - A shift can't close with a delivery open or a question unanswered. Open questions don't stop a new delivery.
 - An order that the recorder doesn't get to within 10 seconds is refused, since the hose may have moved on by then. So a command that got no reply was either done in that time, or never will be.
-- A delivery can't start while its meter is unreadable. It can finish, and a shift can close, at the last good count, with a warning. Any fuel since then becomes a difference when the meter is back.
+- A delivery can't start while its meter is unreadable. It can finish, and a shift can close, at the last good count. That ticket and each correction of it then have a Warning row above Total, and that summary has a line for the hose under its Closed line. A count that's being ignored as impossible is no good count either. Any fuel since then becomes a difference when the meter is back.
 - A delivery can resume while its meter is unreadable, but goes back on hold if the next good count has moved, since some of that fuel may be from the hold.
 - The meters are read twice a second and before each command. An impossible count is ignored if it's gone within a second of the last good one. The maximum flow is allowed 2 seconds and one count of slack.
 - While both hoses' `count_file`s lead to one file, both meters count as unreadable.

@@ -67,6 +67,8 @@ The same goes for any 5 seconds without a reading, as when the computer is suspe
 
 **An order does just what was asked.** The books accept each order just when its rule in src/account_rules.stet or src/books.stet allows it. The named hose gets the named aircraft and liters, a new delivery starts empty at the meter's latest count, and the other hose is left alone. An order is refused if it was given more than 10 seconds before the recorder got to it. The recorder replies "refused" only if the order changed nothing. Turning a command line into an order, and carrying it and its reply over the socket, are only tested.
 
+**Paper that lacked a good count is marked.** A ticket or a closed shift is marked just if that meter's reading before the order was no good. A correction keeps its original's mark, and no mark is added or removed later. Printing the warnings is only tested.
+
 **No ticket is ever changed or removed** from the books. One stops counting only for a later one that names it.
 
 **What the crew was told is in the journal.** The recorder replies "done" to an order only once the journal has taken a record of it, and sends no reply after a save has failed. Replaying an order's or a reading's record on the books from before it gives the books from after it, and replaying a checkpoint's snapshot gives the books by itself. That supposes that the replay finishes, and is by the same version of the program. The proof stops at the library server/wal: that a restart gets those records back from the disk, all of them and in order, is only tested. So is refusing a journal that has lost some orders. Nothing notices if the whole folder is replaced by an older copy.

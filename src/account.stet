@@ -260,13 +260,15 @@ pub fn Account.resume(edit self) {
 }
 
 // Ends the delivery, and returns the number of its ticket.
-pub fn Account.finish(edit self, now: Moment) -> Number {
+pub fn Account.finish(edit self, now: Moment, is_unreadable: Bool = false) -> Number {
   claim fails == (old @delivery is none)
   claim if fails { identical(self, old self) }
-  claim if succeeds { @has_finished(old self, now) and result == @tickets.size }
+  claim if succeeds {
+    @has_finished(old self, now, is_unreadable) and result == @tickets.size
+  }
 
   delivery = @delivery else fail Refusal.no_delivery
-  @tickets.push(Filed { ticket: delivery.ticket(@last.count, now) })
+  @tickets.push(Filed { ticket: delivery.ticket(@last.count, now, is_unreadable) })
   @delivery = none
   @tickets.size
 }

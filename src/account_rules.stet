@@ -77,7 +77,7 @@ pub spec fn Account.has_resumed(self, was: Account) -> Bool {
     and @has_same_papers(was)
 }
 
-pub spec fn Account.has_finished(self, was: Account, now: Moment) -> Bool {
+pub spec fn Account.has_finished(self, was: Account, now: Moment, was_unreadable: Bool) -> Bool {
   ended = was.delivery else return false
   run = tickets.Run {
     started: ended.started,
@@ -85,6 +85,7 @@ pub spec fn Account.has_finished(self, was: Account, now: Moment) -> Bool {
     ended: now,
     end_count: was.last.count,
     was_interrupted: ended.was_interrupted,
+    was_unreadable,
   }
 
   ticket = Ticket { aircraft: ended.aircraft, issued: now, load: ended.load, run }

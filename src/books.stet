@@ -44,6 +44,12 @@ pub type Order =
   | correct(ticket: TicketId, change: Change, reason: Words, crew: Words)
   | close_shift(crew: Words)
 
+// What the paper that an order issues has to own up to. Earlier releases saved none of this, so the
+// defaults print what they did.
+pub data Caveats {
+  is_unreadable: [Bool; 2] = [false, false],  // Each hose's meter, just before the order.
+}
+
 pub type Outcome =
   | delivery_changed(Hose)
   | ticket_issued(TicketId)
@@ -150,11 +156,11 @@ pub fn Books.admit(self, order: Order) {
 }
 
 // Whether an order takes the account of the hose that it names from `was` to `now`.
-spec fn Order.leads_to(self, was: Account, now: Account, at: Moment) -> Bool {
+spec fn Order.leads_to(self, was: Account, now: Account, at: Moment, caveats: Caveats) -> Bool {
   match self {
     :start(_, aircraft) => now.has_started(was, aircraft, at)
     :resume(_) => now.has_resumed(was)
-    :finish(_) => now.has_finished(was, at)
+    :finish(hose) => now.has_finished(was, at, caveats.is_unreadable[Int(hose)])
     :assign(id, aircraft, liters, crew) =>
       now.has_assigned(was, id.number, aircraft, liters, Signature { crew, at })
     :leave(id, crew) => now.has_left(was, id.number, Signature { crew, at })
@@ -169,11 +175,17 @@ spec fn Order.leads_to(self, was: Account, now: Account, at: Moment) -> Bool {
 }
 
 // The hose that the crew named gets just what they asked for.
-pub spec fn Books.has_carried_out(self, was: Books, order: Order, at: Moment) -> Bool {
+pub spec fn Books.has_carried_out(
+  self,
+  was: Books,
+  order: Order,
+  at: Moment,
+  caveats: Caveats,
+) -> Bool {
   if order.named_hose() is some(hose) {
-    order.leads_to(was.account(hose), @account(hose), at) and @has_changed_only(was, hose)
+    order.leads_to(was.account(hose), @account(hose), at, caveats) and @has_changed_only(was, hose)
   } else {
-    order is :close_shift(crew) and @has_closed(was, Signature { crew, at })
+    order is :close_shift(crew) and @has_closed(was, Signature { crew, at }, caveats)
   }
 }
 
@@ -204,9 +216,19 @@ pub spec fn Books.can_show(self, outcome: Outcome) -> Bool {
   }
 }
 
-pub fn Books.carry_out(edit self, order: Order, now: Moment) -> Outcome {
+pub fn Books.carry_out(
+  edit self,
+  order: Order,
+  now: Moment,
+  caveats: Caveats = Caveats {},
+) -> Outcome {
   claim succeeds == (old self).allows(order)
-  claim if fails { identical(self, old self) } else { @has_carried_out(old self, order, now) }
+  claim if fails {
+    identical(self, old self)
+  } else {
+    @has_carried_out(old self, order, now, caveats)
+  }
+
   claim if succeeds { @orders_done == old @orders_done + 1 }
 
   // The crew is shown any ticket or summary that the order made.
@@ -233,7 +255,10 @@ pub fn Books.carry_out(edit self, order: Order, now: Moment) -> Outcome {
       @accounts[Int(hose)].resume()
       :delivery_changed(hose)
     }
-    :finish(hose) => :ticket_issued(TicketId { hose, number: @accounts[Int(hose)].finish(now) })
+    :finish(hose) => {
+      issued = @accounts[Int(hose)].finish(now, caveats.is_unreadable[Int(hose)])
+      :ticket_issued(TicketId { hose, number: issued })
+    }
     :assign(DifferenceId { hose, number }, aircraft, liters, crew) => match @accounts[Int(
       hose
     )].assign(number, aircraft, liters, Signature { crew, at: now }) {
@@ -253,7 +278,7 @@ pub fn Books.carry_out(edit self, order: Order, now: Moment) -> Outcome {
       issued = @accounts[Int(hose)].correct(number, change, reason, Signature { crew, at: now })
       :ticket_issued(TicketId { hose, number: issued })
     }
-    :close_shift(crew) => :shift_closed(@close_shift(Signature { crew, at: now }))
+    :close_shift(crew) => :shift_closed(@close_shift(Signature { crew, at: now }, caveats))
   }
 
   @orders_done += 1
@@ -261,13 +286,14 @@ pub fn Books.carry_out(edit self, order: Order, now: Moment) -> Outcome {
 }
 
 // The next shift opens at the same marks, so no fuel falls between two.
-spec fn Books.has_closed(self, was: Books, by: Signature) -> Bool {
+spec fn Books.has_closed(self, was: Books, by: Signature, caveats: Caveats) -> Bool {
   shift = @closed_shifts.last() else return false
   @closed_shifts == was.closed_shifts + [shift]
     and @accounts == was.accounts
     and shift.number == @closed_shifts.size
     and shift.opened == was.opened
     and shift.closed == by
+    and shift.was_unreadable == caveats.is_unreadable
     and @opened == by.at
     and every at, part in shift.hoses {
       part.opening == was.opening[at]
@@ -277,9 +303,11 @@ spec fn Books.has_closed(self, was: Books, by: Signature) -> Bool {
     }
 }
 
-fn Books.close_shift(edit self, by: Signature) -> Number {
+fn Books.close_shift(edit self, by: Signature, caveats: Caveats) -> Number {
   claim if fails { identical(self, old self) }
-  claim if succeeds { @has_closed(old self, by) and result == @closed_shifts.size }
+  claim if succeeds {
+    @has_closed(old self, by, caveats) and result == @closed_shifts.size
+  }
 
   // **Ticketed and unexplained liters together equal the meters' movement exactly.**
   claim if succeeds {
@@ -292,7 +320,7 @@ fn Books.close_shift(edit self, by: Signature) -> Number {
   if @accounts[0].is_unfinished() { fail Unfinished { hose: :a } }
   if @accounts[1].is_unfinished() { fail Unfinished { hose: :b } }
 
-  shift = Shift { ..@current_shift(), closed: by }
+  shift = Shift { ..@current_shift(), closed: by, was_unreadable: caveats.is_unreadable }
   @opened = by.at
   @opening = [shift.hoses[0].closing, shift.hoses[1].closing]
   @closed_shifts.push(shift)

@@ -5,7 +5,7 @@ import error
 import io
 import server/wal
 import ./account { Finding, Reading }
-import ./books { Books, Order, Outcome }
+import ./books { Books, Caveats, Order, Outcome }
 import ./names { Hose }
 
 const name = "journal"
@@ -15,7 +15,11 @@ const name = "journal"
 fn tally_file(folder: Path) -> Path { "{folder}/orders_done" }
 
 // A reading is saved with what was made of it, so that a replay doesn't depend on the settings.
-type Entry = snapshot(Books) | reading(Hose, Reading, Finding) | order(Order, Moment)
+type Entry =
+  | snapshot(Books)
+  | reading(Hose, Reading, Finding)
+  | order(Order, Moment)  // Only earlier releases wrote this.
+  | order_with_caveats(Order, Moment, Caveats)
 
 Entry is Bytes { is_saved = true }
 
@@ -83,12 +87,16 @@ fn replay(edit saved: Books?, record: [u8]) -> Bool {
       if reading.count >= current.account(hose).counter.rollover { return false }
       current.record(hose, reading, finding)
     }
-    :order(order, at) => {
-      edit current = saved else return false
-      _ = current.carry_out(order, at) catch _ { return false }
-    }
+    :order(order, at) => return replay_order(edit saved, order, at, Caveats {})
+    :order_with_caveats(order, at, caveats) => return replay_order(edit saved, order, at, caveats)
   }
 
+  true
+}
+
+fn replay_order(edit saved: Books?, order: Order, at: Moment, caveats: Caveats) -> Bool {
+  edit current = saved else return false
+  _ = current.carry_out(order, at, caveats) catch _ { return false }
   true
 }
 
@@ -110,9 +118,14 @@ pub fn Journal.record(edit self, hose: Hose, reading: Reading, finding: Finding)
   @save(:reading(hose, reading, finding))
 }
 
-pub fn Journal.carry_out(edit self, order: Order, now: Moment) -> Outcome {
+pub fn Journal.carry_out(
+  edit self,
+  order: Order,
+  now: Moment,
+  caveats: Caveats = Caveats {},
+) -> Outcome {
   claim if succeeds {
-    @books.has_carried_out(old @books, order, now) and @books.can_show(result)
+    @books.has_carried_out(old @books, order, now, caveats) and @books.can_show(result)
   }
 
   claim if succeeds { @books.took_only_known_liters(old @books, order) }
@@ -132,8 +145,8 @@ pub fn Journal.carry_out(edit self, order: Order, now: Moment) -> Outcome {
   }
 
   @books.admit(order)
-  outcome = @books.carry_out(order, now)
-  @save(:order(order, now))
+  outcome = @books.carry_out(order, now, caveats)
+  @save(:order_with_caveats(order, now, caveats))
   outcome
 }
 
@@ -144,7 +157,7 @@ fn Journal.save(edit self, entry: Entry) {
   }
 
   // The tally is saved for each order, and only once the log has that order.
-  claim if succeeds and entry is :order(_, _) { io.save returned _ }
+  claim if succeeds and entry is :order_with_caveats(_, _, _) { io.save returned _ }
   claim before io.save(_, _) { wal.BlockingLog.append returned _ }
 
   // A checkpoint takes the place of all the earlier records, so it has to give the books by itself.
@@ -153,7 +166,7 @@ fn Journal.save(edit self, entry: Entry) {
   @log.append(bytes.encode(entry)) catch cause { fail NotSaved { cause } }
 
   // The order is done, so a signal to stop mustn't keep it out of the tally.
-  if entry is :order(_, _) {
+  if entry is :order_with_caveats(_, _, _) {
     as_cleanup(() => io.save(tally_file(@folder), "{@books.orders_done}\n")) catch e {
       fail NotSaved { cause: error.other("{e}") }
     }

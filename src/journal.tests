@@ -6,8 +6,9 @@ import ./names { CheckId, DifferenceId, TicketId }
 
 with Fs, Disk, FileInfo, FileControl = FakeDisk.new(), Log = FakeLog.new()
 
-// Makes every kind of entry.
+// Makes every kind of entry that's still written.
 fn work_a_shift(edit journal: Journal) {
+  caveats = Caveats { is_unreadable: [true, false] }
   _ = journal.carry_out(:start(:a, plane("N1")), noon)
   journal.record(:a, reading(9900), :watched)
   journal.record(:a, reading(50), :missed(1m))
@@ -17,14 +18,14 @@ fn work_a_shift(edit journal: Journal) {
     noon,
   )
   _ = journal.carry_out(:leave(DifferenceId { hose: :a, number: 1 }, "Ann"), noon)
-  _ = journal.carry_out(:finish(:a), noon)
+  _ = journal.carry_out(:finish(:a), noon, caveats)
   journal.record(:b, reading(0), :doubtful(:time_unknown))
   _ = journal.carry_out(:settle(CheckId { hose: :b, number: 1 }, 0, false, "Ann"), noon)
   _ = journal.carry_out(
     :correct(TicketId { hose: :a, number: 1 }, Change { liters: 5 }, "x", "Bo"),
     noon,
   )
-  _ = journal.carry_out(:close_shift("Ann"), noon)
+  _ = journal.carry_out(:close_shift("Ann"), noon, caveats)
 }
 
 test "the books outlast a power cut" {

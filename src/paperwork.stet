@@ -48,6 +48,10 @@ pub fn ticket(all: Books, id: TicketId) -> Text? {
   }
 
   if issued.load.taken_off > 0 { rows.push(["Taken off", amount(issued.load.taken_off)]) }
+  if issued.run?.was_unreadable == true {
+    rows.push(["Warning", "meter unreadable at the end, so the total may be short"])
+  }
+
   rows.push(["Total", amount(issued.load.liters)])
 
   var text = "FUEL TICKET {id}\n{unicode.format_table(rows, [])}"
@@ -61,6 +65,12 @@ pub fn ticket(all: Books, id: TicketId) -> Text? {
 pub fn summary(all: Books, shift: Shift) -> Text {
   var text = "SHIFT {shift.number} SUMMARY\nOpened {timestamp(shift.opened)}\n"
   text.add(if shift.closed is some(by) { "Closed {signed(by)}\n" } else { "Still open\n" })
+  for hose in Hose.all {
+    if shift.was_unreadable[Int(hose)] {
+      text.add("Hose {hose}'s meter was unreadable at the close, so its figures may be short\n")
+    }
+  }
+
   text.add("\n{totals_table(shift)}")
 
   var ticket_rows = List<List<Text>>(), difference_rows = List<List<Text>>()

@@ -3,7 +3,7 @@
 import io
 import tasks
 import ./account { Account }
-import ./books { Books, Order }
+import ./books { Books, Caveats, Order }
 import ./control { Switchboard }
 import ./desk { Reply, Request }
 import ./journal { Journal }
@@ -147,6 +147,11 @@ fn Recorder.carry_out(edit self, order: Order) -> Reply {
     (result is :done(_, _)) == (is_allowed and not lacks_a_count)
   }
 
+  // The paper warns of just the meters whose latest reading was no good.
+  claim before Journal.carry_out(_, _, _, told) {
+    every at in 0..2 { told.is_unreadable[at] == ((old @faults)[at] is not none) }
+  }
+
   // Fuel from before a delivery starts or resumes can't count as watched. Either the latest reading
   // has booked it, or the next one ends an outage.
   claim every at in 0..2 {
@@ -162,7 +167,8 @@ fn Recorder.carry_out(edit self, order: Order) -> Reply {
   }
 
   was_fueling = [@ledger.books.accounts[0].is_fueling(), @ledger.books.accounts[1].is_fueling()]
-  outcome = @ledger.carry_out(order, Clock.now()) catch e {
+  caveats = Caveats { is_unreadable: [@faults[0] is not none, @faults[1] is not none] }
+  outcome = @ledger.carry_out(order, Clock.now(), caveats) catch e {
     return match e {
       account.Refusal(refusal) => :refused(desk.explain(refusal))
       books.Unfinished(open) =>

@@ -51,4 +51,10 @@ pub fn HoseShift.totals(self) -> Totals {
   @closing.totals.minus(@opening.totals)
 }
 
-pub data Shift { number: Number, opened: Moment, closed: Signature?, hoses: [HoseShift; 2] }
+pub data Shift {
+  number: Number,
+  opened: Moment,
+  closed: Signature?,
+  hoses: [HoseShift; 2],
+  was_unreadable: [Bool; 2] = [false, false],  // Each hose's meter, at the close.
+}

@@ -62,6 +62,7 @@ pub data Run {
   ended: Moment,
   end_count: Count,
   was_interrupted: Bool,
+  was_unreadable: Bool = false,  // At the end, so `end_count` is only the last good count.
 }
 
 pub data Correction { original: Number, reason: Words, by: Signature }
@@ -74,13 +75,14 @@ pub data Ticket {
   correction: Correction? = none,
 }
 
-pub fn Delivery.ticket(self, end_count: Count, now: Moment) -> Ticket {
+pub fn Delivery.ticket(self, end_count: Count, now: Moment, was_unreadable: Bool) -> Ticket {
   run = Run {
     started: @started,
     start_count: @start_count,
     ended: now,
     end_count,
     was_interrupted: @was_interrupted,
+    was_unreadable,
   }
 
   Ticket { aircraft: @aircraft, issued: now, load: @load, run }
