@@ -52,6 +52,7 @@ type Steps = List<Step> where it.size <= 24
 
 data Open { plane: Plane, liters: Int = 0, is_held: Bool = false }
 data Paper { plane: Plane, liters: Int, has_warning: Bool = false, corrected_by: Int? = none }
+data Gap { least: Int, is_impossible: Bool, is_settled: Bool = false, written_off: Int = 0 }
 data Stray { liters: Int, given_to: List<Plane> = [], is_left: Bool = false }
 
 data Line {
@@ -62,9 +63,10 @@ data Line {
   open: Open? = none,
   tickets: List<Paper> = [],
   strays: List<Stray> = [],
-  checks: List<Int?> = [],  // The least liters that fit the counts, until it's settled.
+  checks: List<Gap> = [],
   growing: Int? = none,
   at_opening: [Int; 3] = [0; 3],
+  earlier_checks: Size = 0,  // Those of closed shifts.
 }
 
 data Model {
@@ -74,6 +76,11 @@ data Model {
 
 fn number_at(place: Place, size: Int) -> Int {
   if place <= size { size + 1 - place } else { 1 }
+}
+
+fn Gap.settle(edit self, liters: Int) {
+  @is_settled = true
+  if liters < @least and not @is_impossible { @written_off = @least - liters }
 }
 
 fn Stray.is_open(self) -> Bool { @liters > 0 and not @is_left }
@@ -103,7 +110,7 @@ fn Line.flow(edit self, liters: Int) {
 
 fn Line.lose_track(edit self, liters: Int) {
   @dial += liters
-  @checks.push(liters.floor_mod(@side.turn))
+  @checks.push(Gap { least: liters.floor_mod(@side.turn), is_impossible: liters < 0 })
   @growing = none
   @hold()
 }
@@ -119,7 +126,7 @@ fn Line.reissue(edit self, number: Int, plane: Plane?, liters: Int) {
 }
 
 fn Line.liters_for(self, check: Int, answer: Answer) -> Int {
-  least = if @checks.get(check - 1) is some(some(liters)) { liters } else { 0 }
+  least = @checks.get(check - 1)?.least else 0
   match answer {
     :by_the_counter => least
     :a_turn_more => least + @side.turn
@@ -171,9 +178,9 @@ fn Line.act(edit self, action: Action) -> Bool {
     }
     :settle(place, answer) => {
       number = number_at(place, @checks.size)
-      if @checks.get(number - 1) is not some(some(_)) or answer is :a_liter_more { return false }
+      if @checks.get(number - 1)?.is_settled != false or answer is :a_liter_more { return false }
       liters = @liters_for(number, answer)
-      @checks[number - 1] = none
+      @checks[number - 1].settle(liters)
       @moved += liters
       if liters > 0 { @strays.push(Stray { liters }) }
     }
@@ -249,7 +256,7 @@ fn Line.headings(self) -> List<Text> {
 
   var lines: List<Text> = ["Hose {@side.letter} at count {@count()}: {activity}"]
   for at, check in @checks {
-    if check is not none {
+    if not check.is_settled {
       lines.push("  {@side.letter}-C{at + 1}: how much fuel moved")
     }
   }
@@ -327,9 +334,9 @@ fn Model.answer_everything(edit self, side: Side) {
   _ = @order(side, :finish)
   edit line = @lines[Int(side)]
   for at, edit check in line.checks {
-    if check.take() is not none {
-      _ = crew("settle {side.letter}-C{at + 1} --liters 0 --reset --by Ann")
-    }
+    if check.is_settled { continue }
+    _ = crew("settle {side.letter}-C{at + 1} --liters 0 --reset --by Ann")
+    check.settle(0)
   }
 
   for at, edit stray in line.strays {
@@ -344,7 +351,7 @@ fn Model.answer_everything(edit self, side: Side) {
 fn Model.close(edit self) -> Bool {
   is_allowed = @lines.all(line => {
     line.open is none
-      and line.checks.all(check => check is none)
+      and line.checks.all(check => check.is_settled)
       and not line.strays.any(stray => stray.is_open())
   })
 
@@ -354,7 +361,11 @@ fn Model.close(edit self) -> Bool {
 
   @check_summary(result.stdout)
   @summaries.push(result.stdout)
-  for edit line in @lines { line.at_opening = line.totals() }
+  for edit line in @lines {
+    line.at_opening = line.totals()
+    line.earlier_checks = line.checks.size
+  }
+
   true
 }
 
@@ -371,6 +382,24 @@ fn Model.check_summary(self, summary: Str) {
     expect rows(summary).has("{label} {a}.0 {b}.0 {a + b}.0")
     if label == "Ticketed" { expect listed_liters(summary, "Tickets") == a + b }
     if label == "Unexplained" { expect listed_liters(summary, "Unexplained") == a + b }
+  }
+
+  @check_write_offs(rows(summary))
+}
+
+fn Model.check_write_offs(self, summary: [Text]) {
+  figures = @lines.map(line => line.checks[line.earlier_checks..].sum(check => check.written_off))
+  (a, b) = (figures[0], figures[1])
+  expect summary.filter(row => row.starts_with("Written off"))
+    == if a + b > 0 { ["Written off {a}.0 {b}.0 {a + b}.0"] } else { [] }
+
+  for line in @lines {
+    for at in line.earlier_checks..line.checks.size {
+      id = "{line.side.letter}-C{at + 1} "
+      row = summary.first_where(row => row.starts_with(id)) else panic("{id}isn't listed")
+      liters = line.checks[at].written_off
+      expect row.cut_text("; ").1 == if liters > 0 { "{liters}.0 L written off" } else { none }
+    }
   }
 }
 
@@ -469,6 +498,8 @@ test "every kind of step is accepted in its turn, over three shifts" with scenar
     :order(:a, :correct(1, none, 0)),
     :close,
     :order(:b, :assign(2, :n2, 4)),
+    :outage(:overnight, [1, 2], false),
+    :order(:b, :settle(1, :after_reset(7))),
     :unplugged([true, true], :wrap_up),
   ]
 
