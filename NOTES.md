@@ -6,7 +6,7 @@ SPEC.md is a brief, so these were decided without the owner.
 1. **How are the meters wired?** Each one is taken to be a file that holds its count in decimal, as Linux's counter drivers give in sysfs. A register on a serial line needs a bridge that keeps such a file, and that removes it whenever it's out of date. The recorder can't tell an old count from a pump that's standing still. If one is left over from before a crash, the delivery resumes, and when the file catches up, as much as 2.5 seconds' maximum flow from the outage goes on the ticket unconfirmed. Should the bridge have to give the time of each count?
 2. **Who may confirm fuel?** Anyone who can run commands as the recorder's user. The name that they give is recorded, and isn't checked.
 3. **What if the counter doesn't tell how much moved?** After a long outage it may have gone all the way round, and a meter can be reset. The recorder doesn't guess. It leaves that stretch out of the movement, says so, and asks the crew for the liters.
-4. **May the crew write off movement?** If a meter is swapped during an outage, and its new count is one that the pump could have reached, that looks just like pumping and is booked as unexplained. There's no command to remove it, since one could also hide a theft. After a planned swap, start a new folder of records. But at a counter check, `settle --liters 0 --reset` does write off what the counter shows, and a night with the computer off is usually enough to raise one. The summary lists the counts and the name, but not the liters. Should that need a second person?
+4. **May the crew write off movement?** If a meter is swapped during an outage, and its new count is one that the pump could have reached, that looks just like pumping and is booked as unexplained. There's no command to remove it, since one could also hide a theft. After a planned swap, start a new folder of records.
 5. **Where does an unfinished delivery count?** It's neither ticketed nor unexplained, so a summary in the middle of a shift has a third line for it. A shift can't close until that line is zero.
 6. **Does the truck's clock run while it's off?** It's taken to. If the date instead goes on from where it stopped, a night looks like seconds, so an open delivery resumes by itself and a turn of the counter can be missed. The alternative is to ask the crew after every reboot.
 7. **Should a correction let an aircraft be assigned a difference again?** It doesn't. If N1 was given part of one by mistake, and that ticket was corrected to N2, `assign` still refuses N1 the rest. The crew has to use `correct --from` on another of N1's tickets, or assign it to another aircraft and correct that.
@@ -18,7 +18,7 @@ SPEC.md is a brief, so these were decided without the owner.
 4. **A ticket is never changed or erased.** A correction is a new ticket that names the one it corrects, and only the newest counts.
 5. **What the crew was told is done stays done,** through a crash or a power cut.
 6. **Unless it joins an open delivery, fuel leaves a difference only in an amount that the crew gave.**
-7. **A ticket or a closed summary, once issued, never gains or loses a warning.**
+7. **A ticket or a closed summary, once issued, never gains or loses a warning or a write-off.**
 8. **An earlier release's records still open, with the same figures,** even if they hold orders that would now be refused. Their tickets and closed shifts print as they did.
 
 ## Other rules
@@ -30,6 +30,7 @@ SPEC.md is a brief, so these were decided without the owner.
 - Fuel stays with its hose. A ticket can't take any from the other hose's differences.
 - Only a delivery's newest ticket can be corrected. Fuel that's taken off it becomes unexplained, and `--liters 0` voids it.
 - A closed shift's summary never changes. A late correction or assignment counts in the shift that makes it, whose ticketed or unexplained liters can then be negative.
+- `settle --reset` takes one name. If it gives fewer liters than the least that the two counts show, the shortfall is *written off*, unless the check arose because the pump couldn't have moved that much. That's no part of the liters moved. The check's line then ends with it, and that shift's table has a last row, `Written off`, even while the shift is open.
 - A shift can't close with a delivery open or a question unanswered. Open questions don't stop a new delivery.
 - An order that the recorder doesn't get to within 10 seconds is refused, since the hose may have moved on by then. So a command that got no reply was either done in that time, or never will be.
 - A delivery can't start while its meter is unreadable. It can finish, and a shift can close, at the last good count. That ticket and each correction of it then have a Warning row above Total, and that summary has a line for the hose under its Closed line. A count that's being ignored as impossible is no good count either. Any fuel since then becomes a difference when the meter is back.

@@ -40,7 +40,7 @@ Have the system start `fuelrec record SETTINGS` at boot, and again whenever it e
 | `resume HOSE` | Goes on with a delivery that's on hold, and confirms no fuel |
 | `assign A-D1 AIRCRAFT --liters L --by NAME` | Confirms that those liters of a difference went into an aircraft. If its delivery is open on that hose, leave out `--liters` to confirm them all |
 | `leave A-D1 --by NAME` | Leaves a difference unexplained |
-| `settle A-C1 --liters L --by NAME [--reset]` | Says how much moved, where the counter doesn't tell |
+| `settle A-C1 --liters L --by NAME [--reset]` | Says how much moved, where the counter doesn't tell. If that's less than the counts show, the summary has the rest as written off |
 | `correct A-T1 --reason TEXT --by NAME [--aircraft A] [--liters L [--from A-D1]]` | Issues a ticket in place of another. L is its new total |
 | `ticket A-T1`, `summary [SHIFT]` | Prints a ticket or a summary. Like `status`, these work while the recorder is down |
 | `close --by NAME` | Closes the shift, and prints its summary |
@@ -68,6 +68,8 @@ The same goes for any 5 seconds without a reading, as when the computer is suspe
 **An order does just what was asked.** The books accept each order just when its rule in src/account_rules.stet or src/books.stet allows it. The named hose gets the named aircraft and liters, a new delivery starts empty at the meter's latest count, and the other hose is left alone. An order is refused if it was given more than 10 seconds before the recorder got to it. The recorder replies "refused" only if the order changed nothing. Turning a command line into an order, and carrying it and its reply over the socket, are only tested.
 
 **Paper that lacked a good count is marked.** A ticket or a closed shift is marked just if that meter's reading before the order was no good. A correction keeps its original's mark, and no mark is added or removed later. Printing the warnings is only tested.
+
+**No fuel is written off unseen.** Where the crew settles a check for less than its counts show, the shift has just that shortfall as written off, unless the pump couldn't have moved that much. A closed shift keeps the write-offs that it closed with, and one that an earlier release closed has none. Adding them up and printing them are only tested.
 
 **No ticket is ever changed or removed** from the books. One stops counting only for a later one that names it.
 

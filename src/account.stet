@@ -49,6 +49,16 @@ pub data Check { doubt: Doubt, from: Reading, to: Reading, settlement: Settlemen
 // With `was_reset`, the counts mean nothing, and the liters come from the crew's own records.
 pub data Settlement { liters: Volume, was_reset: Bool, by: Signature }
 
+// The liters that the counts show and the crew's answer leaves out, as only a reset's can. Counts
+// that the pump had no time for show nothing.
+pub fn Check.written_off(self, counter: Counter) -> Liters {
+  claim @writes_off(result, counter)
+
+  settlement = @settlement else return 0
+  if @doubt is :too_fast { return 0 }
+  max(counter.advance(@from.count, @to.count) - settlement.liters, 0)
+}
+
 pub type Account {
   pub readonly counter: Counter,
   pub readonly last: Reading,

@@ -178,6 +178,17 @@ pub spec fn Account.has_settled(
     and @last == was.last
 }
 
+// **No fuel that the counts show goes unseen.** It's booked or written off, and nothing else is
+// written off.
+pub spec fn Check.writes_off(self, liters: Liters, counter: Counter) -> Bool {
+  if @settlement is some(answer) and @doubt is :could_have_turned | :time_unknown {
+    counted = counter.advance(@from.count, @to.count)
+    answer.liters + liters == max(counted, answer.liters)
+  } else {
+    liters == 0
+  }
+}
+
 pub spec fn Account.can_correct(self, original: Number, change: Change) -> Bool {
   filed = @tickets.get(original - 1) else return false
   had = filed.ticket.load.liters

@@ -48,6 +48,7 @@ pub type Order =
 // defaults print what they did.
 pub data Caveats {
   is_unreadable: [Bool; 2] = [false, false],  // Each hose's meter, just before the order.
+  lists_write_offs: Bool = false,
 }
 
 pub type Outcome =
@@ -74,6 +75,8 @@ pub fn Books.current_shift(self) -> Shift {
   claim every at in 0..2 {
     result.hoses[at].opening == @opening[at] and result.hoses[at].closing.is_of(@accounts[at])
   }
+
+  claim every at in 0..2 { result.hoses[at].lists_write_offs(@accounts[at]) }
 
   Shift {
     number: @closed_shifts.size + 1,
@@ -300,6 +303,11 @@ spec fn Books.has_closed(self, was: Books, by: Signature, caveats: Caveats) -> B
         and part.closing == @opening[at]
         and part.closing.is_of(@accounts[at])
         and part.differences == @accounts[at].differences[part.opening.differences..]
+        and if caveats.lists_write_offs {
+          part.lists_write_offs(@accounts[at])
+        } else {
+          part.written_off.is_empty()
+        }
     }
 }
 
@@ -320,7 +328,11 @@ fn Books.close_shift(edit self, by: Signature, caveats: Caveats) -> Number {
   if @accounts[0].is_unfinished() { fail Unfinished { hose: :a } }
   if @accounts[1].is_unfinished() { fail Unfinished { hose: :b } }
 
-  shift = Shift { ..@current_shift(), closed: by, was_unreadable: caveats.is_unreadable }
+  var shift = Shift { ..@current_shift(), closed: by, was_unreadable: caveats.is_unreadable }
+  if not caveats.lists_write_offs {
+    for edit part in shift.hoses { part.written_off.clear() }
+  }
+
   @opened = by.at
   @opening = [shift.hoses[0].closing, shift.hoses[1].closing]
   @closed_shifts.push(shift)

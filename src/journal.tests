@@ -8,7 +8,7 @@ with Fs, Disk, FileInfo, FileControl = FakeDisk.new(), Log = FakeLog.new()
 
 // Makes every kind of entry that's still written.
 fn work_a_shift(edit journal: Journal) {
-  caveats = Caveats { is_unreadable: [true, false] }
+  caveats = Caveats { is_unreadable: [true, false], lists_write_offs: true }
   _ = journal.carry_out(:start(:a, plane("N1")), noon)
   journal.record(:a, reading(9900), :watched)
   journal.record(:a, reading(50), :missed(1m))
@@ -21,6 +21,8 @@ fn work_a_shift(edit journal: Journal) {
   _ = journal.carry_out(:finish(:a), noon, caveats)
   journal.record(:b, reading(0), :doubtful(:time_unknown))
   _ = journal.carry_out(:settle(CheckId { hose: :b, number: 1 }, 0, false, "Ann"), noon)
+  journal.record(:a, reading(80), :doubtful(:could_have_turned))
+  _ = journal.carry_out(:settle(CheckId { hose: :a, number: 1 }, 0, true, "Ann"), noon)
   _ = journal.carry_out(
     :correct(TicketId { hose: :a, number: 1 }, Change { liters: 5 }, "x", "Bo"),
     noon,

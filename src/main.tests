@@ -248,6 +248,14 @@ test "records from before the rules were tightened still say the same" {
   })
 }
 
+test "a shift that such a release left open shows what it wrote off" {
+  with_truck(main, () => {
+    for (name, contents) in lax_records { write_file("data/{name}", contents) }
+    summary = crew("summary")
+    expect totals(summary) == "0.0 0.0 0.0" and summary.ends_with("; 50.0 L written off\n")
+  })
+}
+
 test "a journal that was cut short is reported, and its ticket numbers aren't used again" {
   with_truck(main, () => {
     _ = switch_on()

@@ -1,7 +1,7 @@
 // The text of tickets and shift summaries.
 import time
 import unicode
-import ./account { Account, Check, Difference, Totals }
+import ./account { Account, Check, Difference }
 import ./books { Books }
 import ./liters { Liters, figure }
 import ./names { CheckId, DifferenceId, Hose, TicketId }
@@ -80,7 +80,9 @@ pub fn summary(all: Books, shift: Shift) -> Text {
     ticket_rows.append(ticket_list(hose, hose_account, part))
     difference_rows.append(difference_list(hose, part))
     for at in part.opening.checks..part.closing.checks {
-      check_lines.add(check_line(CheckId { hose, number: at + 1 }, hose_account.checks[at]))
+      written_off = part.written_off.get(at - part.opening.checks) else 0
+      id = CheckId { hose, number: at + 1 }
+      check_lines.add(check_line(id, hose_account.checks[at], written_off))
     }
   }
 
@@ -100,20 +102,24 @@ fn totals_table(shift: Shift) -> Text {
     ["", "Hose A", "Hose B", "Total"],
     ["Opening count", "{a.opening.count}", "{b.opening.count}"],
     ["Closing count", "{a.closing.count}", "{b.closing.count}"],
-    totals_row("Liters moved", shift, totals => totals.moved),
-    totals_row("Ticketed", shift, totals => totals.ticketed),
-    totals_row("Unexplained", shift, totals => totals.unexplained),
+    totals_row("Liters moved", shift, part => part.totals().moved),
+    totals_row("Ticketed", shift, part => part.totals().ticketed),
+    totals_row("Unexplained", shift, part => part.totals().unexplained),
   ]
 
   if shift.closed is none {
-    rows.push(totals_row("In progress", shift, totals => totals.in_progress))
+    rows.push(totals_row("In progress", shift, part => part.totals().in_progress))
+  }
+
+  if a.written_off.sum() + b.written_off.sum() > 0 {
+    rows.push(totals_row("Written off", shift, part => part.written_off.sum()))
   }
 
   unicode.format_table(rows, [:left, :right, :right, :right])
 }
 
-fn totals_row(label: Str, shift: Shift, field: fn(Totals) -> Liters) -> List<Text> {
-  (a, b) = (field(shift.hoses[0].totals()), field(shift.hoses[1].totals()))
+fn totals_row(label: Str, shift: Shift, field: fn(HoseShift) -> Liters) -> List<Text> {
+  (a, b) = (field(shift.hoses[0]), field(shift.hoses[1]))
   [label, figure(a), figure(b), figure(a + b)]
 }
 
@@ -170,7 +176,7 @@ pub fn origin(hose: Hose, difference: Difference) -> Text {
   }
 }
 
-pub fn check_line(id: CheckId, check: Check) -> Text {
+pub fn check_line(id: CheckId, check: Check, written_off: Liters) -> Text {
   answer = match check.settlement {
     none => "not settled, so its fuel isn't counted yet"
     some(settlement) => {
@@ -179,5 +185,6 @@ pub fn check_line(id: CheckId, check: Check) -> Text {
     }
   }
 
-  "{id}  count {check.from.count} to {check.to.count}: {answer}\n"
+  ending = if written_off > 0 { "; {amount(written_off)} written off" } else { "" }
+  "{id}  count {check.from.count} to {check.to.count}: {answer}{ending}\n"
 }

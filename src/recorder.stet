@@ -147,9 +147,11 @@ fn Recorder.carry_out(edit self, order: Order) -> Reply {
     (result is :done(_, _)) == (is_allowed and not lacks_a_count)
   }
 
-  // The paper warns of just the meters whose latest reading was no good.
+  // The paper lists what's written off, and warns of just the meters whose latest reading was no
+  // good.
   claim before Journal.carry_out(_, _, _, told) {
-    every at in 0..2 { told.is_unreadable[at] == ((old @faults)[at] is not none) }
+    told.lists_write_offs
+      and every at in 0..2 { told.is_unreadable[at] == ((old @faults)[at] is not none) }
   }
 
   // Fuel from before a delivery starts or resumes can't count as watched. Either the latest reading
@@ -167,7 +169,11 @@ fn Recorder.carry_out(edit self, order: Order) -> Reply {
   }
 
   was_fueling = [@ledger.books.accounts[0].is_fueling(), @ledger.books.accounts[1].is_fueling()]
-  caveats = Caveats { is_unreadable: [@faults[0] is not none, @faults[1] is not none] }
+  caveats = Caveats {
+    is_unreadable: [@faults[0] is not none, @faults[1] is not none],
+    lists_write_offs: true,
+  }
+
   outcome = @ledger.carry_out(order, Clock.now(), caveats) catch e {
     return match e {
       account.Refusal(refusal) => :refused(desk.explain(refusal))

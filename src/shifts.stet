@@ -1,5 +1,6 @@
 // A shift is what changed in the accounts between two marks.
 import ./account { Account, Difference, Totals }
+import ./liters { Liters }
 import ./meter { Count }
 import ./names { Number }
 import ./tickets { Signature }
@@ -31,13 +32,28 @@ pub fn Mark.of(account: Account) -> Mark {
 
 // `differences` are those that arose in the shift. They're copies, so that assigning one later
 // doesn't change a summary that's been issued.
-pub data HoseShift { opening: Mark, closing: Mark, differences: List<Difference> }
+pub data HoseShift {
+  opening: Mark,
+  closing: Mark,
+  differences: List<Difference>,
+  // By each of the shift's checks. It's empty if an earlier release closed the shift.
+  written_off: List<Liters> = [],
+}
+
+pub spec fn HoseShift.lists_write_offs(self, account: Account) -> Bool {
+  @opening.checks + @written_off.size == account.checks.size and every at, liters in @written_off {
+    account.checks[@opening.checks + at].writes_off(liters, account.counter)
+  }
+}
 
 pub fn HoseShift.since(opening: Mark, account: Account) -> HoseShift {
+  claim result.lists_write_offs(account)
+
   HoseShift {
     opening,
     closing: Mark.of(account),
     differences: copy account.differences[opening.differences..],
+    written_off: account.checks[opening.checks..].map(check => check.written_off(account.counter)),
   }
 }
 
