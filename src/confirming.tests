@@ -57,3 +57,21 @@ test "the command that `status` suggests works for any aircraft" {
     expect not crew("status").contains("where did")
   })
 }
+
+test "an aircraft whose ticket was corrected to another can be given the rest" {
+  from_count_1000(main.main, () => {
+    kill()
+    pump("a", 1900, 2s)
+    _ = switch_on()
+    mistake = "assign A-D1 N1 --liters 30 --by Ann"
+    expect crew(mistake).starts_with("FUEL TICKET A-T1\n")
+    _ = refusal(mistake)
+    expect crew("correct A-T1 --aircraft N2 --reason typo --by Ann")
+      .starts_with("FUEL TICKET A-T2\n")
+
+    issued = crew("assign A-D1 N1 --liters 40 --by Ann")
+    expect issued.starts_with("FUEL TICKET A-T3\n") and issued.ends_with("Total      40.0 L\n")
+    _ = refusal("assign A-D1 N1 --liters 20 --by Ann")
+    expect totals(crew("summary")) == "90.0 70.0 20.0"
+  })
+}
