@@ -98,8 +98,23 @@ pub spec fn Account.has_finished(self, was: Account, now: Moment, was_unreadable
 
 pub spec fn Account.can_assign(self, number: Number, aircraft: Aircraft, liters: Volume?) -> Bool {
   @differences.get(number - 1) is some(difference)
-    and not difference.assigned_to.has(aircraft)
+    and not (difference.assigned_to.has(aircraft) and @has_on_paper(aircraft, number))
     and 0 < (liters else difference.unexplained) <= difference.unexplained
+}
+
+// The aircraft's open delivery, or a ticket of its own that counts, lists the difference as
+// confirmed.
+spec fn Account.has_on_paper(self, aircraft: Aircraft, number: Number) -> Bool {
+  (@delivery is some(open) and open.aircraft == aircraft and lists(open.load, number))
+    or any filed in @tickets {
+      filed.corrected_by is none
+        and filed.ticket.aircraft == aircraft
+        and lists(filed.ticket.load, number)
+    }
+}
+
+spec fn lists(load: Load, number: Number) -> Bool {
+  any given in load.confirmations { given.difference == number }
 }
 
 // The aircraft that the crew named gets just the liters that they named, under their name.

@@ -50,8 +50,17 @@ type Ending = finish(Side) | wrap_up
 
 type Steps = List<Step> where it.size <= 24
 
-data Open { plane: Plane, liters: Int = 0, is_held: Bool = false }
-data Paper { plane: Plane, liters: Int, has_warning: Bool = false, corrected_by: Int? = none }
+// `confirmed` has the numbers of the differences that it lists.
+data Open { plane: Plane, liters: Int = 0, is_held: Bool = false, confirmed: List<Int> = [] }
+
+data Paper {
+  plane: Plane,
+  liters: Int,
+  confirmed: List<Int> = [],
+  has_warning: Bool = false,
+  corrected_by: Int? = none,
+}
+
 data Gap { least: Int, is_impossible: Bool, is_settled: Bool = false, written_off: Int = 0 }
 data Stray { liters: Int, given_to: List<Plane> = [], is_left: Bool = false }
 
@@ -125,6 +134,12 @@ fn Line.reissue(edit self, number: Int, plane: Plane?, liters: Int) {
   @tickets[number - 1].corrected_by = @tickets.size
 }
 
+fn Line.lists(self, plane: Plane, difference: Int) -> Bool {
+  counting = @tickets.filter(paper => paper.corrected_by is none and paper.plane == plane)
+  counting.any(paper => paper.confirmed.has(difference))
+    or (@open is some(open) and open.plane == plane and open.confirmed.has(difference))
+}
+
 fn Line.liters_for(self, check: Int, answer: Answer) -> Int {
   least = @checks.get(check - 1)?.least else 0
   match answer {
@@ -150,21 +165,29 @@ fn Line.act(edit self, action: Action) -> Bool {
     }
     :finish => {
       open = @open.take() else return false
-      @tickets.push(Paper { plane: open.plane, liters: open.liters, has_warning: @is_dead })
+      @tickets.push(Paper {
+        plane: open.plane,
+        liters: open.liters,
+        confirmed: open.confirmed,
+        has_warning: @is_dead,
+      })
     }
     :assign(place, plane, wanted) => {
       number = number_at(place, @strays.size)
+      has_its_share = @lists(plane, number)
       edit stray = @strays.get(number - 1) else return false
       if wanted is none and @open?.plane != plane { return false }
       liters = wanted else stray.liters
-      if liters == 0 or liters > stray.liters or stray.given_to.has(plane) { return false }
+      if liters == 0 or liters > stray.liters { return false }
+      if stray.given_to.has(plane) and has_its_share { return false }
       stray.liters -= liters
       stray.given_to.push(plane)
       if edit @open is some(open) and open.plane == plane {
         open.liters += liters
+        open.confirmed.push(number)
         if @growing == number and stray.liters == 0 { open.is_held = false }
       } else {
-        @tickets.push(Paper { plane, liters })
+        @tickets.push(Paper { plane, liters, confirmed: [number] })
       }
 
       @answered(number)
@@ -204,6 +227,7 @@ fn Line.act(edit self, action: Action) -> Bool {
       if paper.corrected_by is not none or more == 0 or more > stray.liters { return false }
       stray.liters -= more
       @reissue(number, plane, paper.liters + more)
+      @tickets[@tickets.size - 1].confirmed.push(source)
       @answered(source)
     }
   }
@@ -504,4 +528,20 @@ test "every kind of step is accepted in its turn, over three shifts" with scenar
   ]
 
   expect compare(busy_morning + afternoon) == 0
+}
+
+// Random steps seldom come back to one difference, so these all do.
+type Share = assign(Plane) | move(Place, Plane) | void(Place) | raise(Place) | finish
+type Shares = List<Share> where it.size <= 12
+
+test "so does sharing one difference, through any corrections" (shares: Shares) with scenarios {
+  steps = shares.map(share => Step.order(:a, match share {
+    :assign(plane) => :assign(1, plane, 1)
+    :move(ticket, plane) => :correct(ticket, plane, none)
+    :void(ticket) => :correct(ticket, none, 0)
+    :raise(ticket) => :raise(ticket, none, 1, 1)
+    :finish => :finish
+  }))
+
+  _ = compare(busy_morning + steps)
 }
