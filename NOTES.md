@@ -9,7 +9,6 @@ SPEC.md is a brief, so these were decided without the owner.
 4. **May the crew write off movement?** If a meter is swapped during an outage, and its new count is one that the pump could have reached, that looks just like pumping and is booked as unexplained. There's no command to remove it, since one could also hide a theft. After a planned swap, start a new folder of records.
 5. **Where does an unfinished delivery count?** It's neither ticketed nor unexplained, so a summary in the middle of a shift has a third line for it. A shift can't close until that line is zero.
 6. **Does the truck's clock run while it's off?** It's taken to. If the date instead goes on from where it stopped, a night looks like seconds, so an open delivery resumes by itself and a turn of the counter can be missed. The alternative is to ask the crew after every reboot.
-7. **Should a correction let an aircraft be assigned a difference again?** It doesn't. If N1 was given part of one by mistake, and that ticket was corrected to N2, `assign` still refuses N1 the rest. The crew has to use `correct --from` on another of N1's tickets, or assign it to another aircraft and correct that.
 
 ## Rules that must always hold
 1. **Every liter is accounted for, once.** On each hose, ticketed and unexplained liters, with those of a delivery in progress, equal the meter's movement exactly.
@@ -25,7 +24,7 @@ SPEC.md is a brief, so these were decided without the owner.
 - Fuel that flows with no delivery open, or while one is on hold, is unexplained too. It joins one difference until the crew answers that one, or starts or resumes a delivery.
 - `assign` adds to the hose's open delivery if that's for the same aircraft, and otherwise issues a ticket of its own. Only the first may leave out `--liters`, even if the delivery is on hold, and it then takes all that's in the difference at that moment. Any other `assign` or `correct --from` without it is refused, and told the liters now in the difference.
 - `assign` resumes a held delivery only if it gives that aircraft all of the difference that's still growing.
-- One difference can be assigned to an aircraft only once, so it's safe to repeat the command. More goes on by `correct --from`.
+- An aircraft that was already assigned a difference is refused it again while its open delivery, or one of its tickets that still count, lists that difference as confirmed. A void ticket counts for this. So it's safe to repeat the command, and more goes on by `correct --from`. An aircraft that got its share only by a correction can still be assigned that difference.
 - A difference that was left unexplained can still be assigned, even in a later shift.
 - Fuel stays with its hose. A ticket can't take any from the other hose's differences.
 - Only a delivery's newest ticket can be corrected. Fuel that's taken off it becomes unexplained, and `--liters 0` voids it.

@@ -309,7 +309,10 @@ pub fn Account.assign(
   difference = @differences.get(number - 1) else fail Refusal.no_such_difference
 
   // So it's safe to repeat a command whose reply was lost.
-  if difference.assigned_to.has(aircraft) { fail Refusal.already_assigned }
+  if difference.assigned_to.has(aircraft) and @has_share(aircraft, number) {
+    fail Refusal.already_assigned
+  }
+
   confirmation = difference.confirm(number, liters else difference.unexplained, by)
 
   // If all the latest fuel went to this aircraft, the hose is still on it. Any less, and it may not
@@ -329,6 +332,21 @@ pub fn Account.assign(
   load.add_confirmed(confirmation)
   @tickets.push(Filed { ticket: Ticket { aircraft, issued: by.at, load } })
   :to_ticket(@tickets.size)
+}
+
+// A correction can take an aircraft's share away, by moving its ticket to another.
+fn Account.has_share(self, aircraft: Aircraft, difference: Number) -> Bool {
+  claim result == @has_on_paper(aircraft, difference)
+
+  if @delivery is some(open) and open.aircraft == aircraft and open.load.draws_on(difference) {
+    return true
+  }
+
+  @tickets.any(filed => {
+    filed.corrected_by is none
+      and filed.ticket.aircraft == aircraft
+      and filed.ticket.load.draws_on(difference)
+  })
 }
 
 fn Difference.confirm(self, number: Number, liters: Liters, by: Signature) -> Confirmation {

@@ -218,3 +218,22 @@ test "a correction has to change a ticket that exists" {
   same = each(Change {}, Change { aircraft: plane("n1"), liters: 100 })
   expect account.correct(1, same, "x", ann) fails :nothing_to_correct
 }
+
+test "an aircraft's share of a difference goes with its ticket, even a void one" {
+  var account = ticketed()
+  _ = account.assign(1, plane("N2"), 10, ann)
+  _ = account.correct(2, Change { liters: 0 }, "void", ann)
+  expect account.assign(1, plane("N2"), 10, ann) fails :already_assigned
+
+  _ = account.correct(3, Change { aircraft: plane("N3") }, "typo", ann)
+  var corrected_back = copy account
+  expect account.assign(1, plane("N2"), 10, ann) == :to_ticket(5)
+  _ = corrected_back.correct(4, Change { aircraft: plane("N2") }, "no typo", ann)
+  expect corrected_back.assign(1, plane("N2"), 10, ann) fails :already_assigned
+}
+
+test "an aircraft that got some of a difference only by a correction can still be assigned it" {
+  var account = ticketed()
+  _ = account.correct(1, Change { liters: 110, from: 1 }, "outage", ann)
+  expect account.assign(1, plane("N1"), 10, ann) == :to_ticket(3)
+}

@@ -25,6 +25,10 @@ pub Load is Bytes
 
 pub fn Load.new() -> Load { Load {} }
 
+pub fn Load.draws_on(self, difference: Number) -> Bool {
+  @confirmations.any(confirmation => confirmation.difference == difference)
+}
+
 pub fn Load.add_metered(edit self, liters: Volume) {
   @liters += liters
   @metered += liters
