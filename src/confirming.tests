@@ -75,3 +75,18 @@ test "an aircraft whose ticket was corrected to another can be given the rest" {
     expect totals(crew("summary")) == "90.0 70.0 20.0"
   })
 }
+
+test "a name that shows nobody is a wrong command line" {
+  name = each("\u{200b}", "\u{2800}", "\u{3164}", ".")
+  from_count_1000(main.main, () => {
+    expect run_command("close --by {name}").exit_code == 2
+    expect crew("summary").starts_with("SHIFT 1 ")
+  })
+}
+
+test "a name can be in any script, or a number" {
+  name = each("李", "007", "O'Neil")
+  from_count_1000(main.main, () => {
+    expect crew("close --by \"{name}\"").contains("Closed by {name} at")
+  })
+}
