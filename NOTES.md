@@ -40,5 +40,6 @@ SPEC.md is a brief, so these were decided without the owner.
 - The first start needs both meters. After it, a hose's `rollover` and `liters_per_count` can't change, so a different kind of meter needs a new folder of records.
 - If the journal can't be written, the recorder exits, and its next start reconciles as after a crash.
 - The recorder won't start on a damaged journal, or on one that has fewer orders than the file `orders_done` beside it says, and nothing is printed from one. Removing that file accepts the loss. If only the latest readings are lost, their fuel is reconciled as after a crash.
+- A name needs a visible letter or decimal digit, of any script, or it's a wrong command line. A reason only has to be one line that isn't all white space.
 - Liters are exact to 0.001, times are in UTC, and registrations are kept in capitals.
 - So that totals can't overflow, a counter has at most 12 digits, one turn of it is at most a trillion liters, and a settlement can't take a meter's total past that.

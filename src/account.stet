@@ -133,6 +133,7 @@ pub type Refusal =
   | already_corrected(by: Number)
   | nothing_to_correct
   | needs_a_difference
+  | needs_a_name
   | needs_liters(unexplained: Liters)
   | needs_a_total(unexplained: Liters)
 

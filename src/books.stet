@@ -2,7 +2,7 @@
 import bytes { Bytes }
 import ./account { Account, Assigned, Change, Finding, Reading, Refusal, Settlement }
 import ./liters { Volume }
-import ./names { Aircraft, CheckId, DifferenceId, Hose, Number, TicketId, Words }
+import ./names { Aircraft, CheckId, DifferenceId, Hose, Number, TicketId, Words, shows_someone }
 import ./shifts { HoseShift, Mark, Shift }
 import ./tickets { Correction, Signature }
 
@@ -43,6 +43,14 @@ pub type Order =
   | settle(check: CheckId, liters: Volume, was_reset: Bool, crew: Words)
   | correct(ticket: TicketId, change: Change, reason: Words, crew: Words)
   | close_shift(crew: Words)
+
+fn Order.signer(self) -> Str? {
+  match self {
+    :assign(_, _, _, crew) | :leave(_, crew) | :settle(_, _, _, crew) => crew
+    :correct(_, _, _, crew) | :close_shift(crew) => crew
+    :start(_, _) | :resume(_) | :finish(_) => none
+  }
+}
 
 // What the paper that an order issues has to own up to. Earlier releases saved none of this, so the
 // defaults print what they did.
@@ -137,6 +145,7 @@ pub spec fn Books.allows(self, order: Order) -> Bool {
 
 // What a new order has to meet as well. One from an earlier release's journal may not.
 pub spec fn Books.admits(self, order: Order) -> Bool {
+  if order.signer() is some(crew) and not shows_someone(crew) { return false }
   match order {
     :assign(id, aircraft, none, _) => @account(id.hose).delivery?.aircraft == aircraft
     :correct(_, change, _, _) => change.from is none or change.liters is not none
@@ -147,6 +156,8 @@ pub spec fn Books.admits(self, order: Order) -> Bool {
 // Refuses a new order that only an earlier release would have taken.
 pub fn Books.admit(self, order: Order) {
   claim succeeds == @admits(order)
+
+  if order.signer() is some(crew) and not shows_someone(crew) { fail Refusal.needs_a_name }
 
   // A difference can grow after the crew has looked at it.
   match order {

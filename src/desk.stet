@@ -76,6 +76,7 @@ pub fn explain(refusal: Refusal) -> Text {
       "that ticket was corrected by this hose's T{number}, and only the newest can be corrected"
     :nothing_to_correct => "that wouldn't change the ticket"
     :needs_a_difference => "more fuel has to come from a difference, so add --from"
+    :needs_a_name => "a name needs a visible letter or digit"
     :needs_liters(left) =>
       "that difference now has {amount(left)}, so add --liters with what went into that aircraft"
     :needs_a_total(left) =>

@@ -59,6 +59,12 @@ test "a refused order isn't saved" {
   expect read("data") == new_books()
 }
 
+test "nor is one with no name, whatever sent it" {
+  var journal = Journal.open("data", new_books)
+  expect journal.carry_out(:close_shift("\u{200b}"), noon) fails account.Refusal.needs_a_name
+  expect read("data") == new_books()
+}
+
 test "a full disk is reported" {
   var journal = Journal.open("data", new_books)
   Fs.free_bytes = 0

@@ -14,7 +14,7 @@ import ./control
 import ./desk { Query, Reply }
 import ./journal
 import ./liters { Volume }
-import ./names { Aircraft, CheckId, DifferenceId, Hose, Number, TicketId, Words }
+import ./names { Aircraft, CheckId, DifferenceId, Hose, Name, Number, TicketId, Words }
 import ./recorder
 import ./stamp
 import ./truck { Truck }
@@ -52,18 +52,18 @@ type Command =
   | close(Signed)
 
 data Signed {
-  by: Words,  // who says so
+  by: Name,  // who says so
 }
 
 data Assign {
   liters: Volume?,  // how much; required unless the aircraft's delivery is open on that hose
-  by: Words,        // who confirms it
+  by: Name,         // who confirms it
 }
 
 data Settle {
   liters: Volume,  // how much moved
   reset: Bool,     // the meter was reset or replaced, so its counts don't apply
-  by: Words,       // who says so
+  by: Name,        // who says so
 }
 
 data Correct {
@@ -71,7 +71,7 @@ data Correct {
   liters: Volume?,      // the right total; required with --from
   from: DifferenceId?,  // the difference that any more fuel comes from
   reason: Words,        // why, for the ticket
-  by: Words,            // who says so
+  by: Name,             // who says so
 }
 
 Options is cli.Cli { data as "--data FOLDER", command as "COMMAND" }

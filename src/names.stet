@@ -41,6 +41,18 @@ fn is_one_line(text: Str) -> Bool {
   not unicode.trim(text).is_empty() and not text.char_list().any(c => c.is_unsafe_to_print())
 }
 
+// Who gives an order. The books keep it as Words, since an earlier release took any of those.
+pub type Name = Words where shows_someone(it), "must have a visible letter or digit"
+
+pub fn shows_someone(name: Str) -> Bool {
+  name.char_list().any(c => (unicode.is_letter(c) or unicode.is_digit(c)) and not is_blank(c))
+}
+
+// Unicode counts Hangul's fillers and two blank hieroglyphs as letters.
+fn is_blank(c: Char) -> Bool {
+  unicode.is_default_ignorable(c) or c is '\u{13441}' | '\u{13442}'
+}
+
 // Each hose numbers its own tickets, differences and checks, from 1.
 pub type Number = Size where it >= 1
 
