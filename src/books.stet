@@ -221,6 +221,13 @@ pub spec fn Books.took_only_known_liters(self, was: Books, order: Order) -> Bool
   }
 }
 
+pub spec fn Books.has_same_readings(self, was: Books) -> Bool {
+  every at in 0..2 {
+    @accounts[at].counter == was.accounts[at].counter
+      and @accounts[at].last == was.accounts[at].last
+  }
+}
+
 // Whether the books have the ticket or the summary that the outcome names.
 pub spec fn Books.can_show(self, outcome: Outcome) -> Bool {
   match outcome {
@@ -244,6 +251,7 @@ pub fn Books.carry_out(
   }
 
   claim if succeeds { @orders_done == old @orders_done + 1 }
+  claim @has_same_readings(old self)
 
   // The crew is shown any ticket or summary that the order made.
   claim if succeeds { @can_show(result) }

@@ -129,6 +129,7 @@ pub fn Journal.carry_out(
   }
 
   claim if succeeds { @books.took_only_known_liters(old @books, order) }
+  claim @books.has_same_readings(old @books)
 
   // **What the crew was told is done stays done.** There's no outcome until there's a record on
   // disk whose replay makes the same change.

@@ -163,6 +163,9 @@ fn Recorder.carry_out(edit self, order: Order) -> Reply {
     }
   }
 
+  claim @ledger.books.has_same_readings(old @ledger.books)
+  claim every at in 0..2 { @watches[at].meter == (old @watches)[at].meter }
+
   // Without a starting count, fuel from before the delivery could end up on its ticket.
   if order is :start(hose, _) and @faults[Int(hose)] is some(reason) {
     return :refused("hose {hose}'s meter can't be read: {reason}")
