@@ -1,14 +1,8 @@
 # Notes
 
 ## Open questions
-SPEC.md is a brief, so these were decided without the owner.
-
-1. **How are the meters wired?** Each one is taken to be a file that holds its count in decimal, as Linux's counter drivers give in sysfs. A register on a serial line needs a bridge that keeps such a file, and that removes it whenever it's out of date. The recorder can't tell an old count from a pump that's standing still. If one is left over from before a crash, the delivery resumes, and when the file catches up, as much as 2.5 seconds' maximum flow from the outage goes on the ticket unconfirmed. Should the bridge have to give the time of each count?
-2. **Who may confirm fuel?** Anyone who can run commands as the recorder's user. The name that they give is recorded, and isn't checked.
-3. **What if the counter doesn't tell how much moved?** After a long outage it may have gone all the way round, and a meter can be reset. The recorder doesn't guess. It leaves that stretch out of the movement, says so, and asks the crew for the liters.
-4. **May the crew write off movement?** If a meter is swapped during an outage, and its new count is one that the pump could have reached, that looks just like pumping and is booked as unexplained. There's no command to remove it, since one could also hide a theft. After a planned swap, start a new folder of records.
-5. **Where does an unfinished delivery count?** It's neither ticketed nor unexplained, so a summary in the middle of a shift has a third line for it. A shift can't close until that line is zero.
-6. **Does the truck's clock run while it's off?** It's taken to. If the date instead goes on from where it stopped, a night looks like seconds, so an open delivery resumes by itself and a turn of the counter can be missed. The alternative is to ask the crew after every reboot.
+1. **Does a reset from before the upgrade show as written off?** It does if its shift was still open at the upgrade, since that summary hadn't been issued. The shift's other figures stay the same.
+2. **Should a real reset in a long outage write off nearly a whole turn?** It does. If a count of 5000 is reset to 0 overnight, the pump had time to get there through a rollover, so the least that the counts show is a turn less 5000 counts.
 
 ## Rules that must always hold
 1. **Every liter is accounted for, once.** On each hose, ticketed and unexplained liters, with those of a delivery in progress, equal the meter's movement exactly.
@@ -21,6 +15,12 @@ SPEC.md is a brief, so these were decided without the owner.
 8. **An earlier release's records still open, with the same figures,** even if they hold orders that would now be refused. Their tickets and closed shifts print as they did.
 
 ## Other rules
+- Each meter is a file that holds its count in decimal. A bridge that keeps one has to remove it whenever it's out of date, since the recorder can't tell an old count from a pump that's standing still. If one is left over from before a crash, the delivery resumes, and as much as 2.5 seconds' maximum flow from the outage can go on the ticket unconfirmed.
+- Anyone who can run commands as the recorder's user may confirm fuel. The name that they give is recorded, and nothing checks that it's theirs.
+- Where the counter doesn't tell how much moved, that stretch is left out of the movement until the crew gives the liters.
+- If a meter is swapped during an outage, and its new count is the one amount that the pump could have moved, that's booked as unexplained. There's no command to remove it, since one could also hide a theft. After a planned swap, start a new folder of records.
+- An unfinished delivery is neither ticketed nor unexplained, so a summary in the middle of a shift has a third line for it.
+- The truck's clock is taken to run while it's off. If it doesn't, a night looks like seconds, so an open delivery resumes by itself and a turn of the counter can be missed.
 - Fuel that flows with no delivery open, or while one is on hold, is unexplained too. It joins one difference until the crew answers that one, or starts or resumes a delivery.
 - `assign` adds to the hose's open delivery if that's for the same aircraft, and otherwise issues a ticket of its own. Only the first may leave out `--liters`, even if the delivery is on hold, and it then takes all that's in the difference at that moment. Any other `assign` or `correct --from` without it is refused, and told the liters now in the difference.
 - `assign` resumes a held delivery only if it gives that aircraft all of the difference that's still growing.
@@ -30,7 +30,7 @@ SPEC.md is a brief, so these were decided without the owner.
 - Only a delivery's newest ticket can be corrected. Fuel that's taken off it becomes unexplained, and `--liters 0` voids it.
 - A closed shift's summary never changes. A late correction or assignment counts in the shift that makes it, whose ticketed or unexplained liters can then be negative.
 - `settle --reset` takes one name. If it gives fewer liters than the least that the two counts show, the shortfall is *written off*, unless the check arose because the pump couldn't have moved that much. That's no part of the liters moved. The check's line then ends with it, and that shift's table has a last row, `Written off`, even while the shift is open.
-- A shift can't close with a delivery open or a question unanswered. Open questions don't stop a new delivery.
+- A shift can't close with a delivery open or a question unanswered. Open questions don't stop a new delivery. A repeated `close` closes an empty shift.
 - An order that the recorder doesn't get to within 10 seconds is refused, since the hose may have moved on by then. So a command that got no reply was either done in that time, or never will be.
 - A delivery can't start while its meter is unreadable. It can finish, and a shift can close, at the last good count. That ticket and each correction of it then have a Warning row above Total, and that summary has a line for the hose under its Closed line. A count that's being ignored as impossible is no good count either. Any fuel since then becomes a difference when the meter is back.
 - A delivery can resume while its meter is unreadable, but goes back on hold if the next good count has moved, since some of that fuel may be from the hold.

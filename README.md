@@ -33,6 +33,8 @@ kill $!
 ## On a truck
 Have the system start `fuelrec record SETTINGS` at boot, and again whenever it ends. Each `count_file` holds its meter's count in decimal, as /sys/bus/counter/devices/counter0/count0/count does. `rollover` is the first count that the meter can't show, which is that driver's `ceiling` plus 1. The records are in `--data`, or FUELREC_DATA, or /var/lib/fuelrec. The crew's commands reach the recorder by a socket there, and have to run as its user or as root.
 
+If you write a bridge that keeps a count file for a meter, keep that file where a reboot clears it, such as /run, and remove it whenever it's out of date. The recorder can't tell an old count from a pump that's standing still.
+
 | Command | What it does |
 |-|-|
 | `status` | Shows each hose, and each question with the commands that answer it |
@@ -63,13 +65,13 @@ The same goes for any 5 seconds without a reading, as when the computer is suspe
 
 **Unseen fuel needs the crew's word.** A reading counts as watched only if the same process read that meter at most 5 seconds before. A delivery gets no other reading's fuel, and none while it's on hold. Any other fuel on a ticket has a confirmation with a name. This too supposes that the meter's file is up to date, since fuel that it shows late can count as watched. Both meters are read before each order, and if a delivery resumes without a good count, the next one doesn't count as watched. Each hose's readings come from its own file, and took at most a second. Loading the settings, noticing that two hoses share a file, and asking Linux for the time and the boot, are only tested.
 
-**The crew gives the amount.** Unless it joins an open delivery, fuel leaves a difference only in the amount that the order named, or that brings a ticket to the total that it named. Orders that an earlier release took are replayed as they were.
+**The crew gives the amount.** Unless it joins an open delivery, fuel leaves a difference only in the amount that the order named, or that brings a ticket to the total that it named. That doesn't cover orders that an earlier release took.
 
 **An order does just what was asked.** The books accept each order just when its rule in src/account_rules.stet or src/books.stet allows it. The named hose gets the named aircraft and liters, a new delivery starts empty at the meter's latest count, and the other hose is left alone. An order is refused if it was given more than 10 seconds before the recorder got to it. The recorder replies "refused" only if the order changed nothing. Turning a command line into an order, and carrying it and its reply over the socket, are only tested.
 
-**Paper that lacked a good count is marked.** A ticket or a closed shift is marked just if that meter's reading before the order was no good. A correction keeps its original's mark, and no mark is added or removed later. Printing the warnings is only tested.
+**Paper that lacked a good count is marked.** The ticket from a `finish` is marked just if its meter's reading before that order was no good, and so is each hose of a shift at its `close`. A correction keeps its original's mark, and no mark is added or removed later. Printing the warnings is only tested.
 
-**No fuel is written off unseen.** Where the crew settles a check for less than its counts show, the shift has just that shortfall as written off, unless the pump couldn't have moved that much. A closed shift keeps the write-offs that it closed with, and one that an earlier release closed has none. Adding them up and printing them are only tested.
+**No fuel is written off unseen.** Where the crew settles a check for less than its counts show, the shift has just that shortfall as written off, unless the pump couldn't have moved that much. A closed shift keeps the write-offs that it closed with. Adding them up and printing them are only tested.
 
 **No ticket is ever changed or removed** from the books. One stops counting only for a later one that names it.
 
@@ -80,9 +82,9 @@ The same goes for any 5 seconds without a reading, as when the computer is suspe
 No proof says that the recorder can't crash.
 
 ## What's only tested
-Besides what's named above: the exit codes, how often the meters are read and saved, and the first start of a new journal.
+Besides what's named above: the exit codes, which characters make a name, that an earlier release's records open and print as they did, how often the meters are read and saved, and the first start of a new journal.
 
-The tests run the whole program on a simulated truck, with kills, power cuts, bad disks, wrong clocks and crews who act at once. They compare it with a plain model of both hoses that has every order, and they replay a journal that the first release wrote. Callers who are another user are only simulated. The scripts in test/ use real processes and signals. It hasn't been tried on a real meter.
+The tests run the whole program on a simulated truck, with kills, power cuts, bad disks, wrong clocks and crews who act at once. They compare it with a plain model of both hoses that has every order, and they replay journals that earlier releases wrote. Callers who are another user are only simulated. The scripts in test/ use real processes and signals. It hasn't been tried on a real meter.
 
 ## What's checked as it runs
 A snapshot's totals are checked whenever it's loaded. A journal is refused as damaged if it has an order that the books refuse, or a count that the counter can't show.
