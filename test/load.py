@@ -95,6 +95,11 @@ try:
     assert row(summary, "Ticketed") == f"{DELIVERIES * 100 - 1}.0"
     assert row(summary, "Unexplained") == "1.0"
     assert summary.count("\nA-T") == DELIVERIES + 1
+
+    # The longest name, whose one letter comes last. Repeating it looks through every ticket.
+    name = "." * 131_070 + "A"
+    crew("assign", "A-D1", "N1", "--liters", "0.5", "--by", name)
+    assert "already has" in send_order({"assign": ["A-D1", "N1", 0.5, name]})["refused"]
 finally:
     recorder.kill()
     recorder.wait()
