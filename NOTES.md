@@ -38,6 +38,7 @@
 - While both hoses' `count_file`s lead to one file, both meters count as unreadable.
 - An idle meter's count is saved once a minute, so an outage can seem up to a minute longer than it was.
 - The first start needs both meters. After it, a hose's `rollover` and `liters_per_count` can't change, so a different kind of meter needs a new folder of records.
+- A signal to stop gives the recorder 5 seconds to finish what it's saving. After that it ends as in a crash.
 - If the journal can't be written, the recorder exits, and its next start reconciles as after a crash.
 - The recorder won't start on a damaged journal, or on one that has fewer orders than the file `orders_done` beside it says, and nothing is printed from one. Removing that file accepts the loss. If only the latest readings are lost, their fuel is reconciled as after a crash.
 - A name needs a visible letter or decimal digit, of any script, or it's a wrong command line. A reason only has to be one line that isn't all white space.

@@ -93,6 +93,9 @@ test "a signal in the middle of an order stops the recorder cleanly" {
   with_truck(main.main, () => {
     process = switch_on()
     write_file("meters/b", "3")
+
+    // Longer delays can add up to the 5 seconds after which a signal ends the recorder outright.
+    sim.set_max_delay(100ms)
     (result, _) = simulate(
       only: [],
       () => tasks.all(
