@@ -1,8 +1,7 @@
 # Notes
 
 ## Open questions
-1. **Does a reset from before the upgrade show as written off?** It does if its shift was still open at the upgrade, since that summary hadn't been issued. The shift's other figures stay the same.
-2. **Should a real reset in a long outage write off nearly a whole turn?** It does. If a count of 5000 is reset to 0 overnight, the pump had time to get there through a rollover, so the least that the counts show is a turn less 5000 counts.
+1. **Can liters that were taken off a ticket go on another receipt before the first is replaced?** They can. Say R1 has A-T1, a correction takes 4 liters off that, and they're assigned as A-T3. A-T3 is no correction of A-T1, so it's other fuel, and an out-of-date receipt stops nothing but `close`. Until R1 is replaced, which has to be in that shift, both receipts show those 4 liters. Refusing it could leave two receipts that each wait for the other to be replaced.
 
 ## Rules that must always hold
 1. **Every liter is accounted for, once.** On each hose, ticketed and unexplained liters, with those of a delivery in progress, equal the meter's movement exactly.
@@ -13,6 +12,10 @@
 6. **Unless it joins an open delivery, fuel leaves a difference only in an amount that the crew gave.**
 7. **A ticket or a closed summary, once issued, never gains or loses a warning or a write-off.**
 8. **An earlier release's records still open, with the same figures,** even if they hold orders that would now be refused. Their tickets and closed shifts print as they did.
+9. **No fuel is on two receipts that count.** A ticket and all its corrections are the same fuel, even if the aircraft changed.
+10. **A receipt's total is exactly that of its tickets,** all for its aircraft.
+11. **A receipt is never changed or erased.** It stops counting only for a later one that names it.
+12. **When a shift closes, every receipt that counts lists only tickets that count.**
 
 ## Other rules
 - Each meter is a file that holds its count in decimal. A bridge that keeps one has to remove it whenever it's out of date, since the recorder can't tell an old count from a pump that's standing still. If one is left over from before a crash, the delivery resumes, and as much as 2.5 seconds' maximum flow from the outage can go on the ticket unconfirmed.
@@ -30,7 +33,15 @@
 - Only a delivery's newest ticket can be corrected. Fuel that's taken off it becomes unexplained, and `--liters 0` voids it.
 - A closed shift's summary never changes. A late correction or assignment counts in the shift that makes it, whose ticketed or unexplained liters can then be negative.
 - `settle --reset` takes one name. If it gives fewer liters than the least that the two counts show, the shortfall is *written off*, unless the check arose because the pump couldn't have moved that much. That's no part of the liters moved. The check's line then ends with it, and that shift's table has a last row, `Written off`, even while the shift is open.
-- A shift can't close with a delivery open or a question unanswered. Open questions don't stop a new delivery. A repeated `close` closes an empty shift.
+- A reset that an earlier release recorded shows as written off if its shift was still open at the upgrade. The shift's other figures stay the same.
+- A real reset in a long outage can write off nearly a whole turn. If a count of 5000 is reset to 0 overnight, the pump had time to get there through a rollover, so the least that the counts show is a turn less 5000 counts.
+- A receipt moves no fuel, and no ticket has to have one. Receipts are numbered across shifts, and each is on the summary of the shift that issued it, even once it's replaced.
+- A receipt takes tickets that count, even void ones or an earlier shift's. It's refused while their aircraft has a delivery open, even on hold, or either hose has a question unanswered. Another aircraft's delivery doesn't stop it, even on hold, and nor does an unreadable meter.
+- A receipt lists hose A's tickets before B's, and then by number. It has the Warning row once if any of them does. Its mass is its total times its density, rounded once to whole kilograms, halves up.
+- A density is 0.6 to 0.9, with at most four decimals. As with liters, it's the value that's judged, so 0.80200 is 0.802. A flight is spelled and capitalized like a registration.
+- A receipt counts until it's replaced, even if it's out of date. Its replacement may have any tickets, aircraft, flight and density, and inherits nothing. Fuel that's left off is free for another receipt.
+- A receipt that counts is *out of date* once one of its tickets is corrected. `status` then says so, and how to replace it. So does each `correct` of its fuel, on standard error, since that's no part of the ticket.
+- A shift can't close with a delivery open, a question unanswered or a receipt out of date. The refusal names every such receipt. Open questions don't stop a new delivery. A repeated `close` closes an empty shift.
 - An order that the recorder doesn't get to within 10 seconds is refused, since the hose may have moved on by then. So a command that got no reply was either done in that time, or never will be.
 - A delivery can't start while its meter is unreadable. It can finish, and a shift can close, at the last good count. That ticket and each correction of it then have a Warning row above Total, and that summary has a line for the hose under its Closed line. A count that's being ignored as impossible is no good count either. Any fuel since then becomes a difference when the meter is back.
 - A delivery can resume while its meter is unreadable, but goes back on hold if the next good count has moved, since some of that fuel may be from the hold.

@@ -58,6 +58,8 @@ The exit code is 1 for a refusal, 2 for a wrong command line or settings, 3 if t
 
 The same goes for any 5 seconds without a reading, as when the computer is suspended or a meter doesn't answer. Within one boot, time comes from the kernel's uptime, so setting the date does no harm. Across a reboot there's only the date, so the computer needs a clock that runs while it's off. A slow date could hide a turn of the counter, or resume a delivery that should be on hold.
 
+A real reset in a long outage can write off nearly a whole turn of the counter. If a count of 5000 is reset to 0 overnight, the pump had time to get there through a rollover, so `settle --liters 0 --reset` writes off a turn less 5000 counts, though no fuel moved.
+
 ## What's proved
 **The liters balance.** On each hose, the liters on current tickets, those unexplained and those of an open delivery always add up to the movement that's been booked. A shift closes just when no delivery or question is open, so it has only the first two. The next shift opens where it closed, and a closed shift's figures never change. Printing them is only tested.
 
