@@ -45,6 +45,20 @@ pub fn from_count_1000(main: concurrent fn() -> u8, scene: fn()) {
   })
 }
 
+// README.md's settings, where hose B counts tenths too, at up to 200 liters a minute.
+pub const readme_json = `
+  {
+    "hose_a": {
+      "count_file": "meters/a",
+      "rollover": 1000000, "liters_per_count": 0.1, "max_liters_per_minute": 1200
+    },
+    "hose_b": {
+      "count_file": "meters/b",
+      "rollover": 1000000, "liters_per_count": 0.1, "max_liters_per_minute": 200
+    }
+  }
+  `
+
 // Lets the time pass, and then has the meter show the count for long enough to be read.
 pub fn pump(meter: Str, count: Int, time: Duration) {
   wait(time)
