@@ -107,6 +107,9 @@ pub type Account {
     }
   }
 
+  // A correction names an earlier ticket.
+  claim every at, filed in @tickets { (filed.ticket.correction?.original else 0) <= at }
+
 pub Account is Bytes
 
 spec fn metered(account: Account) -> Liters {
@@ -182,6 +185,15 @@ pub fn Account.unexplained_in(self, difference: Number) -> Liters {
   @differences.get(difference - 1)?.unexplained else fail Refusal.no_such_difference
 }
 
+// A ticket and all its corrections are the same fuel. This returns the first of them.
+pub fn Account.first_ticket(self, number: Number) -> Number {
+  require number <= @tickets.size
+
+  var first = number
+  while @tickets[first - 1].ticket.correction is some(correction) { first = correction.original }
+  first
+}
+
 // Whether watched fuel goes to an aircraft.
 pub fn Account.is_fueling(self) -> Bool {
   claim result == (@delivery is some(open) and not open.is_held)
@@ -190,9 +202,10 @@ pub fn Account.is_fueling(self) -> Bool {
 }
 
 // Whether a delivery is open, or a question is waiting for the crew.
-pub fn Account.is_unfinished(self) -> Bool {
-  @delivery is not none
-    or @differences.any(difference => difference.needs_answer())
+pub fn Account.is_unfinished(self) -> Bool { @delivery is not none or @has_question() }
+
+pub fn Account.has_question(self) -> Bool {
+  @differences.any(difference => difference.needs_answer())
     or @checks.any(check => check.settlement is none)
 }
 

@@ -34,6 +34,17 @@ pub Aircraft is Shown, FromText {
   }
 }
 
+// A flight number, which is spelled like a registration.
+pub type Flight { spelling: Aircraft }
+
+pub Flight is Equal
+
+pub Flight is Shown, FromText {
+  misfit = "must be a flight number of letters, digits and hyphens"
+  fn text(self) -> Text { @spelling.text() }
+  fn read(text: Str) -> Flight? { Flight { spelling: try Aircraft.read(text) } }
+}
+
 // A person's name or a reason. It's one line, so it can't forge another line of a ticket.
 pub type Words = Text where is_one_line(it), "must be one line that isn't blank"
 
@@ -90,6 +101,20 @@ pub CheckId is Shown, FromText {
   }
 }
 
+// The truck numbers its receipts, whatever their hoses.
+pub data ReceiptId { number: Number }
+
+pub ReceiptId is Shown, FromText {
+  misfit = "must be a receipt, such as R1"
+  fn text(self) -> Text { "R{@number}" }
+
+  fn read(text: Str) -> ReceiptId? {
+    capitals = text.upper_ascii()
+    digits = try capitals.strip_prefix("R")
+    ReceiptId { number: try Number.of(try digits.parse_digits(10)) }
+  }
+}
+
 fn read_id(text: Str, kind: Str) -> (Hose, Number)? {
   capitals = text.upper_ascii()
   (letter, some(rest)) = capitals.cut('-') else return none
@@ -103,3 +128,5 @@ claim every aircraft: Aircraft { Aircraft.read(aircraft.text()) == aircraft }
 claim every id: TicketId { TicketId.read(id.text()) == id }
 claim every id: DifferenceId { DifferenceId.read(id.text()) == id }
 claim every id: CheckId { CheckId.read(id.text()) == id }
+claim every id: ReceiptId { ReceiptId.read(id.text()) == id }
+claim every flight: Flight { Flight.read(flight.text()) == flight }

@@ -21,3 +21,13 @@ test "each kind of id has its letter" {
   expect TicketId.read(each("", "A", "A-T", "A-T0", "C-T1", "A-T-1", "A-T99999999999999999999"))
     is none
 }
+
+test "a flight is spelled like a registration" {
+  expect Flight.read("lh400") is some(flight) and "{flight}" == "LH400"
+  expect Flight.read(each("", "LH 400", "LH400\n")) is none
+}
+
+test "a receipt's id has no hose" {
+  expect ReceiptId.read(each("R12", "r12")) == ReceiptId { number: 12 }
+  expect ReceiptId.read(each("", "R", "1", "R0", "R-1", "A-R1", "R99999999999999999999")) is none
+}

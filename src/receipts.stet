@@ -1,0 +1,114 @@
+// A receipt gives one figure for the tickets of a whole fueling. It moves no fuel. This uses no
+// ports, and a refused call changes nothing.
+import bytes { Bytes }
+import ./account { Account }
+import ./liters { Liters }
+import ./names { Aircraft, Flight, Hose, Number, ReceiptId, TicketId }
+import ./tickets { Signature }
+
+// In kilograms per liter.
+pub type Density = Decimal(4) where 0.6 <= it <= 0.9
+
+// Hose A's come before B's, and then they go by number, so none is there twice.
+pub type TicketIds = List<TicketId>
+  where it.size > 0 and every at in 1..it.size { rank(it[at - 1]) < rank(it[at]) }
+
+fn rank(id: TicketId) -> (Int, Int) { (Int(id.hose), id.number) }
+
+// Returns none if there's no ticket, or one is named twice.
+pub fn in_order(ids: [TicketId]) -> TicketIds? { TicketIds.of(ids.sorted_by(rank)) }
+
+// What the crew asks for.
+pub data Draft { tickets: TicketIds, density: Density, flight: Flight? = none }
+
+// One ticket on a receipt.
+pub data Item {
+  ticket: TicketId,
+  fuel: TicketId,  // The first ticket for that fuel, before any corrections.
+  liters: Liters,
+  has_warning: Bool,
+}
+
+pub data Receipt {
+  aircraft: Aircraft,
+  flight: Flight?,
+  by: Signature,
+  shift: Number,
+  items: List<Item>,
+  density: Density,
+}
+
+pub fn Receipt.total(self) -> Liters { @items.sum(item => item.liters) }
+
+pub fn Receipt.kilograms(self) -> Int { weigh(@total(), @density) }
+
+fn weigh(liters: Liters, density: Density) -> Int {
+  rounded = liters.mul_to_places(density, 0, :half_up) else panic("a liter is under a kilogram")
+  rounded.to_int(:down)
+}
+
+pub type Receipts { pub readonly issued: List<Receipt> = [] }
+
+pub Receipts is Bytes
+
+pub type Refusal =
+  | no_such_ticket(TicketId)
+  | corrected(TicketId, by: Number)
+  | different_aircraft(Aircraft, Aircraft)
+  | delivery_is_open(Hose)
+  | question_is_open(Hose)
+  | already_on(TicketId, ReceiptId)
+
+pub fn Receipts.new() -> Receipts { Receipts {} }
+
+pub fn Receipts.issue(
+  edit self,
+  draft: Draft,
+  accounts: [Account; 2],
+  by: Signature,
+  shift: Number,
+) -> ReceiptId {
+  aircraft = look_up(accounts, draft.tickets[0]).ticket.aircraft
+  items = draft.tickets.map(id => Item.of(accounts, id, aircraft))
+
+  // The aircraft may have more fuel than its tickets show yet.
+  for hose in Hose.all {
+    if accounts[Int(hose)].delivery?.aircraft == aircraft { fail Refusal.delivery_is_open(hose) }
+    if accounts[Int(hose)].has_question() { fail Refusal.question_is_open(hose) }
+  }
+
+  @check_free(items)
+
+  @issued.push(Receipt { aircraft, flight: draft.flight, by, shift, items, density: draft.density })
+  ReceiptId { number: @issued.size }
+}
+
+fn look_up(accounts: [Account; 2], id: TicketId) -> read account.Filed {
+  accounts[Int(id.hose)].tickets.get(id.number - 1) else fail Refusal.no_such_ticket(id)
+}
+
+fn Item.of(accounts: [Account; 2], id: TicketId, aircraft: Aircraft) -> Item {
+  filed = look_up(accounts, id)
+  if filed.corrected_by is some(later) { fail Refusal.corrected(id, later) }
+  if filed.ticket.aircraft != aircraft {
+    fail Refusal.different_aircraft(aircraft, filed.ticket.aircraft)
+  }
+
+  Item {
+    ticket: id,
+    fuel: TicketId { ..id, number: accounts[Int(id.hose)].first_ticket(id.number) },
+    liters: filed.ticket.load.liters,
+    has_warning: filed.ticket.run?.was_unreadable == true,
+  }
+}
+
+// Fails if any of this fuel is on a receipt.
+fn Receipts.check_free(self, items: [Item]) {
+  wanted = Map.of(items, item => (item.fuel, item.ticket))
+  for at, receipt in @issued {
+    id = ReceiptId { number: at + 1 }
+    for item in receipt.items {
+      if wanted.get(item.fuel) is some(ticket) { fail Refusal.already_on(ticket, id) }
+    }
+  }
+}
