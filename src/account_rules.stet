@@ -255,12 +255,18 @@ pub spec fn Account.has_corrected(
     and @has_same_movement(was)
 }
 
-pub spec fn Account.can_close(self) -> Bool {
-  @delivery is none
-    and (every check in @checks { check.settlement is not none })
-    and every difference in @differences {
-      difference.unexplained == 0 or difference.left_by is not none
-    }
+// The ticket that this one goes back to, through any corrections.
+pub spec fn first_of(filed: [Filed], number: Number) -> Number {
+  original = filed.get(number - 1)?.ticket.correction?.original else return number
+  if original < number { first_of(filed, original) } else { number }
+}
+
+pub spec fn Account.can_close(self) -> Bool { @delivery is none and @is_all_answered() }
+
+pub spec fn Account.is_all_answered(self) -> Bool {
+  (every check in @checks { check.settlement is not none }) and every difference in @differences {
+    difference.unexplained == 0 or difference.left_by is not none
+  }
 }
 
 spec fn Account.has_same_movement(self, was: Account) -> Bool {

@@ -1,13 +1,17 @@
-// All that the recorder knows: both hoses' accounts, and the shifts.
+// All that the recorder knows: both hoses' accounts, the receipts and the shifts.
 import bytes { Bytes }
 import ./account { Account, Assigned, Change, Finding, Reading, Refusal, Settlement }
 import ./liters { Volume }
-import ./names { Aircraft, CheckId, DifferenceId, Hose, Number, TicketId, Words, shows_someone }
+import ./names {
+  Aircraft, CheckId, DifferenceId, Hose, Number, ReceiptId, TicketId, Words, shows_someone,
+}
+import ./receipts { Draft, Receipts }
 import ./shifts { HoseShift, Mark, Shift }
 import ./tickets { Correction, Signature }
 
 pub type Books {
   pub readonly accounts: [Account; 2],
+  pub readonly receipts: Receipts = Receipts.new(),
   pub readonly closed_shifts: List<Shift> = [],
   pub readonly orders_done: Int = 0,  // Shows whether a journal has lost any.
   opened: Moment,
@@ -42,12 +46,13 @@ pub type Order =
   | leave(difference: DifferenceId, crew: Words)
   | settle(check: CheckId, liters: Volume, was_reset: Bool, crew: Words)
   | correct(ticket: TicketId, change: Change, reason: Words, crew: Words)
+  | receipt(draft: Draft, crew: Words)
   | close_shift(crew: Words)
 
 fn Order.signer(self) -> Str? {
   match self {
     :assign(_, _, _, crew) | :leave(_, crew) | :settle(_, _, _, crew) => crew
-    :correct(_, _, _, crew) | :close_shift(crew) => crew
+    :correct(_, _, _, crew) | :receipt(_, crew) | :close_shift(crew) => crew
     :start(_, _) | :resume(_) | :finish(_) => none
   }
 }
@@ -64,6 +69,7 @@ pub type Outcome =
   | ticket_issued(TicketId)
   | difference_changed(DifferenceId)
   | check_settled(CheckId)
+  | receipt_issued(ReceiptId)
   | shift_closed(Number)
 
 // A shift can't close while this hose has a delivery or a question open.
@@ -125,7 +131,7 @@ spec fn Order.named_hose(self) -> Hose? {
     :assign(id, _, _, _) | :leave(id, _) => id.hose
     :settle(id, _, _, _) => id.hose
     :correct(id, _, _, _) => id.hose
-    :close_shift(_) => none
+    :receipt(_, _) | :close_shift(_) => none
   }
 }
 
@@ -139,6 +145,7 @@ pub spec fn Books.allows(self, order: Order) -> Bool {
     :leave(id, _) => @account(id.hose).can_leave(id.number)
     :settle(id, liters, was_reset, _) => @account(id.hose).can_settle(id.number, liters, was_reset)
     :correct(id, change, _, _) => @account(id.hose).can_correct(id.number, change)
+    :receipt(draft, _) => @receipts.can_issue(draft, @accounts)
     :close_shift(_) => @accounts[0].can_close() and @accounts[1].can_close()
   }
 }
@@ -184,7 +191,7 @@ spec fn Order.leads_to(self, was: Account, now: Account, at: Moment, caveats: Ca
       correction = Correction { original: id.number, reason, by: Signature { crew, at } }
       now.has_corrected(was, change, correction)
     }
-    :close_shift(_) => false
+    :receipt(_, _) | :close_shift(_) => false
   }
 }
 
@@ -228,10 +235,11 @@ pub spec fn Books.has_same_readings(self, was: Books) -> Bool {
   }
 }
 
-// Whether the books have the ticket or the summary that the outcome names.
+// Whether the books have the ticket, the receipt or the summary that the outcome names.
 pub spec fn Books.can_show(self, outcome: Outcome) -> Bool {
   match outcome {
     :ticket_issued(id) => id.number <= @account(id.hose).tickets.size
+    :receipt_issued(id) => id.number <= @receipts.issued.size
     :shift_closed(number) => number <= @closed_shifts.size
     :delivery_changed(_) | :difference_changed(_) | :check_settled(_) => true
   }
@@ -299,6 +307,10 @@ pub fn Books.carry_out(
     :correct(TicketId { hose, number }, change, reason, crew) => {
       issued = @accounts[Int(hose)].correct(number, change, reason, Signature { crew, at: now })
       :ticket_issued(TicketId { hose, number: issued })
+    }
+    :receipt(draft, crew) => {
+      by = Signature { crew, at: now }
+      :receipt_issued(@receipts.issue(draft, @accounts, by, @closed_shifts.size + 1))
     }
     :close_shift(crew) => :shift_closed(@close_shift(Signature { crew, at: now }, caveats))
   }

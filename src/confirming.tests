@@ -3,7 +3,7 @@ import shlex
 import unicode
 import server/scenarios { kill, run_command }
 import ./main
-import ./rig { crew, from_count_1000, pump, switch_on, totals }
+import ./rig { crew, from_count_1000, pump, refusal, switch_on, totals }
 
 with scenarios
 
@@ -17,14 +17,6 @@ fn after_a_crash(scene: fn()) {
     _ = switch_on()
     scene()
   })
-}
-
-// The order has to be refused, and to change nothing. Returns its message.
-fn refusal(command: Str) -> Text {
-  before = crew("status") + crew("summary")
-  result = run_command(command)
-  expect result.exit_code == 1 and crew("status") + crew("summary") == before
-  result.stderr
 }
 
 test "a finished aircraft isn't charged for the next one's fuel" {
@@ -108,6 +100,7 @@ table Signing | line: Str {
   leave       | "leave A-D1"
   settle      | "settle A-C1 --liters 0"
   correct     | "correct A-T1 --liters 0 --reason ."
+  receipt     | "receipt A-T1 --density 0.8"
   close       | "close"
 }
 

@@ -3,11 +3,12 @@ import json { Json }
 import time
 import ./account { Refusal }
 import ./books { Books, Order, Outcome }
-import ./names { Number, TicketId }
+import ./names { Number, ReceiptId, TicketId }
 import ./paperwork { amount }
+import ./receipts
 import ./status
 
-pub type Query = status | ticket(TicketId) | summary(shift: Number?)
+pub type Query = status | ticket(TicketId) | receipt(ReceiptId) | summary(shift: Number?)
 
 // An order comes with the computer's uptime when the crew gave it.
 pub type Request = query(Query) | order(Order, given_at: time.Milliseconds)
@@ -21,6 +22,7 @@ pub Reply is Json
 pub fn answer(all: Books, query: Query, notice: Str) -> Reply {
   claim (result is :done(_, _)) == match query {
     :ticket(id) => id.number <= all.account(id.hose).tickets.size
+    :receipt(id) => id.number <= all.receipts.issued.size
     :summary(some(number)) => number <= all.closed_shifts.size + 1
     :status | :summary(none) => true
   }
@@ -28,6 +30,7 @@ pub fn answer(all: Books, query: Query, notice: Str) -> Reply {
   text = match query {
     :status => status.of_hose(all, :a) + status.of_hose(all, :b)
     :ticket(id) => paperwork.ticket(all, id) else return :refused("there's no ticket {id}")
+    :receipt(id) => paperwork.receipt(all, id) else return :refused("there's no receipt {id}")
     :summary(some(number)) if number <= all.closed_shifts.size =>
       paperwork.summary(all, all.closed_shifts[number - 1])
     :summary(some(number)) if number > all.closed_shifts.size + 1 =>
@@ -46,6 +49,7 @@ pub fn confirm(all: Books, outcome: Outcome, notice: Str) -> Reply {
     :delivery_changed(hose) => :done(status.of_hose(all, hose), notice)
     :difference_changed(id) => :done(status.of_hose(all, id.hose), notice)
     :check_settled(id) => :done(status.of_hose(all, id.hose), notice)
+    :receipt_issued(id) => answer(all, :receipt(id), notice)
     :shift_closed(number) => answer(all, :summary(number), notice)
     :ticket_issued(id) => {
       is_unfinished = all.account(id.hose).is_unfinished()
@@ -81,5 +85,18 @@ pub fn explain(refusal: Refusal) -> Text {
       "that difference now has {amount(left)}, so add --liters with what went into that aircraft"
     :needs_a_total(left) =>
       "that difference now has {amount(left)}, so add --liters with the ticket's new total"
+  }
+}
+
+pub fn explain_receipt(refusal: receipts.Refusal) -> Text {
+  match refusal {
+    :no_such_ticket(id) => "there's no ticket {id}"
+    :corrected(id, number) =>
+      "{id} no longer counts, since it was corrected by {TicketId { ..id, number }}"
+    :different_aircraft(one, other) => "those tickets name different aircraft, {one} and {other}"
+    :delivery_is_open(hose) =>
+      "that aircraft has a delivery open on hose {hose}, so finish it first"
+    :question_is_open(hose) => "hose {hose} has a question unanswered; see `fuelrec status`"
+    :already_on(ticket, receipt) => "{ticket}'s fuel is already on {receipt}"
   }
 }

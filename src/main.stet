@@ -14,7 +14,10 @@ import ./control
 import ./desk { Query, Reply }
 import ./journal
 import ./liters { Volume }
-import ./names { Aircraft, CheckId, DifferenceId, Hose, Name, Number, TicketId, Words }
+import ./names {
+  Aircraft, CheckId, DifferenceId, Flight, Hose, Name, Number, PaperId, TicketId, Words,
+}
+import ./receipts { Density, Draft }
 import ./recorder
 import ./stamp
 import ./truck { Truck }
@@ -44,8 +47,10 @@ type Command =
   | settle(check: CheckId, Settle)
   // issue a ticket in place of another
   | correct(ticket: TicketId, Correct)
-  // print a ticket again
-  | ticket(ticket: TicketId)
+  // issue one receipt for an aircraft's tickets, in liters and kilograms
+  | receipt(tickets: List<TicketId>, Receipt)
+  // print a ticket or a receipt again
+  | ticket(ticket: PaperId)
   // print the summary of this shift so far, or of an earlier one
   | summary(shift: Number?)
   // close the shift, and print its summary
@@ -74,6 +79,12 @@ data Correct {
   by: Name,             // who says so
 }
 
+data Receipt {
+  density: Density,  // in kilograms per liter, from 0.6 to 0.9
+  flight: Flight?,   // the flight number
+  by: Name,          // who issues it
+}
+
 Options is cli.Cli { data as "--data FOLDER", command as "COMMAND" }
 Signed is cli.Cli { by as "--by NAME" }
 Assign is cli.Cli { liters as "--liters L", by as "--by NAME" }
@@ -81,6 +92,10 @@ Settle is cli.Cli { liters as "--liters L", by as "--by NAME" }
 
 Correct is cli.Cli {
   liters as "--liters L", from as "--from DIFFERENCE", by as "--by NAME"
+}
+
+Receipt is cli.Cli {
+  density as "--density D", flight as "--flight F", by as "--by NAME"
 }
 
 table Exit    | code: u8 {
@@ -179,6 +194,14 @@ fn correct(folder: Path, id: TicketId, options: Correct) -> u8 {
   give(folder, :correct(id, change, options.reason, options.by))
 }
 
+fn receipt(folder: Path, ids: [TicketId], options: Receipt) -> u8 {
+  tickets = receipts.in_order(ids)
+    else return complain(:bad_usage, "a receipt needs one or more tickets, each named once")
+
+  draft = Draft { tickets, density: options.density, flight: options.flight }
+  give(folder, :receipt(draft, options.by))
+}
+
 fn main() -> u8 {
   options = cli.read<Options>("fuelrec") catch e { return cli.report(e) }
   from_variable = settings.path("FUELREC_DATA") catch e { return complain(:bad_usage, "{e}") }
@@ -193,8 +216,10 @@ fn main() -> u8 {
     :leave(id, given) => give(folder, :leave(id, given.by))
     :settle(id, given) => give(folder, :settle(id, given.liters, given.reset, given.by))
     :correct(id, given) => correct(folder, id, given)
+    :receipt(ids, given) => receipt(folder, ids, given)
     :close(given) => give(folder, :close_shift(given.by))
-    :ticket(id) => look_up(folder, :ticket(id))
+    :ticket(:ticket(id)) => look_up(folder, :ticket(id))
+    :ticket(:receipt(id)) => look_up(folder, :receipt(id))
     :summary(shift) => look_up(folder, :summary(shift))
   }
 }

@@ -115,6 +115,24 @@ pub ReceiptId is Shown, FromText {
   }
 }
 
+// What `ticket` can print again.
+pub type PaperId = ticket(TicketId) | receipt(ReceiptId)
+
+pub PaperId is Shown, FromText {
+  misfit = "must be a ticket or a receipt, such as A-T1 or R1"
+
+  fn text(self) -> Text {
+    match self {
+      :ticket(id) => id.text()
+      :receipt(id) => id.text()
+    }
+  }
+
+  fn read(text: Str) -> PaperId? {
+    if TicketId.read(text) is some(id) { :ticket(id) } else { :receipt(try ReceiptId.read(text)) }
+  }
+}
+
 fn read_id(text: Str, kind: Str) -> (Hose, Number)? {
   capitals = text.upper_ascii()
   (letter, some(rest)) = capitals.cut('-') else return none

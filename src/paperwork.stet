@@ -1,10 +1,10 @@
-// The text of tickets and shift summaries.
+// The text of tickets, receipts and shift summaries.
 import time
 import unicode
 import ./account { Account, Check, Difference }
 import ./books { Books }
 import ./liters { Liters, figure }
-import ./names { CheckId, DifferenceId, Hose, TicketId }
+import ./names { CheckId, DifferenceId, Hose, ReceiptId, TicketId }
 import ./shifts { HoseShift, Shift }
 import ./tickets { Signature }
 
@@ -14,6 +14,11 @@ pub fn timestamp(at: Moment) -> Text { "{time.date(at)} {time.format(at)[11..19]
 pub fn amount(liters: Liters) -> Text { "{figure(liters)} L" }
 
 fn signed(by: Signature) -> Text { "by {by.crew} at {timestamp(by.at)}" }
+
+const warning_row: List<Text> = [
+  "Warning",
+  "meter unreadable at the end, so the total may be short",
+]
 
 // Returns none if there's no such ticket.
 pub fn ticket(all: Books, id: TicketId) -> Text? {
@@ -48,10 +53,7 @@ pub fn ticket(all: Books, id: TicketId) -> Text? {
   }
 
   if issued.load.taken_off > 0 { rows.push(["Taken off", amount(issued.load.taken_off)]) }
-  if issued.run?.was_unreadable == true {
-    rows.push(["Warning", "meter unreadable at the end, so the total may be short"])
-  }
-
+  if issued.run?.was_unreadable == true { rows.push(warning_row) }
   rows.push(["Total", amount(issued.load.liters)])
 
   var text = "FUEL TICKET {id}\n{unicode.format_table(rows, [])}"
@@ -60,6 +62,21 @@ pub fn ticket(all: Books, id: TicketId) -> Text? {
   }
 
   text
+}
+
+// Returns none if there's no such receipt.
+pub fn receipt(all: Books, id: ReceiptId) -> Text? {
+  issued = try all.receipts.issued.get(id.number - 1)
+  var rows: List<List<Text>> = [["Aircraft", "{issued.aircraft}"]]
+  if issued.flight is some(flight) { rows.push(["Flight", "{flight}"]) }
+  rows.push(["Issued", signed(issued.by)])
+  for item in issued.items { rows.push(["{item.ticket}", amount(item.liters)]) }
+  if issued.items.any(item => item.has_warning) { rows.push(warning_row) }
+  rows.push(["Total", amount(issued.total())])
+  rows.push(["Density", "{issued.density} kg/L"])
+  rows.push(["Mass", "{issued.kilograms()} kg"])
+
+  "FUEL RECEIPT {id}\n{unicode.format_table(rows, [])}"
 }
 
 pub fn summary(all: Books, shift: Shift) -> Text {

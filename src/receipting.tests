@@ -1,21 +1,135 @@
 // Receipts, on a simulated truck with README.md's settings.
-import server/scenarios { read_file, wait, write_file }
+import server/scenarios { kill, read_file, remove_file, run_command, wait, write_file }
 import ./main
-import ./rig { crew, readme_json, switch_on, with_truck }
+import ./rig { crew, pump, readme_json, refusal, rows, switch_on, with_truck }
 
 with scenarios
+
+const usual = "--density 0.802 --by Ann"
+const warning = "Warning meter unreadable at the end, so the total may be short"
+
+fn on_new_records(scene: fn()) {
+  with_truck(main.main, () => {
+    write_file("truck.json", readme_json)
+    write_file("meters/a", "1000\n")
+    _ = switch_on()
+    scene()
+  })
+}
+
+// A receipt's rows on one line, without the time that it was issued.
+fn gist(receipt: Str) -> Text {
+  rows(receipt).filter(row => not row.starts_with("Issued by ")).join("; ")
+}
+
+// D-AIXA gets 110 liters from hose A and 20 from B. Returns its receipt.
+fn issue_r1() -> Text {
+  for hose in ["A", "B"] { _ = crew("start {hose} D-AIXA") }
+  for count in [1400, 1800, 2100] { pump("a", count, 1s) }
+  for count in 50..=200 by 50 { pump("b", count, 1s) }
+  _ = crew("finish A")
+  expect refusal("receipt A-T1 {usual}").contains("delivery open on hose B")
+  _ = crew("finish B")
+  crew("receipt b-t1 A-T1 --flight lh400 {usual}")
+}
+
+test "both hoses' tickets go on one receipt, which outlasts a crash" {
+  on_new_records(() => {
+    issued = issue_r1()
+    expect gist(issued)
+      == "FUEL RECEIPT R1; Aircraft D-AIXA; Flight LH400; A-T1 110.0 L; "
+        + "B-T1 20.0 L; Total 130.0 L; Density 0.8020 kg/L; Mass 104 kg"
+    expect refusal("receipt b-t1 A-T1 --flight lh400 {usual}").contains("R1")
+
+    kill()
+    expect crew("ticket R1") == issued
+    _ = switch_on()
+    expect crew("ticket r1") == issued
+  })
+}
+
+test "a receipt waits for the crew's answers, and its mass is rounded once" {
+  on_new_records(() => {
+    _ = crew("start A N1")
+    pump("a", 1300, 1s)
+    kill()
+    pump("a", 2100, 2s)
+    _ = switch_on()
+    expect crew("finish A").ends_with(" 30.0 L\n")
+    expect refusal("receipt A-T1 {usual}").contains("hose A has a question")
+
+    _ = crew("assign A-D1 N1 --liters 80 --by Ann")
+    expect gist(crew("receipt A-T2 A-T1 --density 0.78 --by Ann"))
+      == "FUEL RECEIPT R1; Aircraft N1; A-T1 30.0 L; A-T2 80.0 L; Total 110.0 L; "
+        + "Density 0.7800 kg/L; Mass 86 kg"
+  })
+}
+
+test "a receipt has its ticket's warning, and doesn't wait for another aircraft" {
+  on_new_records(() => {
+    _ = crew("start A N1")
+    _ = crew("start B N2")
+    pump("a", 1300, 1s)
+    remove_file("meters/a")
+    _ = crew("finish A")
+    expect gist(crew("receipt A-T1 --density 0.6 --by Ann"))
+      == "FUEL RECEIPT R1; Aircraft N1; A-T1 30.0 L; {warning}; Total 30.0 L; "
+        + "Density 0.6000 kg/L; Mass 18 kg"
+  })
+}
+
+test "a wrong command line or a refusal uses up no number" {
+  on_new_records(() => {
+    _ = crew("start A N1")
+    pump("a", 1300, 1s)
+    _ = crew("finish A")
+    for density in ["0.5999", "0.9001", "0.80205", "802"] {
+      expect run_command("receipt A-T1 --density {density} --by Ann").exit_code == 2
+    }
+
+    expect run_command("receipt A-T1 --by Ann").exit_code == 2
+    expect run_command("receipt A-T1 --density 0.802 --by .").exit_code == 2
+    for wrong in ["", "A-T1 a-t1", "R1", `A-T1 --flight "LH 400"`] {
+      expect run_command("receipt {wrong} {usual}").exit_code == 2
+    }
+
+    expect refusal("receipt A-T2 {usual}").contains("no ticket A-T2")
+    expect refusal("ticket R1").contains("no receipt R1")
+    expect gist(crew("receipt A-T1 {usual}")) == thirty_liters
+  })
+}
+
+const thirty_liters =
+  "FUEL RECEIPT R1; Aircraft N1; A-T1 30.0 L; Total 30.0 L; Density 0.8020 kg/L; Mass 24 kg"
+
+test "a receipt can have all that both meters may ever move" {
+  on_new_records(() => {
+    kill()
+    write_file("meters/b", "500000\n")
+    pump("a", 500_000, 2s)
+    _ = switch_on()
+    for hose in ["A", "B"] {
+      _ = crew("settle {hose}-C1 --liters 1000000000000 --reset --by Ann")
+      _ = crew("assign {hose}-D1 N1 --liters 1000000000000 --by Ann")
+    }
+
+    expect gist(crew("receipt A-T1 B-T1 --density 0.8999 --by Ann"))
+      .ends_with("Total 2000000000000.0 L; Density 0.8999 kg/L; Mass 1799800000000 kg")
+  })
+}
 
 // The last release without receipts wrote this, so don't write it again. It issued A-T1 to N1 for
 // 30 liters, and closed shift 1.
 const receiptless_records = embed "receiptless_records/"
 
-test "records from before there were receipts still say the same" {
+test "records from before there were receipts still say the same, and can have one" {
   with_truck(main.main, () => {
     for (name, contents) in receiptless_records { write_file("data/{name}", contents) }
     write_file("truck.json", readme_json)
     write_file("meters/a", "1300\n")
     wait(1m)
     _ = switch_on()
+    expect gist(crew("receipt A-T1 {usual}")) == thirty_liters
     expect read_file("data/printed.txt") == crew("ticket A-T1") + crew("summary 1")
   })
 }

@@ -6,6 +6,8 @@ import ./liters { Liters }
 import ./names { Aircraft, Flight, Hose, Number, ReceiptId, TicketId }
 import ./tickets { Signature }
 
+part receipt_rules
+
 // In kilograms per liter.
 pub type Density = Decimal(4) where 0.6 <= it <= 0.9
 

@@ -12,6 +12,7 @@ import ./stamp
 import ./status
 import ./truck { Fitting, Truck }
 import ./watch { Watch }
+import ./receipts
 
 pub data CannotStart { reason: Text }
 
@@ -180,6 +181,7 @@ fn Recorder.carry_out(edit self, order: Order) -> Reply {
   outcome = @ledger.carry_out(order, Clock.now(), caveats) catch e {
     return match e {
       account.Refusal(refusal) => :refused(desk.explain(refusal))
+      receipts.Refusal(refusal) => :refused(desk.explain_receipt(refusal))
       books.Unfinished(open) =>
         :refused("hose {open.hose} has a delivery or a question open; see `fuelrec status`")
       journal.NotSaved(failure) => fail failure

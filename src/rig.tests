@@ -73,6 +73,14 @@ pub fn crew(command: Str) -> Text {
   result.stdout
 }
 
+// The order has to be refused, and to change nothing. Returns its message.
+pub fn refusal(command: Str) -> Text {
+  before = crew("status") + crew("summary")
+  result = run_command(command)
+  expect result.exit_code == 1 and crew("status") + crew("summary") == before
+  result.stderr
+}
+
 // The lines, without the padding of their columns.
 pub fn rows(text: Str) -> List<Text> { text.lines().map(line => line.words().list().join(" ")) }
 

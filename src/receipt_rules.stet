@@ -1,0 +1,33 @@
+// When a receipt is accepted, and what it then says. These are only for proofs.
+part of receipts
+
+pub spec fn Receipts.can_issue(self, draft: Draft, accounts: [Account; 2]) -> Bool {
+  aircraft = on_file(accounts, draft.tickets[0])?.ticket.aircraft else return false
+  is_settled = every hose in 0..2 {
+    accounts[hose].delivery?.aircraft != aircraft and accounts[hose].is_all_answered()
+  }
+
+  are_current = every id in draft.tickets {
+    on_file(accounts, id) is some(filed)
+      and filed.corrected_by is none
+      and filed.ticket.aircraft == aircraft
+  }
+
+  are_free = every receipt in @issued {
+    every id in draft.tickets { not receipt.has_fuel(fuel_of(accounts, id)) }
+  }
+
+  is_settled and are_current and are_free
+}
+
+spec fn on_file(accounts: [Account; 2], id: TicketId) -> account.Filed? {
+  accounts[Int(id.hose)].tickets.get(id.number - 1)
+}
+
+spec fn fuel_of(accounts: [Account; 2], id: TicketId) -> TicketId {
+  TicketId { ..id, number: account.first_of(accounts[Int(id.hose)].tickets, id.number) }
+}
+
+spec fn Receipt.has_fuel(self, fuel: TicketId) -> Bool {
+  any item in @items { item.fuel == fuel }
+}
