@@ -98,5 +98,7 @@ pub fn explain_receipt(refusal: receipts.Refusal) -> Text {
       "that aircraft has a delivery open on hose {hose}, so finish it first"
     :question_is_open(hose) => "hose {hose} has a question unanswered; see `fuelrec status`"
     :already_on(ticket, receipt) => "{ticket}'s fuel is already on {receipt}"
+    :no_such_receipt(id) => "there's no receipt {id}"
+    :already_replaced(id, later) => "{id} was already replaced by {later}"
   }
 }

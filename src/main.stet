@@ -15,9 +15,9 @@ import ./desk { Query, Reply }
 import ./journal
 import ./liters { Volume }
 import ./names {
-  Aircraft, CheckId, DifferenceId, Flight, Hose, Name, Number, PaperId, TicketId, Words,
+  Aircraft, CheckId, DifferenceId, Flight, Hose, Name, Number, PaperId, ReceiptId, TicketId, Words,
 }
-import ./receipts { Density, Draft }
+import ./receipts { Density, Draft, Replacement }
 import ./recorder
 import ./stamp
 import ./truck { Truck }
@@ -80,10 +80,12 @@ data Correct {
 }
 
 data Receipt {
-  density: Density,  // in kilograms per liter, from 0.6 to 0.9
-  flight: Flight?,   // the flight number
-  by: Name,          // who issues it
-}
+  density: Density,      // in kilograms per liter, from 0.6 to 0.9
+  flight: Flight?,       // the flight number
+  replaces: ReceiptId?,  // the receipt that this one takes the place of
+  reason: Words?,        // why; required with --replaces
+  by: Name,              // who issues it
+} where (replaces is none) == (reason is none), "--replaces and --reason go together"
 
 Options is cli.Cli { data as "--data FOLDER", command as "COMMAND" }
 Signed is cli.Cli { by as "--by NAME" }
@@ -95,7 +97,10 @@ Correct is cli.Cli {
 }
 
 Receipt is cli.Cli {
-  density as "--density D", flight as "--flight F", by as "--by NAME"
+  density as "--density D",
+  flight as "--flight F",
+  replaces as "--replaces RECEIPT",
+  by as "--by NAME"
 }
 
 table Exit    | code: u8 {
@@ -198,7 +203,12 @@ fn receipt(folder: Path, ids: [TicketId], options: Receipt) -> u8 {
   tickets = receipts.in_order(ids)
     else return complain(:bad_usage, "a receipt needs one or more tickets, each named once")
 
-  draft = Draft { tickets, density: options.density, flight: options.flight }
+  replaces = match (options.replaces, options.reason) {
+    (some(original), some(reason)) => Replacement { original, reason }
+    else => none
+  }
+
+  draft = Draft { tickets, density: options.density, flight: options.flight, replaces }
   give(folder, :receipt(draft, options.by))
 }
 

@@ -66,17 +66,28 @@ pub fn ticket(all: Books, id: TicketId) -> Text? {
 
 // Returns none if there's no such receipt.
 pub fn receipt(all: Books, id: ReceiptId) -> Text? {
-  issued = try all.receipts.issued.get(id.number - 1)
+  filed = try all.receipts.issued.get(id.number - 1)
+  issued = filed.receipt
   var rows: List<List<Text>> = [["Aircraft", "{issued.aircraft}"]]
   if issued.flight is some(flight) { rows.push(["Flight", "{flight}"]) }
   rows.push(["Issued", signed(issued.by)])
+  if issued.replaces is some(replacement) {
+    rows.push(["Replaces", "{replacement.original}"])
+    rows.push(["Reason", replacement.reason])
+  }
+
   for item in issued.items { rows.push(["{item.ticket}", amount(item.liters)]) }
   if issued.items.any(item => item.has_warning) { rows.push(warning_row) }
   rows.push(["Total", amount(issued.total())])
   rows.push(["Density", "{issued.density} kg/L"])
   rows.push(["Mass", "{issued.kilograms()} kg"])
 
-  "FUEL RECEIPT {id}\n{unicode.format_table(rows, [])}"
+  var text = "FUEL RECEIPT {id}\n{unicode.format_table(rows, [])}"
+  if filed.replaced_by is some(later) {
+    text.add("This receipt no longer counts. It was replaced by {later}.\n")
+  }
+
+  text
 }
 
 pub fn summary(all: Books, shift: Shift) -> Text {

@@ -13,11 +13,18 @@ pub spec fn Receipts.can_issue(self, draft: Draft, accounts: [Account; 2]) -> Bo
       and filed.ticket.aircraft == aircraft
   }
 
-  are_free = every receipt in @issued {
-    every id in draft.tickets { not receipt.has_fuel(fuel_of(accounts, id)) }
+  are_free = every at, filed in @issued {
+    filed.replaced_by is not none
+      or draft.replaces?.original.number == at + 1
+      or every id in draft.tickets { not filed.receipt.has_fuel(fuel_of(accounts, id)) }
   }
 
-  is_settled and are_current and are_free
+  can_replace = match draft.replaces?.original {
+    some(id) => @issued.get(id.number - 1) is some(filed) and filed.replaced_by is none
+    none => true
+  }
+
+  is_settled and are_current and are_free and can_replace
 }
 
 spec fn on_file(accounts: [Account; 2], id: TicketId) -> account.Filed? {

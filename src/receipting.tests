@@ -75,6 +75,17 @@ test "a receipt has its ticket's warning, and doesn't wait for another aircraft"
     expect gist(crew("receipt A-T1 --density 0.6 --by Ann"))
       == "FUEL RECEIPT R1; Aircraft N1; A-T1 30.0 L; {warning}; Total 30.0 L; "
         + "Density 0.6000 kg/L; Mass 18 kg"
+
+    expect gist(crew("receipt A-T1 --density 0.9 --replaces R1 --reason x --by Ann"))
+      == "FUEL RECEIPT R2; Aircraft N1; Replaces R1; Reason x; A-T1 30.0 L; {warning}; "
+        + "Total 30.0 L; Density 0.9000 kg/L; Mass 27 kg"
+
+    _ = crew("correct A-T1 --liters 0 --reason x --by Ann")
+    expect gist(crew("receipt A-T2 --replaces R2 --reason void {usual}"))
+      == "FUEL RECEIPT R3; Aircraft N1; Replaces R2; Reason void; A-T2 0.0 L; {warning}; "
+        + "Total 0.0 L; Density 0.8020 kg/L; Mass 0 kg"
+    expect crew("ticket R1")
+      .ends_with(" 18 kg\nThis receipt no longer counts. It was replaced by R2.\n")
   })
 }
 
@@ -93,6 +104,11 @@ test "a wrong command line or a refusal uses up no number" {
       expect run_command("receipt {wrong} {usual}").exit_code == 2
     }
 
+    for half in ["--replaces R1", "--reason x"] {
+      expect run_command("receipt A-T1 {half} {usual}").exit_code == 2
+    }
+
+    expect refusal("receipt A-T1 --replaces R1 --reason x {usual}").contains("no receipt R1")
     expect refusal("receipt A-T2 {usual}").contains("no ticket A-T2")
     expect refusal("ticket R1").contains("no receipt R1")
     expect gist(crew("receipt A-T1 {usual}")) == thirty_liters

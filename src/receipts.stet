@@ -3,7 +3,7 @@
 import bytes { Bytes }
 import ./account { Account }
 import ./liters { Liters }
-import ./names { Aircraft, Flight, Hose, Number, ReceiptId, TicketId }
+import ./names { Aircraft, Flight, Hose, Number, ReceiptId, TicketId, Words }
 import ./tickets { Signature }
 
 part receipt_rules
@@ -20,8 +20,15 @@ fn rank(id: TicketId) -> (Int, Int) { (Int(id.hose), id.number) }
 // Returns none if there's no ticket, or one is named twice.
 pub fn in_order(ids: [TicketId]) -> TicketIds? { TicketIds.of(ids.sorted_by(rank)) }
 
+pub data Replacement { original: ReceiptId, reason: Words }
+
 // What the crew asks for.
-pub data Draft { tickets: TicketIds, density: Density, flight: Flight? = none }
+pub data Draft {
+  tickets: TicketIds,
+  density: Density,
+  flight: Flight? = none,
+  replaces: Replacement? = none,
+}
 
 // One ticket on a receipt.
 pub data Item {
@@ -36,6 +43,7 @@ pub data Receipt {
   flight: Flight?,
   by: Signature,
   shift: Number,
+  replaces: Replacement?,
   items: List<Item>,
   density: Density,
 }
@@ -49,7 +57,10 @@ fn weigh(liters: Liters, density: Density) -> Int {
   rounded.to_int(:down)
 }
 
-pub type Receipts { pub readonly issued: List<Receipt> = [] }
+// A receipt counts until a later one replaces it.
+pub data Filed { receipt: Receipt, replaced_by: ReceiptId? = none }
+
+pub type Receipts { pub readonly issued: List<Filed> = [] }
 
 pub Receipts is Bytes
 
@@ -60,6 +71,8 @@ pub type Refusal =
   | delivery_is_open(Hose)
   | question_is_open(Hose)
   | already_on(TicketId, ReceiptId)
+  | no_such_receipt(ReceiptId)
+  | already_replaced(ReceiptId, by: ReceiptId)
 
 pub fn Receipts.new() -> Receipts { Receipts {} }
 
@@ -79,10 +92,18 @@ pub fn Receipts.issue(
     if accounts[Int(hose)].has_question() { fail Refusal.question_is_open(hose) }
   }
 
-  @check_free(items)
+  Draft { density, flight, replaces, .. } = draft
+  @check_free(items, replaces?.original)
 
-  @issued.push(Receipt { aircraft, flight: draft.flight, by, shift, items, density: draft.density })
-  ReceiptId { number: @issued.size }
+  id = ReceiptId { number: @issued.size + 1 }
+  if replaces?.original is some(original) {
+    edit filed = @issued.get(original.number - 1) else fail Refusal.no_such_receipt(original)
+    if filed.replaced_by is some(later) { fail Refusal.already_replaced(original, later) }
+    filed.replaced_by = id
+  }
+
+  @issued.push(Filed { receipt: Receipt { aircraft, flight, by, shift, replaces, items, density } })
+  id
 }
 
 fn look_up(accounts: [Account; 2], id: TicketId) -> read account.Filed {
@@ -104,12 +125,13 @@ fn Item.of(accounts: [Account; 2], id: TicketId, aircraft: Aircraft) -> Item {
   }
 }
 
-// Fails if any of this fuel is on a receipt.
-fn Receipts.check_free(self, items: [Item]) {
+// Fails if any of this fuel is on a receipt that counts, other than the one being replaced.
+fn Receipts.check_free(self, items: [Item], replaced: ReceiptId?) {
   wanted = Map.of(items, item => (item.fuel, item.ticket))
-  for at, receipt in @issued {
+  for at, filed in @issued {
     id = ReceiptId { number: at + 1 }
-    for item in receipt.items {
+    if filed.replaced_by is not none or replaced == id { continue }
+    for item in filed.receipt.items {
       if wanted.get(item.fuel) is some(ticket) { fail Refusal.already_on(ticket, id) }
     }
   }

@@ -39,7 +39,7 @@ test "tickets go A before B, then by number, and each just once" {
 test "a receipt adds up both hoses' tickets" {
   var all = Receipts.new()
   expect all.issue(draft("A-T1 B-T1"), fueled(), ann, 1) == r1
-  expect all.issued[0].total() == 130 and all.issued[0].kilograms() == 104
+  expect all.issued[0].receipt.total() == 130 and all.issued[0].receipt.kilograms() == 104
 }
 
 test "a ticket and all its corrections are the same fuel, and the other hose's isn't" {
@@ -53,4 +53,25 @@ test "a ticket and all its corrections are the same fuel, and the other hose's i
   })
 
   expect all.issue(draft("B-T1"), accounts, ann, 1) == ReceiptId { number: 2 }
+}
+
+fn in_place_of_r1(tickets: Str) -> Draft {
+  Draft { ..draft(tickets), replaces: Replacement { original: r1, reason: "x" } }
+}
+
+test "a receipt is replaced once, and the fuel that's left off is free" {
+  var all = Receipts.new()
+  _ = all.issue(draft("A-T1 B-T1"), fueled(), ann, 1)
+  r2 = all.issue(in_place_of_r1("A-T1"), fueled(), ann, 1)
+  expect all.issued[0].replaced_by == r2
+  expect all.issue(in_place_of_r1("B-T1"), fueled(), ann, 1) fails Refusal.already_replaced(_, _)
+  expect all.issue(draft("B-T1"), fueled(), ann, 1) == ReceiptId { number: 3 }
+}
+
+test "a replacement can't take another receipt's fuel" {
+  var all = Receipts.new()
+  for ticket in ["A-T1", "B-T1"] { _ = all.issue(draft(ticket), fueled(), ann, 1) }
+  before = all
+  expect all.issue(in_place_of_r1("A-T1 B-T1"), fueled(), ann, 1) fails Refusal.already_on(_, _)
+  expect all == before
 }
