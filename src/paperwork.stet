@@ -5,6 +5,7 @@ import ./account { Account, Check, Difference }
 import ./books { Books }
 import ./liters { Liters, figure }
 import ./names { CheckId, DifferenceId, Hose, ReceiptId, TicketId }
+import ./receipts { Receipt }
 import ./shifts { HoseShift, Shift }
 import ./tickets { Signature }
 
@@ -12,6 +13,8 @@ import ./tickets { Signature }
 pub fn timestamp(at: Moment) -> Text { "{time.date(at)} {time.format(at)[11..19]}Z" }
 
 pub fn amount(liters: Liters) -> Text { "{figure(liters)} L" }
+
+fn mass(issued: Receipt) -> Text { "{issued.kilograms()} kg" }
 
 fn signed(by: Signature) -> Text { "by {by.crew} at {timestamp(by.at)}" }
 
@@ -80,7 +83,7 @@ pub fn receipt(all: Books, id: ReceiptId) -> Text? {
   if issued.items.any(item => item.has_warning) { rows.push(warning_row) }
   rows.push(["Total", amount(issued.total())])
   rows.push(["Density", "{issued.density} kg/L"])
-  rows.push(["Mass", "{issued.kilograms()} kg"])
+  rows.push(["Mass", mass(issued)])
 
   var text = "FUEL RECEIPT {id}\n{unicode.format_table(rows, [])}"
   if filed.replaced_by is some(later) {
@@ -116,6 +119,7 @@ pub fn summary(all: Books, shift: Shift) -> Text {
 
   text
     + section("Tickets", unicode.format_table(ticket_rows, [:left, :left, :right]))
+    + section("Receipts", receipt_table(all, shift))
     + section("Unexplained", unicode.format_table(difference_rows, [:left, :right]))
     + section("Counter checks", check_lines)
 }
@@ -172,6 +176,20 @@ fn ticket_list(hose: Hose, hose_account: Account, part: HoseShift) -> List<List<
   }
 
   rows
+}
+
+fn receipt_table(all: Books, shift: Shift) -> Text {
+  var rows = List<List<Text>>()
+  for at, filed in all.receipts.issued {
+    issued = filed.receipt
+    if issued.shift != shift.number { continue }
+    id = ReceiptId { number: at + 1 }
+    var row: List<Text> = ["{id}", "{issued.aircraft}", amount(issued.total()), mass(issued)]
+    if issued.replaces?.original is some(original) { row.push("replaces {original}") }
+    rows.push(row)
+  }
+
+  unicode.format_table(rows, [:left, :left, :right, :right])
 }
 
 fn difference_list(hose: Hose, part: HoseShift) -> List<List<Text>> {

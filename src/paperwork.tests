@@ -1,5 +1,6 @@
 import ./account { Change }
 import ./helpers { new_books, noon, plane, reading }
+import ./receipts { Draft, Replacement }
 
 const a_t1 = TicketId { hose: :a, number: 1 }
 const a_d1 = DifferenceId { hose: :a, number: 1 }
@@ -102,4 +103,26 @@ test "a late correction is in the shift that made it" {
     A  -50.0 L  from earlier shifts, now on tickets
 
     """
+}
+
+test "a summary lists its shift's receipts after its tickets, with the amounts aligned right" {
+  var all = after_an_outage()
+  _ = all.carry_out(:assign(a_d1, plane("D-AIXA"), 7.5, "Ann"), noon)
+  _ = all.carry_out(:leave(a_d1, "Ann"), noon)
+  _ = all.carry_out(:receipt(Draft { tickets: [a_t1], density: 0.8 }, "Ann"), noon)
+  a_t2 = TicketId { hose: :a, number: 2 }
+  replaces = Replacement { original: ReceiptId { number: 1 }, reason: "x" }
+  _ = all.carry_out(:receipt(Draft { tickets: [a_t2], density: 0.8, replaces }, "Ann"), noon)
+  expect summary(all, all.current_shift()).contains("""
+    A-T2  D-AIXA    7.5 L
+
+    Receipts
+    R1  N1      350.0 L  280 kg
+    R2  D-AIXA    7.5 L    6 kg  replaces R1
+
+    Unexplained
+    """)
+
+  _ = all.carry_out(:close_shift("Ann"), noon)
+  expect not summary(all, all.current_shift()).contains("Receipts")
 }

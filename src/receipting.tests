@@ -1,7 +1,7 @@
 // Receipts, on a simulated truck with README.md's settings.
 import server/scenarios { kill, read_file, remove_file, run_command, wait, write_file }
 import ./main
-import ./rig { crew, pump, readme_json, refusal, rows, switch_on, with_truck }
+import ./rig { crew, pump, readme_json, refusal, rows, switch_on, totals, with_truck }
 
 with scenarios
 
@@ -147,5 +147,9 @@ test "records from before there were receipts still say the same, and can have o
     _ = switch_on()
     expect gist(crew("receipt A-T1 {usual}")) == thirty_liters
     expect read_file("data/printed.txt") == crew("ticket A-T1") + crew("summary 1")
+
+    closed = crew("close --by Ann")
+    expect closed.starts_with("SHIFT 2 ") and totals(closed) == "0.0 0.0 0.0"
+    expect closed.ends_with("\n\nReceipts\nR1  N1  30.0 L  24 kg\n")
   })
 }
