@@ -75,6 +75,9 @@ pub type Outcome =
 // A shift can't close while this hose has a delivery or a question open.
 pub data Unfinished { hose: Hose }
 
+// Nor can it until these receipts are replaced.
+pub data OutOfDate { receipts: List<ReceiptId> }
+
 pub fn Books.new(accounts: [Account; 2], now: Moment) -> Books {
   require accounts[0].delivery is none, accounts[1].delivery is none
   claim result.accounts == accounts and result.closed_shifts.is_empty()
@@ -146,7 +149,8 @@ pub spec fn Books.allows(self, order: Order) -> Bool {
     :settle(id, liters, was_reset, _) => @account(id.hose).can_settle(id.number, liters, was_reset)
     :correct(id, change, _, _) => @account(id.hose).can_correct(id.number, change)
     :receipt(draft, _) => @receipts.can_issue(draft, @accounts)
-    :close_shift(_) => @accounts[0].can_close() and @accounts[1].can_close()
+    :close_shift(_) =>
+      @accounts[0].can_close() and @accounts[1].can_close() and @receipts.are_up_to_date(@accounts)
   }
 }
 
@@ -356,6 +360,8 @@ fn Books.close_shift(edit self, by: Signature, caveats: Caveats) -> Number {
     }
   }
 
+  out_of_date = @receipts.out_of_date(@accounts)
+  if not out_of_date.is_empty() { fail OutOfDate { receipts: out_of_date } }
   if @accounts[0].is_unfinished() { fail Unfinished { hose: :a } }
   if @accounts[1].is_unfinished() { fail Unfinished { hose: :b } }
 

@@ -28,7 +28,7 @@ pub fn answer(all: Books, query: Query, notice: Str) -> Reply {
   }
 
   text = match query {
-    :status => status.of_hose(all, :a) + status.of_hose(all, :b)
+    :status => status.of_hose(all, :a) + status.of_hose(all, :b) + status.of_receipts(all)
     :ticket(id) => paperwork.ticket(all, id) else return :refused("there's no ticket {id}")
     :receipt(id) => paperwork.receipt(all, id) else return :refused("there's no receipt {id}")
     :summary(some(number)) if number <= all.closed_shifts.size =>
@@ -53,7 +53,11 @@ pub fn confirm(all: Books, outcome: Outcome, notice: Str) -> Reply {
     :shift_closed(number) => answer(all, :summary(number), notice)
     :ticket_issued(id) => {
       is_unfinished = all.account(id.hose).is_unfinished()
-      reminder = if is_unfinished { status.of_hose(all, id.hose) } else { "" }
+      var reminder: Text = if is_unfinished { status.of_hose(all, id.hose) } else { "" }
+      if all.receipts.outdated_by(id, all.accounts) is some(receipt) {
+        reminder.add(status.ask_to_replace(receipt))
+      }
+
       answer(all, :ticket(id), reminder + notice)
     }
   }
@@ -101,4 +105,8 @@ pub fn explain_receipt(refusal: receipts.Refusal) -> Text {
     :no_such_receipt(id) => "there's no receipt {id}"
     :already_replaced(id, later) => "{id} was already replaced by {later}"
   }
+}
+
+pub fn explain_out_of_date(ids: [ReceiptId]) -> Text {
+  ids.map(id => "{id} is out of date, so replace it first; ").join("") + "see `fuelrec status`"
 }

@@ -88,6 +88,8 @@ pub fn receipt(all: Books, id: ReceiptId) -> Text? {
   var text = "FUEL RECEIPT {id}\n{unicode.format_table(rows, [])}"
   if filed.replaced_by is some(later) {
     text.add("This receipt no longer counts. It was replaced by {later}.\n")
+  } else if filed.is_out_of_date(all.accounts) {
+    text.add("This receipt is out of date, since a ticket on it was corrected.\n")
   }
 
   text

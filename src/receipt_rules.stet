@@ -27,6 +27,14 @@ pub spec fn Receipts.can_issue(self, draft: Draft, accounts: [Account; 2]) -> Bo
   is_settled and are_current and are_free and can_replace
 }
 
+// **Every receipt that counts lists only tickets that count.**
+pub spec fn Receipts.are_up_to_date(self, accounts: [Account; 2]) -> Bool {
+  every filed in @issued {
+    filed.replaced_by is not none
+      or every item in filed.receipt.items { on_file(accounts, item.ticket)?.corrected_by is none }
+  }
+}
+
 spec fn on_file(accounts: [Account; 2], id: TicketId) -> account.Filed? {
   accounts[Int(id.hose)].tickets.get(id.number - 1)
 }

@@ -1,6 +1,7 @@
 // Receipts, on a simulated truck with README.md's settings.
 import server/scenarios { kill, read_file, remove_file, run_command, wait, write_file }
 import ./main
+import ./paperwork { timestamp }
 import ./rig { crew, pump, readme_json, refusal, rows, switch_on, totals, with_truck }
 
 with scenarios
@@ -45,6 +46,77 @@ test "both hoses' tickets go on one receipt, which outlasts a crash" {
     expect crew("ticket R1") == issued
     _ = switch_on()
     expect crew("ticket r1") == issued
+  })
+}
+
+test "a correction leaves a receipt out of date, and the shift open, until it's replaced" {
+  on_new_records(() => {
+    issued = issue_r1()
+    corrected = run_command("correct A-T1 --liters 106 --reason x --by Ann")
+    expect corrected.stdout == crew("ticket A-T2")
+    for told in [corrected.stderr, crew("status")] {
+      expect told.contains("R1 is out of date") and told.contains("--replaces R1")
+    }
+
+    expect crew("ticket R1")
+      == issued + "This receipt is out of date, since a ticket on it was corrected.\n"
+    expect refusal("close --by Ann").contains("R1")
+    expect refusal("receipt A-T2 {usual}").contains("R1")
+    expect refusal("receipt A-T1 B-T1 --replaces R1 --reason x {usual}")
+      .contains("A-T1 no longer counts")
+
+    replace = `receipt A-T2 B-T1 --flight LH400 --replaces R1 --reason "fuel sample" --by Bo`
+    replacement = crew("{replace} --density 0.802")
+    expect replacement == """
+      FUEL RECEIPT R2
+      Aircraft  D-AIXA
+      Flight    LH400
+      Issued    by Bo at {timestamp(Clock.now())}
+      Replaces  R1
+      Reason    fuel sample
+      A-T2      106.0 L
+      B-T1      20.0 L
+      Total     126.0 L
+      Density   0.8020 kg/L
+      Mass      101 kg
+
+      """
+    expect refusal("{replace} --density 0.802").contains("R2")
+    expect crew("ticket R1") == issued + "This receipt no longer counts. It was replaced by R2.\n"
+
+    closed = crew("close --by Ann")
+    expect totals(closed) == "130.0 126.0 4.0"
+    expect closed.contains("""
+      Receipts
+      R1  D-AIXA  130.0 L  104 kg
+      R2  D-AIXA  126.0 L  101 kg  replaces R1
+
+      """)
+  })
+}
+
+test "fuel that's moved to another aircraft in a later shift stays on its receipt until it's freed" {
+  on_new_records(() => {
+    _ = issue_r1()
+    first = crew("close --by Ann")
+    for change in ["B-T1 --aircraft N3", "B-T2 --aircraft N2"] {
+      expect run_command("correct {change} --reason x --by Ann").stderr
+        .contains("R1 is out of date")
+    }
+
+    expect refusal("receipt B-T3 {usual}").contains("R1")
+    expect refusal("receipt A-T1 B-T3 --replaces R1 --reason x {usual}")
+      .contains("different aircraft")
+    expect refusal("close --by Ann").contains("R1")
+
+    expect gist(crew("receipt A-T1 --replaces R1 --reason x {usual}"))
+      == "FUEL RECEIPT R2; Aircraft D-AIXA; Replaces R1; Reason x; A-T1 110.0 L; Total 110.0 L; "
+        + "Density 0.8020 kg/L; Mass 88 kg"
+    expect gist(crew("receipt B-T3 --density 0.725 --by Ann"))
+      == "FUEL RECEIPT R3; Aircraft N2; B-T3 20.0 L; Total 20.0 L; Density 0.7250 kg/L; Mass 15 kg"
+    expect rows(crew("close --by Ann")).last_items(3)
+      == ["Receipts", "R2 D-AIXA 110.0 L 88 kg replaces R1", "R3 N2 20.0 L 15 kg"]
+    expect crew("summary 1") == first
   })
 }
 

@@ -110,6 +110,10 @@ fn look_up(accounts: [Account; 2], id: TicketId) -> read account.Filed {
   accounts[Int(id.hose)].tickets.get(id.number - 1) else fail Refusal.no_such_ticket(id)
 }
 
+fn first_ticket(accounts: [Account; 2], id: TicketId) -> TicketId {
+  TicketId { ..id, number: accounts[Int(id.hose)].first_ticket(id.number) }
+}
+
 fn Item.of(accounts: [Account; 2], id: TicketId, aircraft: Aircraft) -> Item {
   filed = look_up(accounts, id)
   if filed.corrected_by is some(later) { fail Refusal.corrected(id, later) }
@@ -119,7 +123,7 @@ fn Item.of(accounts: [Account; 2], id: TicketId, aircraft: Aircraft) -> Item {
 
   Item {
     ticket: id,
-    fuel: TicketId { ..id, number: accounts[Int(id.hose)].first_ticket(id.number) },
+    fuel: first_ticket(accounts, id),
     liters: filed.ticket.load.liters,
     has_warning: filed.ticket.run?.was_unreadable == true,
   }
@@ -135,4 +139,32 @@ fn Receipts.check_free(self, items: [Item], replaced: ReceiptId?) {
       if wanted.get(item.fuel) is some(ticket) { fail Refusal.already_on(ticket, id) }
     }
   }
+}
+
+// Whether it counts, and one of its tickets no longer does.
+pub fn Filed.is_out_of_date(self, accounts: [Account; 2]) -> Bool {
+  @replaced_by is none and @receipt.items.any(item => {
+    accounts[Int(item.ticket.hose)].tickets.get(item.ticket.number - 1)?.corrected_by is not none
+  })
+}
+
+pub fn Receipts.out_of_date(self, accounts: [Account; 2]) -> List<ReceiptId> {
+  var ids = List<ReceiptId>()
+  for at, filed in @issued {
+    if filed.is_out_of_date(accounts) { ids.push(ReceiptId { number: at + 1 }) }
+  }
+
+  ids
+}
+
+// The receipt that a new ticket leaves out of date, by correcting fuel that's on it.
+pub fn Receipts.outdated_by(self, id: TicketId, accounts: [Account; 2]) -> ReceiptId? {
+  fuel = first_ticket(accounts, id)
+  if fuel == id { return none }
+
+  at = try @issued.find_where(filed => {
+    filed.replaced_by is none and filed.receipt.items.any(item => item.fuel == fuel)
+  })
+
+  ReceiptId { number: at + 1 }
 }

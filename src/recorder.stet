@@ -184,6 +184,7 @@ fn Recorder.carry_out(edit self, order: Order) -> Reply {
       receipts.Refusal(refusal) => :refused(desk.explain_receipt(refusal))
       books.Unfinished(open) =>
         :refused("hose {open.hose} has a delivery or a question open; see `fuelrec status`")
+      books.OutOfDate(stale) => :refused(desk.explain_out_of_date(stale.receipts))
       journal.NotSaved(failure) => fail failure
     }
   }

@@ -2,7 +2,7 @@
 import ./account { Account, Check, Difference }
 import ./books { Books }
 import ./liters { figure }
-import ./names { CheckId, DifferenceId, Hose }
+import ./names { CheckId, DifferenceId, Hose, ReceiptId }
 import ./paperwork { amount, timestamp }
 
 pub fn of_hose(all: Books, hose: Hose) -> Text {
@@ -64,6 +64,20 @@ fn ask_about_check(id: CheckId, check: Check, state: Account) -> Text {
         {why}
         If the counter is right:      fuelrec settle {id} --liters {answer} --by NAME
         If it was reset or replaced:  fuelrec settle {id} --liters L --reset --by NAME
+
+    """
+}
+
+pub fn of_receipts(all: Books) -> Text {
+  all.receipts.out_of_date(all.accounts).map(ask_to_replace).join("")
+}
+
+pub fn ask_to_replace(id: ReceiptId) -> Text {
+  command = "fuelrec receipt TICKET... --density D [--flight F]"
+
+  """
+    {id} is out of date, since a ticket on it was corrected.
+        To replace it:  {command} --replaces {id} --reason TEXT --by NAME
 
     """
 }
