@@ -22,7 +22,7 @@ table Outage | time: Duration {
 
 type Amount = Int where 0 <= it <= 10
 
-// Counts back from the newest ticket, difference or check, so that a step usually names a real one.
+// Counts back from the newest of its kind, so that a step usually names a real one.
 type Place = Int where 1 <= it <= 3
 
 type Answer = by_the_counter | a_turn_more | a_liter_more | after_reset(Amount)
@@ -37,11 +37,25 @@ type Action =
   | correct(ticket: Place, Plane?, Amount?)
   | raise(ticket: Place, Plane?, more: Amount?, from: Place)
 
+// The density is in ten-thousandths.
+data Asked {
+  first: Pick,
+  second: Pick? = none,
+  third: Pick? = none,
+  density: Density = 8020,
+  has_flight: Bool = false,
+  replaces: Place? = none,
+}
+
+type Pick = (Side, Place)
+type Density = Int where 6000 <= it <= 9000
+
 type Step =
   | flow(Side, Amount)
   | outage(Outage, hundreds: [Amount; 2], is_power_cut: Bool)
   | reset(Side)  // The count goes back by a liter.
   | order(Side, Action)
+  | receipt(Asked)
   | close
   | wrap_up                               // Answers all that's open, and then closes the shift.
   | unplugged(meters: [Bool; 2], Ending)  // Those meters are dead for just that long.
@@ -78,9 +92,19 @@ data Line {
   earlier_checks: Size = 0,  // Those of closed shifts.
 }
 
+// A receipt. `printed` has its rows, without Issued, and `listed` its row of the summary.
+data Slip {
+  tickets: List<(Side, Int)>,
+  printed: List<Text>,
+  listed: Text,
+  replaced_by: Int? = none,
+}
+
 data Model {
   lines: [Line; 2] = [Line { side: :a }, Line { side: :b }],
   summaries: List<Text> = [],  // As each was printed when its shift closed.
+  slips: List<Slip> = [],
+  earlier_slips: Size = 0,  // Those of closed shifts.
 }
 
 fn number_at(place: Place, size: Int) -> Int {
@@ -93,6 +117,15 @@ fn Gap.settle(edit self, liters: Int) {
 }
 
 fn Stray.is_open(self) -> Bool { @liters > 0 and not @is_left }
+
+fn Line.has_question(self) -> Bool {
+  @checks.any(check => not check.is_settled) or @strays.any(stray => stray.is_open())
+}
+
+// The ticket that now has this one's fuel.
+fn Line.newest(self, number: Int) -> Int {
+  if @tickets[number - 1].corrected_by is some(later) { @newest(later) } else { number }
+}
 
 // The liters that have moved, are ticketed and are unexplained.
 fn Line.totals(self) -> [Int; 3] {
@@ -319,8 +352,13 @@ fn Model.play(edit self, step: Step) -> Bool {
       _ = switch_on()
     }
     :order(side, action) => return @order(side, action)
+    :receipt(asked) => return @receipt(asked)
     :close => return @close()
-    :wrap_up => expect @wrap_up()
+    :wrap_up => {
+      is_allowed = @wrap_up()
+      expect is_allowed == @out_of_date().is_empty()
+      if not is_allowed { return false }
+    }
     :unplugged(meters, ending) => {
       for edit line in @lines { line.is_dead = meters[Int(line.side)] }
       @show_counts()
@@ -343,10 +381,107 @@ fn Model.play(edit self, step: Step) -> Bool {
 
 fn Model.order(edit self, side: Side, action: Action) -> Bool {
   edit line = @lines[Int(side)]
-  exit_code = run_command(line.command(action)).exit_code
+  result = run_command(line.command(action))
   is_allowed = line.act(action)
-  expect exit_code == if is_allowed { 0 } else { 1 }
+  expect result.exit_code == if is_allowed { 0 } else { 1 }
+
+  newest = line.tickets.size
+  is_corrected = is_allowed and action is :correct(_, _, _) | :raise(_, _, _, _)
+  expect said_out_of_date(result.stderr) == if is_corrected { @holders(side, newest) } else { [] }
   is_allowed
+}
+
+fn said_out_of_date(text: Str) -> List<Int> {
+  parts = text.split_text(" is out of date").list()
+  parts[..parts.size - 1].map(part => part.cut_last('R').1?.to_int() else panic("it names none"))
+}
+
+fn Model.counting_slips(self, fits: fn(Slip) -> Bool) -> List<Int> {
+  var numbers = List<Int>()
+  for at, slip in @slips {
+    if slip.replaced_by is none and fits(slip) { numbers.push(at + 1) }
+  }
+
+  numbers
+}
+
+// The receipts that count, and have the fuel of this ticket that counts.
+fn Model.holders(self, side: Side, number: Int) -> List<Int> {
+  @counting_slips(slip => slip.tickets.any(((on, listed)) => {
+    on == side and @lines[Int(side)].newest(listed) == number
+  }))
+}
+
+fn Model.out_of_date(self) -> List<Int> {
+  @counting_slips(slip => slip.tickets.any(((side, listed)) => {
+    @lines[Int(side)].newest(listed) != listed
+  }))
+}
+
+fn Model.receipt(edit self, asked: Asked) -> Bool {
+  picks = [asked.first] + [asked.second, asked.third].filter_map(pick => pick)
+  tickets = picks.map(((side, place)) => (side, number_at(place, @lines[Int(side)].tickets.size)))
+  replaced = asked.replaces.map(place => number_at(place, @slips.size))
+
+  var command = "receipt --density 0.{asked.density} --by Ann"
+  for (side, number) in tickets { command.add(" {side.letter}-T{number}") }
+  if asked.has_flight { command.add(" --flight lh1") }
+  if replaced is some(number) { command.add(" --replaces R{number} --reason x") }
+
+  exit_code = @receipt_exit_code(tickets, replaced)
+  expect run_command(command).exit_code == exit_code
+  if exit_code != 0 { return false }
+
+  @slips.push(@slip(tickets, asked, replaced))
+  if replaced is some(number) { @slips[number - 1].replaced_by = @slips.size }
+  true
+}
+
+fn Model.receipt_exit_code(self, tickets: [(Side, Int)], replaced: Int?) -> Int {
+  if Set.of(tickets).size < tickets.size { return 2 }
+
+  var planes = List<Plane>()
+  for (side, number) in tickets {
+    paper = @lines[Int(side)].tickets.get(number - 1) else return 1
+    if paper.corrected_by is not none { return 1 }
+    if @holders(side, number).any(holder => holder != replaced) { return 1 }
+    planes.push_unique(paper.plane)
+  }
+
+  if planes.size > 1 { return 1 }
+  if @lines.any(line => line.open?.plane == planes[0] or line.has_question()) { return 1 }
+  if replaced is some(number) and not @counting_slips(_ => true).has(number) { return 1 }
+  0
+}
+
+fn Model.slip(self, tickets: [(Side, Int)], asked: Asked, replaced: Int?) -> Slip {
+  papers = tickets.map(((side, number)) => @lines[Int(side)].tickets[number - 1])
+  (id, plane) = ("R{@slips.size + 1}", papers[0].plane.registration)
+  liters = papers.sum(paper => paper.liters)
+  mass = (liters * asked.density + 5000) / 10_000
+
+  var printed: List<Text> = ["FUEL RECEIPT {id}", "Aircraft {plane}"]
+  var listed = "{id} {plane} {liters}.0 L {mass} kg"
+  if asked.has_flight { printed.push("Flight LH1") }
+  if replaced is some(number) {
+    printed.append(["Replaces R{number}", "Reason x"])
+    listed.add(" replaces R{number}")
+  }
+
+  for line in @lines {
+    for at, paper in line.tickets {
+      if tickets.has((line.side, at + 1)) {
+        printed.push("{line.side.letter}-T{at + 1} {paper.liters}.0 L")
+      }
+    }
+  }
+
+  if papers.any(paper => paper.has_warning) {
+    printed.push("Warning meter unreadable at the end, so the total may be short")
+  }
+
+  printed.append(["Total {liters}.0 L", "Density 0.{asked.density} kg/L", "Mass {mass} kg"])
+  Slip { tickets, printed, listed }
 }
 
 fn Model.wrap_up(edit self) -> Bool {
@@ -373,17 +508,16 @@ fn Model.answer_everything(edit self, side: Side) {
 }
 
 fn Model.close(edit self) -> Bool {
-  is_allowed = @lines.all(line => {
-    line.open is none
-      and line.checks.all(check => check.is_settled)
-      and not line.strays.any(stray => stray.is_open())
-  })
+  is_allowed =
+    @lines.all(line => line.open is none and not line.has_question()) and @out_of_date().is_empty()
 
   result = run_command("close --by Ann")
   expect result.exit_code == if is_allowed { 0 } else { 1 }
+  expect said_out_of_date(result.stderr) == @out_of_date()
   if not is_allowed { return false }
 
   @check_summary(result.stdout)
+  @earlier_slips = @slips.size
   @summaries.push(result.stdout)
   for edit line in @lines {
     line.at_opening = line.totals()
@@ -409,6 +543,10 @@ fn Model.check_summary(self, summary: Str) {
   }
 
   @check_write_offs(rows(summary))
+
+  listed = @slips[@earlier_slips..].map(slip => slip.listed)
+  section = summary.cut_text("\nReceipts\n").1.map(rest => rows(rest.cut_text("\n\n").0))
+  expect section == if listed.is_empty() { none } else { listed }
 }
 
 fn Model.check_write_offs(self, summary: [Text]) {
@@ -440,11 +578,31 @@ fn Model.check_now(self) {
   status = crew("status")
   shown = status.lines().filter(line => not line.starts_with("    "))
   headings = @lines.flat_map(line => line.headings())
+    + @out_of_date().map(number => "R{number} is out of date")
   expect shown.size == headings.size
   for at, heading in headings { expect shown[at].starts_with(heading) }
 }
 
+fn Model.check_receipts(self) {
+  for at, slip in @slips {
+    var expected = copy slip.printed
+    if slip.replaced_by is some(number) {
+      expected.push("This receipt no longer counts. It was replaced by R{number}.")
+    }
+
+    if @out_of_date().has(at + 1) {
+      expected.push("This receipt is out of date, since a ticket on it was corrected.")
+    }
+
+    printed = rows(crew("ticket R{at + 1}"))
+    expect printed.filter(row => not row.starts_with("Issued by Ann at ")) == expected
+  }
+
+  expect run_command("ticket R{@slips.size + 1}").exit_code == 1
+}
+
 fn Model.check_history(self) {
+  @check_receipts()
   for at, summary in @summaries { expect crew("summary {at + 1}") == summary }
   for line in @lines {
     for at, paper in line.tickets {
@@ -517,9 +675,11 @@ test "every kind of step is accepted in its turn, over three shifts" with scenar
     :order(:b, :leave(1)),
     :unplugged([true, false], :finish(:a)),
     :wrap_up,
+    :receipt(Asked { first: (:b, 2), second: (:a, 1), has_flight: true }),
     :order(:a, :correct(1, :n2, none)),
     :order(:b, :raise(2, :n2, 3, 1)),
     :order(:a, :correct(1, none, 0)),
+    :receipt(Asked { first: (:a, 1), second: (:b, 1), third: (:b, 2), replaces: 1 }),
     :close,
     :order(:b, :assign(2, :n2, 4)),
     :outage(:overnight, [1, 2], false),
@@ -544,4 +704,39 @@ test "so does sharing one difference, through any corrections" (shares: Shares) 
   }))
 
   _ = compare(busy_morning + steps)
+}
+
+// Random steps seldom leave no question open, so these never raise one.
+type Paperwork =
+  | receipt(Asked)
+  | move(Side, Place, Plane)
+  | void(Side, Place)
+  | start(Side, Plane)
+  | wrap_up
+
+type Evening = List<Paperwork> where it.size <= 16
+
+test "so do receipts, through any corrections" (evening: Evening) with scenarios {
+  // Each hose gets three tickets for N1. The last two have warnings, and share R1.
+  var steps = List<Step>()
+  for liters in 1..=3 {
+    for side in Side.all {
+      steps.append([:order(side, :start(:n1)), :flow(side, liters * (1 + Int(side)))])
+      steps.push(:unplugged([liters == 3; 2], :finish(side)))
+    }
+  }
+
+  steps.push(:receipt(Asked { first: (:a, 1), second: (:b, 1) }))
+  steps.push(:receipt(Asked { first: (:a, 2), has_flight: true }))
+  for job in evening {
+    steps.push(match job {
+      :receipt(asked) => :receipt(asked)
+      :move(side, ticket, plane) => :order(side, :correct(ticket, plane, none))
+      :void(side, ticket) => :order(side, :correct(ticket, none, 0))
+      :start(side, plane) => :order(side, :start(plane))
+      :wrap_up => :wrap_up
+    })
+  }
+
+  _ = compare(steps)
 }
