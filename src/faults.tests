@@ -33,8 +33,20 @@ test "a crash while reconciling neither loses fuel nor tickets it" {
   })
 }
 
+// Returns what each order that was done printed.
+fn run_until_one_fails(orders: [Text]) -> List<Text> {
+  var done = List<Text>()
+  for order in orders {
+    result = run_command(order)
+    if result.exit_code != 0 { break }
+    done.push(result.stdout)
+  }
+
+  done
+}
+
 test "whatever fails, what the crew was told is kept, and repeating an order doesn't double it" {
-  orders = [
+  orders: List<Text> = [
     "assign B-D1 N1 --liters 15 --by Ann",
     "finish B",
     "correct B-T1 --liters 22 --reason sample --by Ann",
@@ -42,16 +54,7 @@ test "whatever fails, what the crew was told is kept, and repeating an order doe
 
   after_a_crash(() => {
     _ = switch_on()
-    replies = simulate(() => {
-      var done = List<Text>()
-      for order in orders {
-        result = run_command(order)
-        if result.exit_code != 0 { break }
-        done.push(result.stdout)
-      }
-
-      done
-    })
+    replies = simulate(() => run_until_one_fails(orders))
 
     power_loss()
     _ = switch_on()
@@ -75,6 +78,50 @@ test "of three people who claim the same fuel at once, one gets it" {
 
     expect codes.sorted() == [0, 1, 1]
     expect totals(crew("summary")) == "50.0 30.0 10.0"
+  })
+}
+
+// N1's 10 liters are on B-T1, and no question is open.
+fn with_a_ticket(scene: fn()) {
+  after_a_crash(() => {
+    _ = switch_on()
+    _ = crew("finish B")
+    _ = crew("leave B-D1 --by Ann")
+    scene()
+  })
+}
+
+const receipt_orders: List<Text> = [
+  "receipt B-T1 --density 0.8 --by Ann",
+  "receipt B-T1 --density 0.7 --replaces R1 --reason x --by Ann",
+]
+
+test "whatever fails, a receipt that was printed is kept, and none is issued twice" {
+  with_a_ticket(() => {
+    replies = simulate(() => run_until_one_fails(receipt_orders))
+
+    power_loss()
+    _ = switch_on()
+    for at, order in receipt_orders {
+      was_saved = run_command("ticket R{at + 1}").exit_code == 0
+      expect was_saved or at >= replies.size
+      expect run_command(order).exit_code == if was_saved { 1 } else { 0 }
+    }
+
+    for at, printed in replies { expect crew("ticket R{at + 1}").starts_with(printed) }
+    expect crew("ticket R1").ends_with("replaced by R2.\n")
+    expect run_command("ticket R3").exit_code == 1
+  })
+}
+
+test "of three people who issue or replace the same receipt at once, one does" {
+  with_a_ticket(() => {
+    codes = simulate(only: [], () => receipt_orders.map(order => {
+      tasks.map_index(3, _ => run_command(order).exit_code).sorted()
+    }))
+
+    expect codes == [[0, 1, 1], [0, 1, 1]]
+    expect run_command("ticket R3").exit_code == 1
   })
 }
 

@@ -2,7 +2,8 @@ import sim
 import system { FakeDisk, FakeLog }
 import ./account { Change }
 import ./helpers { new_books, noon, plane, reading }
-import ./names { CheckId, DifferenceId, TicketId }
+import ./names { CheckId, DifferenceId, Flight, ReceiptId, TicketId }
+import ./receipts { Draft, Replacement }
 
 with Fs, Disk, FileInfo, FileControl = FakeDisk.new(), Log = FakeLog.new()
 
@@ -27,6 +28,10 @@ fn work_a_shift(edit journal: Journal) {
     :correct(TicketId { hose: :a, number: 1 }, Change { liters: 5 }, "x", "Bo"),
     noon,
   )
+  draft = Draft { tickets: [TicketId { hose: :a, number: 2 }], density: 0.8 }
+  replaces = Replacement { original: ReceiptId { number: 1 }, reason: "x" }
+  _ = journal.carry_out(:receipt(Draft { ..draft, flight: Flight.read("LH400") }, "Ann"), noon)
+  _ = journal.carry_out(:receipt(Draft { ..draft, replaces }, "Bo"), noon)
   _ = journal.carry_out(:close_shift("Ann"), noon, caveats)
 }
 

@@ -100,6 +100,34 @@ try:
     name = "." * 131_070 + "A"
     crew("assign", "A-D1", "N1", "--liters", "0.5", "--by", name)
     assert "already has" in send_order({"assign": ["A-D1", "N1", 0.5, name]})["refused"]
+
+    # The recorder checks a receipt's form itself, whatever sent it.
+    for tickets, density in [([], 0.8), (["A-T2", "A-T2"], 0.8), (["A-T2"], 802)]:
+        draft = {"tickets": tickets, "density": density}
+        assert "understand" in send_order({"receipt": [draft, "Ann"]})["refused"]
+    draft = {"tickets": ["A-T2"], "density": 0.8}
+    assert "visible letter" in send_order({"receipt": [draft, "."]})["refused"]
+
+    # A receipt for each of many tickets, and then one for as many again.
+    for number in range(2, DELIVERIES + 2):
+        order(receipt=[{"tickets": [f"A-T{number}"], "density": 0.8}, "Ann"])
+    for number in range(1, DELIVERIES + 1):
+        order(start=["B", "N1"])
+        show_count("b", number * 10 % 1_000_000)
+        order(finish="B")
+
+    began = time.monotonic()
+    tickets = [f"B-T{number}" for number in range(DELIVERIES, 0, -1)]
+    issued = crew("receipt", *tickets, "--density", "0.8", "--flight", "F" * 131_071, "--by", name)
+    print(f"issued a receipt for {DELIVERIES} tickets in {time.monotonic() - began:.2f} s")
+    assert issued.endswith(f" {DELIVERIES * 8} kg\n")
+    assert [line.split()[0] for line in issued.splitlines()[4:-3]] == tickets[::-1]
+
+    crew("correct", "B-T1", "--liters", "0", "--reason", "x", "--by", "Ann")
+    recorder.kill()
+    recorder.wait()
+    assert crew("ticket", f"R{DELIVERIES + 1}").startswith(issued)
+    assert f"R{DELIVERIES + 1} is out of date" in crew("status")
 finally:
     recorder.kill()
     recorder.wait()
