@@ -80,7 +80,7 @@ data Correct {
 }
 
 data Receipt {
-  density: Density,      // in kilograms per liter, from 0.6 to 0.9
+  density: Density,      // in kilograms per liter
   flight: Flight?,       // the flight number
   replaces: ReceiptId?,  // the receipt that this one takes the place of
   reason: Words?,        // why; required with --replaces
