@@ -188,9 +188,15 @@ pub fn Account.unexplained_in(self, difference: Number) -> Liters {
 // A ticket and all its corrections are the same fuel. This returns the first of them.
 pub fn Account.first_ticket(self, number: Number) -> Number {
   require number <= @tickets.size
+  claim result == first_of(@tickets, number)
 
   var first = number
-  while @tickets[first - 1].ticket.correction is some(correction) { first = correction.original }
+  while @tickets[first - 1].ticket.correction is some(correction) {
+    invariant first <= number and first_of(@tickets, first) == first_of(@tickets, number)
+
+    first = correction.original
+  }
+
   first
 }
 
@@ -205,6 +211,8 @@ pub fn Account.is_fueling(self) -> Bool {
 pub fn Account.is_unfinished(self) -> Bool { @delivery is not none or @has_question() }
 
 pub fn Account.has_question(self) -> Bool {
+  claim result == not @is_all_answered()
+
   @differences.any(difference => difference.needs_answer())
     or @checks.any(check => check.settlement is none)
 }

@@ -257,8 +257,25 @@ pub spec fn Account.has_corrected(
 
 // The ticket that this one goes back to, through any corrections.
 pub spec fn first_of(filed: [Filed], number: Number) -> Number {
+  decreases number
+
   original = filed.get(number - 1)?.ticket.correction?.original else return number
   if original < number { first_of(filed, original) } else { number }
+}
+
+pub spec fn keeps_tickets(was: [Filed], now: [Filed]) -> Bool {
+  now.size >= was.size and every at, filed in was { now[at].ticket == filed.ticket }
+}
+
+// Later tickets don't change which fuel a ticket is.
+pub proof fn first_stays(was: [Filed], now: [Filed], number: Number) {
+  require keeps_tickets(was, now), number <= was.size
+  claim first_of(now, number) == first_of(was, number)
+  decreases number
+
+  if was[number - 1].ticket.correction?.original is some(original) and original < number {
+    first_stays(was, now, original)
+  }
 }
 
 pub spec fn Account.can_close(self) -> Bool { @delivery is none and @is_all_answered() }

@@ -35,6 +35,15 @@ pub type Books {
     }
   }
 
+  // Nor is a receipt.
+  claim every method { @receipts.keeps(old @receipts) }
+
+  // New books have this, and each change keeps it. As a claim about every value, it would compare
+  // each pair of receipts whenever a snapshot is loaded.
+  claim every method {
+    if (old self).has_sound_receipts() { @has_sound_receipts() }
+  }
+
 pub Books is Bytes
 
 // What the crew can tell the recorder.
@@ -78,9 +87,14 @@ pub data Unfinished { hose: Hose }
 // Nor can it until these receipts are replaced.
 pub data OutOfDate { receipts: List<ReceiptId> }
 
+spec fn Books.has_sound_receipts(self) -> Bool {
+  @receipts.have_no_fuel_twice() and @receipts.agree_with(@accounts)
+}
+
 pub fn Books.new(accounts: [Account; 2], now: Moment) -> Books {
   require accounts[0].delivery is none, accounts[1].delivery is none
   claim result.accounts == accounts and result.closed_shifts.is_empty()
+  claim result.has_sound_receipts()
   claim every at in 0..2 { result.opening[at].is_of(accounts[at]) }
 
   Books { accounts, opened: now, opening: [Mark.of(accounts[0]), Mark.of(accounts[1])] }
@@ -119,13 +133,14 @@ pub fn Books.record(edit self, hose: Hose, reading: Reading, finding: Finding) {
   @accounts[Int(hose)].record(reading, finding)
 }
 
-// The other hose and the shifts are as they were.
+// The other hose, the receipts and the shifts are as they were.
 spec fn Books.has_changed_only(self, was: Books, hose: Hose) -> Bool {
   other = if hose is :a { 1 } else { 0 }
-  @accounts[other] == was.accounts[other]
-    and @closed_shifts == was.closed_shifts
-    and @opened == was.opened
-    and @opening == was.opening
+  @accounts[other] == was.accounts[other] and @receipts == was.receipts and @has_same_shifts(was)
+}
+
+spec fn Books.has_same_shifts(self, was: Books) -> Bool {
+  @closed_shifts == was.closed_shifts and @opened == was.opened and @opening == was.opening
 }
 
 spec fn Order.named_hose(self) -> Hose? {
@@ -209,6 +224,11 @@ pub spec fn Books.has_carried_out(
 ) -> Bool {
   if order.named_hose() is some(hose) {
     order.leads_to(was.account(hose), @account(hose), at, caveats) and @has_changed_only(was, hose)
+  } else if order is :receipt(draft, crew) {
+    shift = was.closed_shifts.size + 1
+    @receipts.has_issued(was.receipts, draft, was.accounts, Signature { crew, at }, shift)
+      and @accounts == was.accounts
+      and @has_same_shifts(was)
   } else {
     order is :close_shift(crew) and @has_closed(was, Signature { crew, at }, caveats)
   }
@@ -265,7 +285,7 @@ pub fn Books.carry_out(
   claim if succeeds { @orders_done == old @orders_done + 1 }
   claim @has_same_readings(old self)
 
-  // The crew is shown any ticket or summary that the order made.
+  // The crew is shown any ticket, receipt or summary that the order made.
   claim if succeeds { @can_show(result) }
   claim if succeeds and order.named_hose() is some(hose) {
     (had, has) = ((old self).account(hose).tickets.size, @account(hose).tickets.size)
@@ -274,6 +294,10 @@ pub fn Books.carry_out(
     } else {
       has == had
     }
+  }
+
+  claim if succeeds and order is :receipt(_, _) {
+    result is :receipt_issued(id) and id.number == @receipts.issued.size
   }
 
   claim if succeeds and order is :close_shift(_) {
@@ -319,6 +343,7 @@ pub fn Books.carry_out(
     :close_shift(crew) => :shift_closed(@close_shift(Signature { crew, at: now }, caveats))
   }
 
+  proof receipts.agreement_lasts(@receipts, old @accounts, @accounts)
   @orders_done += 1
   outcome
 }
@@ -328,6 +353,7 @@ spec fn Books.has_closed(self, was: Books, by: Signature, caveats: Caveats) -> B
   shift = @closed_shifts.last() else return false
   @closed_shifts == was.closed_shifts + [shift]
     and @accounts == was.accounts
+    and @receipts == was.receipts
     and shift.number == @closed_shifts.size
     and shift.opened == was.opened
     and shift.closed == by
@@ -351,6 +377,8 @@ fn Books.close_shift(edit self, by: Signature, caveats: Caveats) -> Number {
   claim if succeeds {
     @has_closed(old self, by, caveats) and result == @closed_shifts.size
   }
+
+  claim if succeeds { @receipts.are_up_to_date(@accounts) }
 
   // **Ticketed and unexplained liters together equal the meters' movement exactly.**
   claim if succeeds {

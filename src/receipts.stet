@@ -50,7 +50,14 @@ pub data Receipt {
 
 pub fn Receipt.total(self) -> Liters { @items.sum(item => item.liters) }
 
-pub fn Receipt.kilograms(self) -> Int { weigh(@total(), @density) }
+pub fn Receipt.kilograms(self) -> Int {
+  // It's the nearest kilogram to the exact product, which has seven places, and halves go up.
+  claim if @total() >= 0 {
+    -5_000_000 < result * 10_000_000 - @total().units * @density.units <= 5_000_000
+  }
+
+  weigh(@total(), @density)
+}
 
 fn weigh(liters: Liters, density: Density) -> Int {
   rounded = liters.mul_to_places(density, 0, :half_up) else panic("a liter is under a kilogram")
@@ -61,6 +68,16 @@ fn weigh(liters: Liters, density: Density) -> Int {
 pub data Filed { receipt: Receipt, replaced_by: ReceiptId? = none }
 
 pub type Receipts { pub readonly issued: List<Filed> = [] }
+  // **A receipt is never changed or erased,** and one that's been replaced never counts again.
+  claim every method { @keeps(old self) }
+
+  // It only stops counting for a later one that names it.
+  claim every at, filed in @issued {
+    if filed.replaced_by?.number is some(later) {
+      at < later - 1 < @issued.size
+        and @issued[later - 1].receipt.replaces?.original.number == at + 1
+    }
+  }
 
 pub Receipts is Bytes
 
@@ -83,6 +100,15 @@ pub fn Receipts.issue(
   by: Signature,
   shift: Number,
 ) -> ReceiptId {
+  claim succeeds == (old self).can_issue(draft, accounts)
+  claim if fails { identical(self, old self) }
+  claim if succeeds {
+    @has_issued(old self, draft, accounts, by, shift) and result.number == @issued.size
+  }
+
+  claim if (old self).have_no_fuel_twice() { @have_no_fuel_twice() }
+  claim if (old self).agree_with(accounts) { @agree_with(accounts) }
+
   aircraft = look_up(accounts, draft.tickets[0]).ticket.aircraft
   items = draft.tickets.map(id => Item.of(accounts, id, aircraft))
 
@@ -115,6 +141,11 @@ fn first_ticket(accounts: [Account; 2], id: TicketId) -> TicketId {
 }
 
 fn Item.of(accounts: [Account; 2], id: TicketId, aircraft: Aircraft) -> Item {
+  claim succeeds == counts_for(accounts, id, aircraft)
+  claim if succeeds {
+    result.ticket == id and result.agrees_with(accounts, aircraft)
+  }
+
   filed = look_up(accounts, id)
   if filed.corrected_by is some(later) { fail Refusal.corrected(id, later) }
   if filed.ticket.aircraft != aircraft {
@@ -131,6 +162,8 @@ fn Item.of(accounts: [Account; 2], id: TicketId, aircraft: Aircraft) -> Item {
 
 // Fails if any of this fuel is on a receipt that counts, other than the one being replaced.
 fn Receipts.check_free(self, items: [Item], replaced: ReceiptId?) {
+  claim succeeds == every item in items { @is_free(item.fuel, replaced) }
+
   wanted = Map.of(items, item => (item.fuel, item.ticket))
   for at, filed in @issued {
     id = ReceiptId { number: at + 1 }
@@ -149,6 +182,8 @@ pub fn Filed.is_out_of_date(self, accounts: [Account; 2]) -> Bool {
 }
 
 pub fn Receipts.out_of_date(self, accounts: [Account; 2]) -> List<ReceiptId> {
+  claim result.is_empty() == @are_up_to_date(accounts)
+
   var ids = List<ReceiptId>()
   for at, filed in @issued {
     if filed.is_out_of_date(accounts) { ids.push(ReceiptId { number: at + 1 }) }
