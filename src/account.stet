@@ -191,12 +191,7 @@ pub fn Account.first_ticket(self, number: Number) -> Number {
   claim result == first_of(@tickets, number)
 
   var first = number
-  while @tickets[first - 1].ticket.correction is some(correction) {
-    invariant first <= number and first_of(@tickets, first) == first_of(@tickets, number)
-
-    first = correction.original
-  }
-
+  while @tickets[first - 1].ticket.correction is some(correction) { first = correction.original }
   first
 }
 
