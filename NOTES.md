@@ -1,7 +1,7 @@
 # Notes
 
 ## Open questions
-1. **Can liters that were taken off a ticket go on another receipt before the first is replaced?** They can. Say R1 has A-T1, a correction takes 4 liters off that, and they're assigned as A-T3. A-T3 is no correction of A-T1, so it's other fuel, and an out-of-date receipt stops nothing but `close`. Until R1 is replaced, which has to be in that shift, both receipts show those 4 liters. Refusing it could leave two receipts that each wait for the other to be replaced.
+1. **Can a delivery be renamed once fuel has been confirmed into it?** It can't, though the ticket for `rename` lists no such refusal. Say Ann assigns 80 liters from an outage to N1's open delivery. `rename A N2` takes no name, so N2's ticket would have 80 liters that nobody confirmed for N2, under Ann's name. That breaks rule 2. So the crew finishes the delivery and corrects its ticket, which is signed. To save them the second paper, `rename` could take `--by` in that case, or put the confirmed liters back in their differences.
 
 ## Rules that must always hold
 1. **Every liter is accounted for, once.** On each hose, ticketed and unexplained liters, with those of a delivery in progress, equal the meter's movement exactly.
@@ -16,6 +16,8 @@
 10. **A receipt's total is exactly that of its tickets,** all for its aircraft.
 11. **A receipt is never changed or erased.** It stops counting only for a later one that names it.
 12. **When a shift closes, every receipt that counts lists only tickets that count.**
+13. **A rename never changes the liters that a meter has moved,** or any ticket or receipt that's been issued.
+14. **Once a rename is done, the fuel that the delivery has metered, and meters later, is the new aircraft's,** even after a crash.
 
 ## Other rules
 - Each meter is a file that holds its count in decimal. A bridge that keeps one has to remove it whenever it's out of date, since the recorder can't tell an old count from a pump that's standing still. If one is left over from before a crash, the delivery resumes, and as much as 2.5 seconds' maximum flow from the outage can go on the ticket unconfirmed.
@@ -25,6 +27,8 @@
 - An unfinished delivery is neither ticketed nor unexplained, so a summary in the middle of a shift has a third line for it.
 - The truck's clock is taken to run while it's off. If it doesn't, a night looks like seconds, so an open delivery resumes by itself and a turn of the counter can be missed.
 - Fuel that flows with no delivery open, or while one is on hold, is unexplained too. It joins one difference until the crew answers that one, or starts or resumes a delivery.
+- `rename` changes only the aircraft of an open delivery, which is then that aircraft's for `assign` and `receipt` too. It works on hold, or while the meter is unreadable, and neither resumes the delivery nor answers a question. No ticket or summary shows the earlier registration.
+- `rename` is refused if the delivery is already for that aircraft, or if `assign` has added fuel to it (see the open question).
 - `assign` adds to the hose's open delivery if that's for the same aircraft, and otherwise issues a ticket of its own. Only the first may leave out `--liters`, even if the delivery is on hold, and it then takes all that's in the difference at that moment. Any other `assign` or `correct --from` without it is refused, and told the liters now in the difference.
 - `assign` resumes a held delivery only if it gives that aircraft all of the difference that's still growing.
 - An aircraft that was already assigned a difference is refused it again while its open delivery, or one of its tickets that still count, lists that difference as confirmed. A void ticket counts for this. So it's safe to repeat the command, and more goes on by `correct --from`. An aircraft that got its share only by a correction can still be assigned that difference.
@@ -41,6 +45,7 @@
 - A density is 0.6 to 0.9, with at most four decimals. As with liters, it's the value that's judged, so 0.80200 is 0.802. A flight is spelled and capitalized like a registration.
 - A receipt counts until it's replaced, even if it's out of date. Its replacement may have any tickets, aircraft, flight and density, and inherits nothing. Fuel that's left off is free for another receipt.
 - A receipt that counts is *out of date* once one of its tickets is corrected. `status` then says so, and how to replace it. So does each `correct` of its fuel, on standard error, since that's no part of the ticket.
+- Liters that a correction takes off a ticket, and that then go on another, are that other ticket's fuel. So they can go on its receipt while an out-of-date one still shows them.
 - A shift can't close with a delivery open, a question unanswered or a receipt out of date. The refusal names every such receipt. Open questions don't stop a new delivery. A repeated `close` closes an empty shift.
 - An order that the recorder doesn't get to within 10 seconds is refused, since the hose may have moved on by then. So a command that got no reply was either done in that time, or never will be.
 - A delivery can't start while its meter is unreadable. It can finish, and a shift can close, at the last good count. That ticket and each correction of it then have a Warning row above Total, and that summary has a line for the hose under its Closed line. A count that's being ignored as impossible is no good count either. Any fuel since then becomes a difference when the meter is back.

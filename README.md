@@ -81,7 +81,7 @@ A real reset in a long outage can write off nearly a whole turn of the counter. 
 
 **A receipt matches its tickets.** It has just those that the order named, all for its aircraft, and its total is exactly theirs. Its mass is that total times its density, to the nearest kilogram, halves up. When a shift closes, every receipt that counts lists only tickets that count. Sorting the tickets, refusing one that's named twice, printing a receipt, listing it on the summary and saying which are out of date are only tested.
 
-**No fuel is on two receipts that count,** where a ticket and all its corrections are the same fuel. Liters that a correction took off, and that then went on another ticket, count as that ticket's fuel. So they can be on its receipt while the out-of-date one still shows them (see NOTES.md's open question).
+**No fuel is on two receipts that count,** where a ticket and all its corrections are the same fuel. Liters that a correction took off, and that then went on another ticket, count as that ticket's fuel. So they can be on its receipt while the out-of-date one still shows them.
 
 **What the crew was told is in the journal.** The recorder replies "done" to an order only once the journal has taken a record of it, and sends no reply after a save has failed. Replaying an order's or a reading's record on the books from before it gives the books from after it, and replaying a checkpoint's snapshot gives the books by itself. That supposes that the replay finishes, and is by the same version of the program. The proof stops at the library server/wal: that a restart gets those records back from the disk, all of them and in order, is only tested. So is refusing a journal that has lost some orders. Nothing notices if the whole folder is replaced by an older copy.
 
