@@ -40,6 +40,7 @@ If you write a bridge that keeps a count file for a meter, keep that file where 
 |-|-|
 | `status` | Shows each hose, and each question or out-of-date receipt with the commands that deal with it |
 | `start HOSE AIRCRAFT`, `finish HOSE` | Begins a delivery, or ends it and prints its ticket |
+| `rename HOSE AIRCRAFT` | Changes the aircraft of an open delivery. If `assign` has already added fuel to it, finish it and use `correct` instead |
 | `resume HOSE` | Goes on with a delivery that's on hold, and confirms no fuel |
 | `assign A-D1 AIRCRAFT --liters L --by NAME` | Confirms that those liters of a difference went into an aircraft. If its delivery is open on that hose, leave out `--liters` to confirm them all |
 | `leave A-D1 --by NAME` | Leaves a difference unexplained |

@@ -124,6 +124,8 @@ pub type Refusal =
   | delivery_is_open
   | no_delivery
   | not_held
+  | same_aircraft
+  | has_confirmed_fuel
   | no_such_difference
   | nothing_to_assign
   | more_than_unexplained(unexplained: Liters)
@@ -272,6 +274,18 @@ pub fn Account.start(edit self, aircraft: Aircraft, now: Moment) {
   if @delivery is not none { fail Refusal.delivery_is_open }
   @delivery = Delivery { aircraft, started: now, start_count: @last.count, load: Load.new() }
   @collecting = none
+}
+
+// Puts the open delivery under another registration. Nobody signs that, so it can't take along
+// fuel that the crew confirmed for the present one.
+pub fn Account.rename(edit self, aircraft: Aircraft) {
+  claim succeeds == (old self).can_rename(aircraft)
+  claim if fails { identical(self, old self) } else { @has_renamed(old self, aircraft) }
+
+  edit delivery = @delivery else fail Refusal.no_delivery
+  if delivery.aircraft == aircraft { fail Refusal.same_aircraft }
+  if not delivery.load.confirmations.is_empty() { fail Refusal.has_confirmed_fuel }
+  delivery.aircraft = aircraft
 }
 
 // The crew says that the hose is still on the held delivery's aircraft. That confirms none of the

@@ -70,6 +70,18 @@ pub spec fn Account.has_started(self, was: Account, aircraft: Aircraft, now: Mom
     and @has_same_papers(was)
 }
 
+pub spec fn Account.can_rename(self, aircraft: Aircraft) -> Bool {
+  @delivery is some(open) and open.aircraft != aircraft and open.load.confirmations.is_empty()
+}
+
+// Only the delivery's aircraft changes. Even a difference that was growing goes on growing.
+pub spec fn Account.has_renamed(self, was: Account, aircraft: Aircraft) -> Bool {
+  was.delivery is some(before)
+    and @delivery == Delivery { ..before, aircraft }
+    and @collecting == was.collecting
+    and @has_same_papers(was)
+}
+
 pub spec fn Account.has_resumed(self, was: Account) -> Bool {
   was.delivery is some(held)
     and @delivery == Delivery { ..held, is_held: false }

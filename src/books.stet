@@ -49,6 +49,7 @@ pub Books is Bytes
 // What the crew can tell the recorder.
 pub type Order =
   | start(hose: Hose, aircraft: Aircraft)
+  | rename(hose: Hose, aircraft: Aircraft)
   | resume(hose: Hose)
   | finish(hose: Hose)
   | assign(difference: DifferenceId, aircraft: Aircraft, liters: Volume?, crew: Words)
@@ -62,7 +63,7 @@ fn Order.signer(self) -> Str? {
   match self {
     :assign(_, _, _, crew) | :leave(_, crew) | :settle(_, _, _, crew) => crew
     :correct(_, _, _, crew) | :receipt(_, crew) | :close_shift(crew) => crew
-    :start(_, _) | :resume(_) | :finish(_) => none
+    :start(_, _) | :rename(_, _) | :resume(_) | :finish(_) => none
   }
 }
 
@@ -145,7 +146,7 @@ spec fn Books.has_same_shifts(self, was: Books) -> Bool {
 
 spec fn Order.named_hose(self) -> Hose? {
   match self {
-    :start(hose, _) | :resume(hose) | :finish(hose) => hose
+    :start(hose, _) | :rename(hose, _) | :resume(hose) | :finish(hose) => hose
     :assign(id, _, _, _) | :leave(id, _) => id.hose
     :settle(id, _, _, _) => id.hose
     :correct(id, _, _, _) => id.hose
@@ -157,6 +158,7 @@ spec fn Order.named_hose(self) -> Hose? {
 pub spec fn Books.allows(self, order: Order) -> Bool {
   match order {
     :start(hose, _) => @account(hose).delivery is none
+    :rename(hose, aircraft) => @account(hose).can_rename(aircraft)
     :resume(hose) => @account(hose).delivery?.is_held == true
     :finish(hose) => @account(hose).delivery is not none
     :assign(id, aircraft, liters, _) => @account(id.hose).can_assign(id.number, aircraft, liters)
@@ -199,6 +201,7 @@ pub fn Books.admit(self, order: Order) {
 spec fn Order.leads_to(self, was: Account, now: Account, at: Moment, caveats: Caveats) -> Bool {
   match self {
     :start(_, aircraft) => now.has_started(was, aircraft, at)
+    :rename(_, aircraft) => now.has_renamed(was, aircraft)
     :resume(_) => now.has_resumed(was)
     :finish(hose) => now.has_finished(was, at, caveats.is_unreadable[Int(hose)])
     :assign(id, aircraft, liters, crew) =>
@@ -307,6 +310,10 @@ pub fn Books.carry_out(
   outcome: Outcome = match order {
     :start(hose, aircraft) => {
       @accounts[Int(hose)].start(aircraft, now)
+      :delivery_changed(hose)
+    }
+    :rename(hose, aircraft) => {
+      @accounts[Int(hose)].rename(aircraft)
       :delivery_changed(hose)
     }
     :resume(hose) => {

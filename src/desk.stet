@@ -68,6 +68,9 @@ pub fn explain(refusal: Refusal) -> Text {
     :delivery_is_open => "that hose has a delivery open, so finish it first"
     :no_delivery => "that hose has no delivery open"
     :not_held => "that delivery isn't on hold"
+    :same_aircraft => "that delivery is already for that aircraft"
+    :has_confirmed_fuel => "that delivery has fuel that was confirmed for its aircraft, "
+      + "so finish it and correct its ticket"
     :no_such_difference => "there's no such difference"
     :nothing_to_assign => "that would put no more fuel on the aircraft"
     :more_than_unexplained(left) => "only {amount(left)} of that difference is unexplained"

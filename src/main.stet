@@ -35,6 +35,8 @@ type Command =
   | status
   // begin a delivery on hose A or B
   | start(hose: Hose, aircraft: Aircraft)
+  // change the aircraft of a delivery that's open
+  | rename(hose: Hose, aircraft: Aircraft)
   // end a delivery, and print its ticket
   | finish(hose: Hose)
   // go on with a delivery that's on hold, without confirming any fuel
@@ -220,6 +222,7 @@ fn main() -> u8 {
     :record(_) => record(folder)
     :status => look_up(folder, :status)
     :start(hose, aircraft) => give(folder, :start(hose, aircraft))
+    :rename(hose, aircraft) => give(folder, :rename(hose, aircraft))
     :finish(hose) => give(folder, :finish(hose))
     :resume(hose) => give(folder, :resume(hose))
     :assign(id, aircraft, given) => give(folder, :assign(id, aircraft, given.liters, given.by))
