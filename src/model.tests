@@ -29,6 +29,7 @@ type Answer = by_the_counter | a_turn_more | a_liter_more | after_reset(Amount)
 
 type Action =
   | start(Plane)
+  | rename(Plane)
   | resume
   | finish
   | assign(Place, Plane, Amount?)
@@ -190,6 +191,11 @@ fn Line.act(edit self, action: Action) -> Bool {
       if @open is not none { return false }
       (@open, @growing) = (Open { plane }, none)
     }
+    :rename(plane) => {
+      edit open = @open else return false
+      if open.plane == plane or not open.confirmed.is_empty() { return false }
+      open.plane = plane
+    }
     :resume => {
       edit open = @open else return false
       if not open.is_held { return false }
@@ -276,6 +282,7 @@ fn Line.command(self, action: Action) -> Text {
   hose = @side.letter
   match action {
     :start(plane) => "start {hose} {plane}"
+    :rename(plane) => "rename {hose} {plane}"
     :resume => "resume {hose}"
     :finish => "finish {hose}"
     :assign(place, plane, liters) =>
@@ -666,6 +673,8 @@ test "every kind of step is accepted in its turn, over three shifts" with scenar
   afternoon: List<Step> = [
     :order(:a, :settle(1, :a_turn_more)),
     :order(:b, :settle(1, :by_the_counter)),
+    :order(:b, :rename(:n1)),
+    :order(:b, :rename(:n2)),
     :order(:a, :assign(1, :n1, none)),
     :order(:a, :resume),
     :flow(:a, 7),
@@ -691,7 +700,14 @@ test "every kind of step is accepted in its turn, over three shifts" with scenar
 }
 
 // Random steps seldom come back to one difference, so these all do.
-type Share = assign(Plane) | move(Place, Plane) | void(Place) | raise(Place) | finish
+type Share =
+  | assign(Plane)
+  | move(Place, Plane)
+  | void(Place)
+  | raise(Place)
+  | rename(Plane)
+  | finish
+
 type Shares = List<Share> where it.size <= 12
 
 test "so does sharing one difference, through any corrections" (shares: Shares) with scenarios {
@@ -700,6 +716,7 @@ test "so does sharing one difference, through any corrections" (shares: Shares) 
     :move(ticket, plane) => :correct(ticket, plane, none)
     :void(ticket) => :correct(ticket, none, 0)
     :raise(ticket) => :raise(ticket, none, 1, 1)
+    :rename(plane) => :rename(plane)
     :finish => :finish
   }))
 
@@ -712,6 +729,7 @@ type Paperwork =
   | move(Side, Place, Plane)
   | void(Side, Place)
   | start(Side, Plane)
+  | rename(Side, Plane)
   | wrap_up
 
 type Evening = List<Paperwork> where it.size <= 16
@@ -734,6 +752,7 @@ test "so do receipts, through any corrections" (evening: Evening) with scenarios
       :move(side, ticket, plane) => :order(side, :correct(ticket, plane, none))
       :void(side, ticket) => :order(side, :correct(ticket, none, 0))
       :start(side, plane) => :order(side, :start(plane))
+      :rename(side, plane) => :order(side, :rename(plane))
       :wrap_up => :wrap_up
     })
   }
