@@ -3,7 +3,7 @@ import sim
 import tasks
 import server/scenarios { kill, power_loss, run_command, start_command, wait, write_file }
 import ./main
-import ./rig { crew, pump, switch_on, totals, with_truck }
+import ./rig { crew, pump, rows, switch_on, totals, with_truck }
 
 with scenarios
 
@@ -78,6 +78,38 @@ test "of three people who claim the same fuel at once, one gets it" {
 
     expect codes.sorted() == [0, 1, 1]
     expect totals(crew("summary")) == "50.0 30.0 10.0"
+  })
+}
+
+test "whatever fails, a rename that was done is kept, and it moves no liters" {
+  after_a_crash(() => {
+    _ = switch_on()
+    was_done = simulate(() => run_command("rename B N2").exit_code == 0)
+
+    power_loss()
+    _ = switch_on()
+    was_saved = crew("status").contains("N2 is ON HOLD at 10.0 L")
+    expect was_saved or not was_done
+    expect run_command("rename B N2").exit_code == if was_saved { 1 } else { 0 }
+    expect rows(crew("finish B")).has("Aircraft N2")
+    expect totals(crew("summary")) == "50.0 10.0 40.0"
+  })
+}
+
+test "fuel that's confirmed while someone else renames goes to the aircraft that was named for it" {
+  after_a_crash(() => {
+    _ = switch_on()
+    orders: List<Text> = ["assign B-D1 N1 --liters 15 --by Ann", "rename B N2"]
+    codes = simulate(only: [], () => tasks.map_index(2, at => run_command(orders[at]).exit_code))
+
+    _ = crew("finish B")
+    (_, some(listed)) = crew("summary").cut_text("\nTickets\n") else panic("there's a ticket")
+    tickets = rows(listed.cut_text("\n\n").0)
+    if codes == [0, 0] {
+      expect tickets == ["B-T1 N1 15.0 L", "B-T2 N2 10.0 L"]
+    } else {
+      expect codes == [0, 1] and tickets == ["B-T1 N1 25.0 L"]
+    }
   })
 }
 

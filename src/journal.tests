@@ -10,8 +10,9 @@ with Fs, Disk, FileInfo, FileControl = FakeDisk.new(), Log = FakeLog.new()
 // Makes every kind of entry that's still written.
 fn work_a_shift(edit journal: Journal) {
   caveats = Caveats { is_unreadable: [true, false], lists_write_offs: true }
-  _ = journal.carry_out(:start(:a, plane("N1")), noon)
+  _ = journal.carry_out(:start(:a, plane("N9")), noon)
   journal.record(:a, reading(9900), :watched)
+  _ = journal.carry_out(:rename(:a, plane("N1")), noon)
   journal.record(:a, reading(50), :missed(1m))
   _ = journal.carry_out(:resume(:a), noon)
   _ = journal.carry_out(

@@ -123,11 +123,21 @@ try:
     assert issued.endswith(f" {DELIVERIES * 8} kg\n")
     assert [line.split()[0] for line in issued.splitlines()[4:-3]] == tickets[::-1]
 
+    # The longest registration, which has to outlast the crash below.
+    registration = "G" * 131_071
+    order(start=["A", "N1"])
+    assert "understand" in send_order({"rename": ["A", "N 2"]})["refused"]
+    began = time.monotonic()
+    renamed = crew("rename", "A", registration.lower())
+    print(f"renamed a delivery in {time.monotonic() - began:.2f} s")
+    assert f"fueling {registration}, 0.0 L so far" in renamed
+
     crew("correct", "B-T1", "--liters", "0", "--reason", "x", "--by", "Ann")
     recorder.kill()
     recorder.wait()
     assert crew("ticket", f"R{DELIVERIES + 1}").startswith(issued)
     assert f"R{DELIVERIES + 1} is out of date" in crew("status")
+    assert crew("status").startswith(renamed)
 finally:
     recorder.kill()
     recorder.wait()
