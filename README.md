@@ -74,6 +74,8 @@ A real reset in a long outage can write off nearly a whole turn of the counter. 
 
 **An order does just what was asked.** The books accept each order just when its rule in src/account_rules.stet, src/receipt_rules.stet or src/books.stet allows it. The named hose gets the named aircraft and liters, a new delivery starts empty at the meter's latest count, and the other hose is left alone. An order is refused if it was given more than 10 seconds before the recorder got to it. The recorder replies "refused" only if the order changed nothing. Turning a command line into an order, and carrying it and its reply over the socket, are only tested.
 
+**A rename changes only an open delivery's aircraft.** Its start, its liters and any hold stay as they were, and so do the movement, the questions, the tickets and the receipts. The delivery keeps that aircraft until it's renamed again, and its ticket names it. The new aircraft gets no fuel that the recorder didn't see, since a delivery that has confirmed fuel can't be renamed (see NOTES.md's open question). A rename is saved like any other order, as described below.
+
 **Paper that lacked a good count is marked.** The ticket from a `finish` is marked just if its meter's reading before that order was no good, and so is each hose of a shift at its `close`. A correction keeps its original's mark, and no mark is added or removed later. Printing the warnings is only tested.
 
 **No fuel is written off unseen.** Where the crew settles a check for less than its counts show, the shift has just that shortfall as written off, unless the pump couldn't have moved that much. A closed shift keeps the write-offs that it closed with. Adding them up and printing them are only tested.

@@ -92,6 +92,14 @@ pub type Account {
       and every at, was in old @differences { @differences[at].unexplained >= was.unexplained }
   }
 
+  // Only a rename gives a delivery to another aircraft, and that one is charged for no unseen fuel.
+  claim every method except [rename] { not has_changed_aircraft(old @delivery, @delivery) }
+  claim every method {
+    if has_changed_aircraft(old @delivery, @delivery) {
+      @delivery is some(open) and open.load.liters <= open.load.metered
+    }
+  }
+
   // **A ticket is never changed or erased,** and one that's been corrected never counts again.
   claim every method {
     @tickets.size >= old @tickets.size and every at, was in old @tickets {

@@ -343,6 +343,10 @@ spec fn is_same_delivery(before: Delivery, now: Delivery) -> Bool {
     and now.start_count == before.start_count
 }
 
+spec fn has_changed_aircraft(before: Delivery?, now: Delivery?) -> Bool {
+  before is some(was) and now is some(open) and open.aircraft != was.aircraft
+}
+
 spec fn has_metered(before: Load, now: Load, liters: Liters) -> Bool {
   now.liters == before.liters + liters
     and now.metered == before.metered + liters
