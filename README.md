@@ -64,33 +64,36 @@ The same goes for any 5 seconds without a reading, as when the computer is suspe
 A real reset in a long outage can write off nearly a whole turn of the counter. If a count of 5000 is reset to 0 overnight, the pump had time to get there through a rollover, so `settle --liters 0 --reset` writes off a turn less 5000 counts, though no fuel moved.
 
 ## What's proved
-**The liters balance.** On each hose, the liters on current tickets, those unexplained and those of an open delivery always add up to the movement that's been booked. A shift closes just when no delivery or question is open and no receipt is out of date, so it has only the first two. The next shift opens where it closed, and a closed shift's figures never change. Printing them is only tested.
+The proofs are about the *books*, which are the recorder's own record of fuel, tickets and shifts, and about *orders*, the commands that change them. Three limits apply to all of them:
+- **Printing is only tested.** That goes for every ticket, receipt, summary, warning and status. So is turning a command line into an order, and carrying it and its reply between the command and the recorder.
+- **The meters and the clock are trusted.** The pump has to keep to its maximum flow, the meter mustn't be swapped or reset, and the clock mustn't lose time. The count file has to be up to date, or fuel that it shows late can go on a ticket unconfirmed. Loading the settings, noticing that two hoses share a file, and asking Linux for the time and the boot, are only tested.
+- **No proof says that the recorder can't crash.**
 
-**A rollover never loses or invents fuel.** However often the counter rolled over between two readings, the recorder books the true movement or asks the crew. It asks just when the time is unknown, or allows no amount or several, and books nothing until they answer. It drops a count only if that's impossible and within a second of a good one. This supposes that the pump keeps to its maximum flow, that the meter wasn't swapped or reset, that its file is up to date, and that the clock didn't lose time. That clock is the uptime within one boot, and the date across a reboot.
+**The liters balance.** On each hose, the liters on tickets that count, those unexplained and those of an open delivery always add up to the movement that's been booked. A shift can close just when no delivery or question is open and no receipt is out of date. The next shift opens where it closed, and a closed shift's figures never change.
 
-**Unseen fuel needs the crew's word.** A reading counts as watched only if the same process read that meter at most 5 seconds before. A delivery gets no other reading's fuel, and none while it's on hold. Any other fuel on a ticket has a confirmation with a name. This too supposes that the meter's file is up to date, since fuel that it shows late can count as watched. Both meters are read before each order, and if a delivery resumes without a good count, the next one doesn't count as watched. Each hose's readings come from its own file, and took at most a second. Loading the settings, noticing that two hoses share a file, and asking Linux for the time and the boot, are only tested.
+**A rollover never loses or invents fuel.** However often the counter rolled over between two readings, the recorder books the true movement or asks the crew. It asks just when the time is unknown, or when the time and the flow allow no amount or several. It then books what the crew answers. Without `--reset` that has to fit the two counts, but nothing checks that the pump had time to move it. A count is ignored only if it's impossible and within a second of a good one.
 
-**The crew gives the amount.** Unless it joins an open delivery, fuel leaves a difference only in the amount that the order named, or that brings a ticket to the total that it named. That doesn't cover orders that an earlier release took.
+**Unseen fuel needs the crew's word.** A delivery gets fuel by itself only while it isn't on hold, and only between two readings at most 5 seconds apart, with no restart between them. Any other fuel on a ticket has a confirmation with a name. Each hose is read from its own file, and a reading that takes over a second isn't used. Both meters are read before each order. If a delivery resumes while its meter can't be read, it doesn't get the next reading's fuel by itself.
 
-**An order does just what was asked.** The books accept each order just when its rule in src/account_rules.stet, src/receipt_rules.stet or src/books.stet allows it. The named hose gets the named aircraft and liters, a new delivery starts empty at the meter's latest count, and the other hose is left alone. An order is refused if it was given more than 10 seconds before the recorder got to it. The recorder replies "refused" only if the order changed nothing. Turning a command line into an order, and carrying it and its reply over the socket, are only tested.
+**The crew gives the amount.** Fuel goes from a difference onto a ticket only if the order gives the liters, or the ticket's new total. They can be left out only when the fuel joins an open delivery. Orders that an earlier release took aren't covered.
 
-**A rename changes only an open delivery's aircraft.** Its start, its liters and any hold stay as they were, and so do the movement, the questions, the tickets and the receipts. The delivery keeps that aircraft until it's renamed again, and its ticket names it. The new aircraft gets no fuel that the recorder didn't see, since a delivery that has confirmed fuel can't be renamed (see NOTES.md's open question). A rename is saved like any other order, as described below.
+**An order does just what was asked.** The named hose gets the named aircraft and liters, a new delivery starts empty at the meter's latest count, and the other hose is left alone. The books accept an order just when its rule in src/account_rules.stet, src/receipt_rules.stet or src/books.stet allows it. The recorder also refuses one that has waited over 10 seconds, and a `start` on a meter that can't be read. An order that it refuses changes nothing.
 
-**Paper that lacked a good count is marked.** The ticket from a `finish` is marked just if its meter's reading before that order was no good, and so is each hose of a shift at its `close`. A correction keeps its original's mark, and no mark is added or removed later. Printing the warnings is only tested.
+**A rename changes only an open delivery's aircraft.** Its start, its liters and any hold stay as they were, and so do the movement, the questions, the tickets and the receipts. The delivery keeps that aircraft until it's renamed again, and its ticket names it. A delivery that has confirmed fuel can't be renamed, so the new aircraft gets no fuel that the recorder didn't see (see NOTES.md's open question).
 
-**No fuel is written off unseen.** Where the crew settles a check for less than its counts show, the shift has just that shortfall as written off, unless the pump couldn't have moved that much. A closed shift keeps the write-offs that it closed with. Adding them up and printing them are only tested.
+**A ticket or a shift that ended without a good count is marked.** It's marked just if the meter couldn't be read at that `finish` or `close`, or its count was being ignored as impossible. A correction keeps its original's mark, and no mark is added or removed later.
+
+**A reset's shortfall is recorded, if the pump had time for it.** Where the crew settles a check for less than its counts show, the shift has just that shortfall as written off, and keeps it once it's closed. But if the counts looked too fast for the pump, nothing is written off, even if the fuel was real and the clock was slow. Adding up the write-offs is only tested.
 
 **No ticket or receipt is ever changed or removed** from the books. One stops counting only for a later one that names it.
 
-**A receipt matches its tickets.** It has just those that the order named, all for its aircraft, and its total is exactly theirs. Its mass is that total times its density, to the nearest kilogram, halves up. When a shift closes, every receipt that counts lists only tickets that count. Sorting the tickets, refusing one that's named twice, printing a receipt, listing it on the summary and saying which are out of date are only tested.
+**A receipt matches its tickets.** It has just those that the order named, all for its aircraft, and its total is exactly theirs. Its mass is that total times its density, to the nearest kilogram, halves up. When a shift closes, every receipt that counts lists only tickets that count. Sorting the tickets, refusing one that's named twice, and saying which receipts are out of date are only tested.
 
-**No fuel is on two receipts that count,** where a ticket and all its corrections are the same fuel. Liters that a correction took off, and that then went on another ticket, count as that ticket's fuel. So they can be on its receipt while the out-of-date one still shows them.
+**No ticket is on two receipts that count,** where a ticket and all its corrections are taken as one. But liters that a correction took off can go on another ticket and its receipt, while the out-of-date receipt still shows them.
 
-**What the crew was told is in the journal.** The recorder replies "done" to an order only once the journal has taken a record of it, and sends no reply after a save has failed. Replaying an order's or a reading's record on the books from before it gives the books from after it, and replaying a checkpoint's snapshot gives the books by itself. That supposes that the replay finishes, and is by the same version of the program. The proof stops at the library server/wal: that a restart gets those records back from the disk, all of them and in order, is only tested. So is refusing a journal that has lost some orders. Nothing notices if the whole folder is replaced by an older copy.
+**An order is saved before the crew is told that it's done.** It's saved in the *journal*, the books' copy on disk, and after a failed save the recorder sends no more replies. Reading back what was saved gives the same books, if that finishes and is by the same version of the program. That a restart gets everything back from the disk, in order, is only tested. So is refusing a journal that has lost orders. A journal that's cut short before its first order can be taken for a new one, and nothing notices if the whole folder is replaced by an older copy.
 
-**A caller is admitted only if** the kernel says that it's the recorder's own user or root.
-
-No proof says that the recorder can't crash.
+**Only the recorder's own user or root can call it,** going by what the kernel says of the caller. Nothing checks that the name after `--by` is theirs.
 
 ## What's only tested
 Besides what's named above: the exit codes, which characters make a name, that an earlier release's records open and print as they did, how often the meters are read and saved, and the first start of a new journal.
