@@ -1,7 +1,7 @@
 # Notes
 
 ## Open questions
-1. **Can a delivery be renamed once fuel has been confirmed into it?** It can't, though the ticket for `rename` lists no such refusal. Say Ann assigns 80 liters from an outage to N1's open delivery. `rename A N2` takes no name, so N2's ticket would have 80 liters that nobody confirmed for N2, under Ann's name. That breaks rule 2. So the crew finishes the delivery and corrects its ticket, which is signed. To save them the second paper, `rename` could take `--by` in that case, or put the confirmed liters back in their differences.
+None.
 
 ## Rules that must always hold
 1. **Every liter is accounted for, once.** On each hose, ticketed and unexplained liters, with those of a delivery in progress, equal the meter's movement exactly.
@@ -28,7 +28,8 @@
 - The truck's clock is taken to run while it's off. If it doesn't, a night looks like seconds, so an open delivery resumes by itself and a turn of the counter can be missed.
 - Fuel that flows with no delivery open, or while one is on hold, is unexplained too. It joins one difference until the crew answers that one, or starts or resumes a delivery.
 - `rename` changes only the aircraft of an open delivery, which is then that aircraft's for `assign` and `receipt` too. It works on hold, or while the meter is unreadable, and neither resumes the delivery nor answers a question. No ticket or summary shows the earlier registration.
-- `rename` is refused if the delivery is already for that aircraft, or if `assign` has added fuel to it (see the open question).
+- `rename` is refused if the delivery is already for that aircraft.
+- `rename` is also refused once `assign` has added fuel to the delivery, so that someone signs for the new aircraft. The crew finishes the delivery and corrects its ticket instead.
 - `assign` adds to the hose's open delivery if that's for the same aircraft, and otherwise issues a ticket of its own. Only the first may leave out `--liters`, even if the delivery is on hold, and it then takes all that's in the difference at that moment. Any other `assign` or `correct --from` without it is refused, and told the liters now in the difference.
 - `assign` resumes a held delivery only if it gives that aircraft all of the difference that's still growing.
 - An aircraft that was already assigned a difference is refused it again while its open delivery, or one of its tickets that still count, lists that difference as confirmed. A void ticket counts for this. So it's safe to repeat the command, and more goes on by `correct --from`. An aircraft that got its share only by a correction can still be assigned that difference.

@@ -39,7 +39,7 @@ Each of these was seen, and may be deliberate, but could hurt a user.
 5. **Can the date be trusted across a reboot?** A slow one booked 40 L where 10,040 L was possible. One that had nearly stopped resumed a delivery by itself after 8 hours.
 6. **Should the crew be able to dispute fuel that never moved?** A file that showed 400, then 0 for 2 seconds, then 400 again, left 40 L unexplained for good. A reset in an outage that allows just one amount was booked as a rollover, with no check. On README.md's hose A, that would be nearly 100,000 L.
 7. **Can a meter run backward, as in defueling?** A minute of that raised 60 checks, and each needs its own `settle` before the shift can close.
-8. **Should `rename` work after `assign`?** This is NOTES.md's open question. A crew that confirms an outage's fuel before seeing the typo still gets two papers, which the ticket set out to end.
+8. **Should `rename` work after `assign`?** A crew that confirms an outage's fuel before seeing the typo still gets two papers, which the ticket set out to end. (Since settled: the refusal stays.)
 9. **Should a receipt wait while another still shows its liters?** After 60 L was taken off N123BA's ticket and assigned to N2, R1 had 110 L and R2 had 60 L, of 110 L pumped. R1 was marked out of date.
 10. **Should `assign` refuse an aircraft that got its share by `correct --from`?** The same 10 L, given both ways, was charged twice out of a larger difference.
 11. **Does it matter that an older copy of the folder goes unnoticed?** After one was restored, the number A-T1 was issued again, to another aircraft.
