@@ -2,21 +2,16 @@
 import server/scenarios { kill, read_file, remove_file, run_command, wait, write_file }
 import ./main
 import ./paperwork { timestamp }
-import ./rig { crew, pump, readme_json, refusal, rows, switch_on, totals, with_truck }
+import ./rig {
+  crew, on_readme_truck, pump, readme_json, refusal, rows, switch_on, totals, with_truck,
+}
 
 with scenarios
 
 const usual = "--density 0.802 --by Ann"
 const warning = "Warning meter unreadable at the end, so the total may be short"
 
-fn on_new_records(scene: fn()) {
-  with_truck(main.main, () => {
-    write_file("truck.json", readme_json)
-    write_file("meters/a", "1000\n")
-    _ = switch_on()
-    scene()
-  })
-}
+fn on_new_records(scene: fn()) { on_readme_truck(main.main, _ => scene()) }
 
 // A receipt's rows on one line, without the time that it was issued.
 fn gist(receipt: Str) -> Text {

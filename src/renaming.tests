@@ -1,18 +1,13 @@
 // Renaming an open delivery, on a simulated truck with README.md's settings.
 import server/scenarios { kill, power_loss, remove_file, run_command, wait, write_file }
 import ./main
-import ./rig { crew, pump, readme_json, refusal, rows, switch_on, totals, with_truck }
+import ./rig {
+  crew, on_readme_truck, pump, readme_json, refusal, rows, switch_on, totals, with_truck,
+}
 
 with scenarios
 
-fn on_new_records(scene: fn()) {
-  with_truck(main.main, () => {
-    write_file("truck.json", readme_json)
-    write_file("meters/a", "1000\n")
-    _ = switch_on()
-    scene()
-  })
-}
+fn on_new_records(scene: fn()) { on_readme_truck(main.main, _ => scene()) }
 
 // A ticket's rows on one line, without those that have times.
 fn gist(ticket: Str) -> Text {

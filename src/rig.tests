@@ -59,6 +59,15 @@ pub const readme_json = `
   }
   `
 
+// The recorder is running on new records and README.md's settings, with hose A at count 1000.
+pub fn on_readme_truck(main: concurrent fn() -> u8, scene: fn(HostProcess)) {
+  with_truck(main, () => {
+    write_file("truck.json", readme_json)
+    write_file("meters/a", "1000\n")
+    scene(switch_on())
+  })
+}
+
 // Lets the time pass, and then has the meter show the count for long enough to be read.
 pub fn pump(meter: Str, count: Int, time: Duration) {
   wait(time)

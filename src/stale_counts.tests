@@ -1,0 +1,93 @@
+// A count file that's left over from before a restart, on a simulated truck.
+import server/scenarios { kill, remove_file, wait, write_file }
+import ./main
+import ./rig { crew, on_readme_truck, pump, rows, switch_on }
+
+with scenarios
+
+// N1 has had 30 liters from hose A, which is at count 1300.
+fn while_fueling(scene: fn()) {
+  on_readme_truck(main.main, _ => {
+    _ = crew("start A N1")
+    pump("a", 1300, 1s)
+    scene()
+  })
+}
+
+fn restart() {
+  kill()
+  wait(8s)
+  _ = switch_on()
+}
+
+fn drop_out(time: Duration, back_at: Int) {
+  remove_file("meters/a")
+  pump("a", back_at, time)
+}
+
+fn expect_hold(aircraft: Str, metered: Str, difference: Str) {
+  status = crew("status")
+  expect status.contains("{aircraft} is ON HOLD at {metered} L")
+  expect status.contains("A-D1: where did {difference} L go?")
+}
+
+test "an outage's fuel needs confirming, even if the count file shows it late" {
+  while_fueling(() => {
+    restart()
+    wait(1s)
+    drop_out(4s, 2500)
+    expect_hold("N1", "30.0", "120.0")
+
+    _ = crew("assign A-D1 N1 --by Ann")
+    issued = rows(crew("finish A"))
+    [metered, confirmed, total] = issued.last_items(3) else panic("a ticket is longer")
+    expect metered == "Metered 30.0 L" and total == "Total 150.0 L"
+    expect confirmed.starts_with("Confirmed 120.0 L of A-D1, by Ann")
+  })
+}
+
+test "so does a little, if the file was gone just before" {
+  while_fueling(() => {
+    restart()
+    wait(1s)
+    drop_out(2s, 1500)
+    expect_hold("N1", "30.0", "20.0")
+  })
+}
+
+test "so does a jump, though the file was never gone" {
+  while_fueling(() => {
+    restart()
+    pump("a", 1890, 1s)
+    wait(1s)
+    expect_hold("N1", "30.0", "59.0")
+  })
+}
+
+test "a delivery that began after the restart goes on hold too" {
+  while_fueling(() => {
+    _ = crew("finish A")
+    restart()
+    _ = crew("start A N2")
+    drop_out(2s, 1500)
+    expect_hold("N2", "0.0", "20.0")
+  })
+}
+
+test "once the count has changed, a meter may drop out for a moment" {
+  while_fueling(() => {
+    restart()
+    pump("a", 1400, 1s)
+    drop_out(2s, 1800)
+    expect crew("status").starts_with("Hose A at count 1800: fueling N1, 80.0 L so far\nHose B")
+    expect rows(crew("finish A")).last_items(2) == ["Metered 80.0 L", "Total 80.0 L"]
+  })
+}
+
+test "so it may after the first start, which ends no outage" {
+  on_readme_truck(main.main, _ => {
+    _ = crew("start A N1")
+    drop_out(2s, 1400)
+    expect crew("status").contains("fueling N1, 40.0 L so far")
+  })
+}
