@@ -91,3 +91,64 @@ test "so it may after the first start, which ends no outage" {
     expect crew("status").contains("fueling N1, 40.0 L so far")
   })
 }
+
+type Failure = missing | empty | junk
+
+fn fail_for_a_second(failure: Failure) {
+  match failure {
+    :missing => remove_file("meters/a")
+    :empty => write_file("meters/a", "")
+    :junk => write_file("meters/a", "ERR")
+  }
+
+  wait(1s)
+}
+
+// What can happen while the file still has its old count. None of it shows that the count is good.
+type Interlude = failure(Failure) | wild_count | new_delivery | restart | pause
+
+type Interludes = List<Interlude> where it.size <= 4
+
+// Any more, and the pump might be too slow for it, which is a counter check.
+type Tenths = Int where 1 <= it <= 600
+
+fn play(interlude: Interlude, old_count: Int) {
+  match interlude {
+    :failure(failure) => fail_for_a_second(failure)
+    :wild_count => write_file("meters/a", "7000")
+    :new_delivery => _ = crew("finish A") + crew("start A N1")
+    :restart => restart()
+    :pause => drop_out(6s, old_count)
+  }
+
+  _ = crew("status")
+  pump("a", old_count, 0s)
+}
+
+test "a count that's late charges at most 2.5 seconds' flow unconfirmed, and none after a fault" (
+  was_partly_shown: Bool,
+  interludes: Interludes,
+  just_before: Failure?,
+  late: Tenths,
+) {
+  on_readme_truck(main.main, _ => {
+    _ = crew("start A N1")
+    old_count = if was_partly_shown { 1100 } else { 1000 }
+    kill()
+    pump("a", old_count, 8s)
+    _ = switch_on()
+    if was_partly_shown { _ = crew("resume A") + crew("leave A-D1 --by Ann") }
+
+    for interlude in interludes { play(interlude, old_count) }
+    if just_before is some(failure) { fail_for_a_second(failure) }
+    pump("a", old_count + late, 0s)
+    wait(1s)
+
+    (status, liters) = (crew("status"), "{late / 10}.{late % 10} L")
+    if late <= 500 and just_before is none {
+      expect status.contains("fueling N1, {liters} so far\nHose B")
+    } else {
+      expect status.contains("N1 is ON HOLD at 0.0 L") and status.contains("where did {liters} go?")
+    }
+  })
+}
