@@ -20,7 +20,8 @@ None.
 14. **Once a rename is done, the fuel that the delivery has metered, and meters later, is the new aircraft's,** even after a crash.
 
 ## Other rules
-- Each meter is a file that holds its count in decimal. A bridge that keeps one has to remove it whenever it's out of date, since the recorder can't tell an old count from a pump that's standing still. If one is left over from before a crash, the delivery resumes, and as much as 2.5 seconds' maximum flow from the outage can go on the ticket unconfirmed.
+- Each meter is a file that holds its count in decimal. A bridge that keeps one has to remove it whenever it's out of date, since the recorder can't tell an old count from a pump that's standing still.
+- The count that a meter showed at a restart is its first good one. Its first change from that is an outage's fuel if it's more than 2.5 seconds' maximum flow, with no slack, or if the meter has been unreadable since its last good count. A count that's ignored as impossible doesn't make it unreadable for this, and the first start on new records is no restart.
 - Anyone who can run commands as the recorder's user may confirm fuel. The name that they give is recorded, and nothing checks that it's theirs.
 - Where the counter doesn't tell how much moved, that stretch is left out of the movement until the crew gives the liters.
 - If a meter is swapped during an outage, and its new count is the one amount that the pump could have moved, that's booked as unexplained. There's no command to remove it, since one could also hide a theft. After a planned swap, start a new folder of records.

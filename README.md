@@ -61,6 +61,8 @@ The exit code is 1 for a refusal, 2 for a wrong command line or settings, 3 if t
 
 The same goes for any 5 seconds without a reading, as when the computer is suspended or a meter doesn't answer. Within one boot, time comes from the kernel's uptime, so setting the date does no harm. Across a reboot there's only the date, so the computer needs a clock that runs while it's off. A slow date could hide a turn of the counter, or resume a delivery that should be on hold.
 
+A count file may be out of date at a restart, and show the outage's fuel late. So the first change from the count that a meter showed at the restart is a difference too, and puts any delivery on hold, if it's more than 2.5 seconds' maximum flow or the meter has been unreadable since its last good count. **A limit remains:** a smaller first change, up to 50 liters at 1200 a minute, goes on the ticket unconfirmed even if it flowed in the outage. Later changes are trusted as usual, so a file that catches up in several steps can charge more than that.
+
 A real reset in a long outage can write off nearly a whole turn of the counter. If a count of 5000 is reset to 0 overnight, the pump had time to get there through a rollover, so `settle --liters 0 --reset` writes off a turn less 5000 counts, though no fuel moved.
 
 ## What's proved

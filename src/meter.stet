@@ -35,11 +35,15 @@ pub fn Counter.advance(self, from: Count, to: Count) -> Volume {
   @liters_per_count * (to - from).floor_mod(@rollover)
 }
 
+// Whether the pump needs more than this time for the fuel, at its maximum flow.
+pub fn Meter.needs_longer(self, liters: Liters, time: Duration) -> Bool {
+  i128(liters.units) * 60 > i128(@max_flow) * time.ms()
+}
+
 // Whether the pump can move the counter by this much in the time. One count is free, since the
 // counter may have been just about to tick.
 fn Meter.can_pump(self, liters: Liters, elapsed: Duration) -> Bool {
-  i128((liters - @counter.liters_per_count).units) * 60
-    <= i128(@max_flow) * (elapsed + reading_lag).ms()
+  not @needs_longer(liters - @counter.liters_per_count, elapsed + reading_lag)
 }
 
 // The maximum flow, with its slack of 2 seconds and one count. That's milliliters on the left, and

@@ -71,7 +71,9 @@ pub fn run(folder: Path, settings: Truck) {
 
 fn Recorder.open(folder: Path, settings: Truck) -> Recorder {
   boot = stamp.boot_id()
+  var is_restart = true
   ledger = Journal.open(folder, () => {
+    is_restart = false
     Books.new([new_account(settings, :a, boot), new_account(settings, :b, boot)], Clock.now())
   })
 
@@ -84,7 +86,10 @@ fn Recorder.open(folder: Path, settings: Truck) -> Recorder {
     }
   }
 
-  watches = [Watch.new(settings.hose_a.meter()), Watch.new(settings.hose_b.meter())]
+  watches = [
+    Watch.new(settings.hose_a.meter(), is_restart),
+    Watch.new(settings.hose_b.meter(), is_restart),
+  ]
   Recorder { settings, boot, ledger, watches }
 }
 
@@ -243,7 +248,13 @@ fn Recorder.read_meter(edit self, hose: Hose) {
   claim (@faults[Int(hose)] is none) == Watch.judge returned :nothing_new | :save(_)
   claim @faults[1 - Int(hose)] == (old @faults)[1 - Int(hose)]
 
+  // Its watch is told when it can't be read.
+  claim if Fitting.read failed and (old @watches)[Int(hose)].freshness is :unchanged | :withdrawn {
+    @watches[Int(hose)].freshness is :withdrawn
+  }
+
   reading = @settings.fitting(hose).read(@settings.fitting(hose.other()), @boot) catch e {
+    @watches[Int(hose)].note_unreadable()
     return set_fault(edit @faults, hose, e.reason)
   }
 

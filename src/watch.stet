@@ -15,9 +15,26 @@ const misread_patience = 1s
 // A count that hasn't changed is saved this often, so that a restart knows how long it was down.
 const heartbeat = 1m
 
+// The first change after a restart is only taken as watched up to this much maximum flow, which is
+// what one interval allows, with its slack.
+const first_change_flow = 2500ms
+
+// A count that's left over from before a restart looks like a pump that's standing still. So until
+// the count changes, some of the outage's fuel may still be to come.
+pub type Freshness =
+  | restarted  // There's been no good count yet.
+  | unchanged
+  | withdrawn  // It's unchanged, and the meter has been unreadable since its last good count.
+  | fresh
+
 // `seen` is this process's latest reading. It's never saved, so a restart has none.
-pub type Watch { pub readonly meter: Meter, pub readonly seen: Reading? = none }
+pub type Watch {
+  pub readonly meter: Meter,
+  pub readonly seen: Reading? = none,
+  pub readonly freshness: Freshness,
+}
   claim every method { @meter == old @meter }
+  claim if @freshness is :restarted { @seen is none }
 
 pub spec fn Watch.is_at(self, saved: Reading) -> Bool {
   @seen is none or @seen?.count == saved.count
@@ -25,10 +42,14 @@ pub spec fn Watch.is_at(self, saved: Reading) -> Bool {
 
 pub type Verdict = misread | nothing_new | save(Finding)
 
-pub fn Watch.new(meter: Meter) -> Watch {
+pub fn Watch.new(meter: Meter, is_restart: Bool) -> Watch {
   claim result.seen is none
 
-  Watch { meter }
+  Watch { meter, freshness: if is_restart { :restarted } else { :fresh } }
+}
+
+pub fn Watch.note_unreadable(edit self) {
+  if @freshness is :unchanged { @freshness = :withdrawn }
 }
 
 // The next reading then counts as the end of an outage, however soon it comes.
@@ -71,6 +92,22 @@ pub fn Watch.judge(edit self, saved: Reading, reading: Reading) -> Verdict {
     old @seen is some(before) and reading.at.since(before.at) is some(time) and time <= 5s
   }
 
+  // The first change after a restart is watched only if it's at most 2.5 seconds' maximum flow, and
+  // the meter was readable until then. Nothing but that change makes the count fresh.
+  spec step = (old @meter).counter.advance(saved.count, reading.count)
+  spec may_be_late = step > 0
+    and old @freshness is not :fresh
+    and (old @freshness is :withdrawn or step.units * 60 > (old @meter).max_flow * 2500)
+  claim if may_be_late { result is not :save(:watched) }
+  claim @freshness
+    == if result is :misread or old @freshness is :fresh {
+      old @freshness
+    } else if step == 0 or old @freshness is :restarted {
+      :unchanged
+    } else {
+      :fresh
+    }
+
   // Movement is booked without asking only if the counts, the time and the flow leave no doubt.
   claim if result is :save(:watched | :missed(_)) {
     @meter.doubt(saved.count, reading.count, reading.at.since((old @seen else saved).at)) is none
@@ -88,7 +125,7 @@ pub fn Watch.judge(edit self, saved: Reading, reading: Reading) -> Verdict {
     why = @meter.doubt(saved.count, reading.count, gap)
     match result {
       :save(:watched) | :nothing_new => gap is some(time) and time <= 5s
-      :save(:missed(time)) => gap == time and (old @seen is none or time > 5s)
+      :save(:missed(time)) => gap == time and (old @seen is none or time > 5s or may_be_late)
       :save(:doubtful(reason)) => why == reason
       :misread => why == :too_fast and gap is some(time) and time < 1s
     }
@@ -99,12 +136,27 @@ pub fn Watch.judge(edit self, saved: Reading, reading: Reading) -> Verdict {
   unseen_for = if @seen is none { forever } else { elapsed else forever }
   if doubt == :too_fast and unseen_for < misread_patience { return :misread }
 
+  moved = @meter.counter.advance(saved.count, reading.count)
+  is_late = match @freshness {
+    :unchanged => @meter.needs_longer(moved, first_change_flow)
+    :withdrawn => moved > 0
+    :restarted | :fresh => false
+  }
+
+  @freshness = next_freshness(@freshness, moved > 0)
   @seen = reading
   if doubt is some(reason) { return :save(:doubtful(reason)) }
-  if unseen_for > longest_blink {
+  if unseen_for > longest_blink or is_late {
     return :save(:missed(elapsed else panic("an unknown time is a doubt")))
   }
 
   is_recent = reading.at.since(saved.at) is some(age) and age < heartbeat
   if reading.count == saved.count and is_recent { :nothing_new } else { :save(:watched) }
+}
+
+// After a good count.
+table next_freshness(freshness: Freshness, has_moved: Bool) -> Freshness {
+  :fresh                   | _    => :fresh
+  :unchanged or :withdrawn | true => :fresh
+  _                        | _    => :unchanged
 }

@@ -10,13 +10,13 @@ fn at(time: Duration, count: Count) -> Reading {
 
 // It saved a count of 100 at the start.
 fn watching() -> Watch {
-  var watch = Watch.new(small)
+  var watch = Watch.new(small, is_restart: true)
   _ = watch.judge(at(0s, 100), at(0s, 100))
   watch
 }
 
 test "however quick a restart is, its first reading wasn't watched" {
-  var watch = Watch.new(small)
+  var watch = Watch.new(small, is_restart: true)
   expect watch.judge(at(0s, 100), at(100ms, 101)) == :save(:missed(100ms))
   expect watch.judge(at(100ms, 101), at(600ms, 105)) == :save(:watched)
 }
@@ -47,6 +47,20 @@ test "an impossible count that stays is for the crew to check" {
   var watch = watching()
   expect watch.judge(at(0s, 100), at(500ms, 0)) == :misread
   expect watch.judge(at(0s, 100), at(1s, 0)) == :save(:doubtful(:too_fast))
+}
+
+test "the first change after a restart is an outage's if it's over 2.5 seconds' flow" {
+  (count, finding) = each((125, Finding.watched), (126, Finding.missed(2s)))
+  var watch = watching()
+  expect watch.judge(at(0s, 100), at(2s, count)) == :save(finding)
+  expect watch.judge(at(2s, count), at(4s, count + 40)) == :save(:watched)
+}
+
+test "a misread doesn't hide that the meter was unreadable before that change" {
+  var watch = watching()
+  watch.note_unreadable()
+  expect watch.judge(at(0s, 100), at(500ms, 900)) == :misread
+  expect watch.judge(at(0s, 100), at(1s, 101)) == :save(:missed(1s))
 }
 
 test "a counter that can turn between two readings can't be followed" {
