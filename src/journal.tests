@@ -174,3 +174,71 @@ test "whatever happens to the journal's files, it has every order that was done 
 
   expect found == journal.books
 }
+
+// What a start finds beside the journal. A crash during an order leaves the tally one behind.
+type Tally = as_saved | missing | behind
+
+type Event = order | reading | restart(Tally)
+type History = List<Event> where it.size <= 8
+
+fn live_through(history: History) -> Books {
+  var journal = Journal.open("data", new_books)
+  for event in history {
+    match event {
+      :order => _ = journal.carry_out(:close_shift("Ann"), noon)
+      :reading => journal.record(:b, reading(0), :watched)
+      :restart(tally) => {
+        Disk.restart(0)
+        match tally {
+          :as_saved => {}
+          :missing => io.remove(tally_file("data"))
+          :behind => io.save(tally_file("data"), "{max(journal.books.orders_done - 1, 0)}")
+        }
+
+        journal = Journal.open("data", new_books)
+      }
+    }
+  }
+
+  journal.books
+}
+
+test "after any history, a journal that's cut keeps its start and its orders, or is left alone" (
+  history: History,
+  offset: Offset,
+) {
+  kept = live_through(history)
+  Disk.restart(0)
+  for path in ["data/journal.0", "data/journal.1"] {
+    is_in_use = Fs.files[path].size > 64
+    if is_in_use {
+      Fs.files[path] = damaged(Fs.files[path], [], :cut_at(offset)) else []
+    }
+  }
+
+  before = copy Fs.files
+  restarted = Journal.open(
+    "data",
+    () => panic("it began afresh"),
+  ) catch error.Error { cause: :damaged, .. } {
+    expect Fs.files == before
+    return
+  }
+
+  expect restarted.books == kept
+}
+
+test "a first start can be repeated, wherever it was stopped" {
+  simulate(() => sim.with_crashes(() => {
+    _ = Journal.open("data", new_books) catch _ { return }
+  }))
+
+  Disk.restart(Sim.below(9))
+  expect Journal.open("data", new_books).books == new_books()
+}
+
+test "the recorder starts without the journal's spare file, which holds nothing" {
+  kept = live_through([:order])
+  io.remove("data/journal.1")
+  expect Journal.open("data", new_books).books == kept
+}
