@@ -18,6 +18,7 @@ None.
 12. **When a shift closes, every receipt that counts lists only tickets that count.**
 13. **A rename never changes the liters that a meter has moved,** or any ticket or receipt that's been issued.
 14. **Once a rename is done, the fuel that the delivery has metered, and meters later, is the new aircraft's,** even after a crash.
+15. **A ticket is never lost, or its number reused, through a journal that's cut short,** unless someone accepts that loss.
 
 ## Other rules
 - Each meter is a file that holds its count in decimal. A bridge that keeps one has to remove it whenever it's out of date, since the recorder can't tell an old count from a pump that's standing still.
@@ -58,7 +59,8 @@ None.
 - The first start needs both meters. After it, a hose's `rollover` and `liters_per_count` can't change, so a different kind of meter needs a new folder of records.
 - A signal to stop gives the recorder 5 seconds to finish what it's saving. After that it ends as in a crash.
 - If the journal can't be written, the recorder exits, and its next start reconciles as after a crash.
-- The recorder won't start on a damaged journal, or on one that has fewer orders than the file `orders_done` beside it says, and nothing is printed from one. Removing that file accepts the loss. If only the latest readings are lost, their fuel is reconciled as after a crash.
+- The recorder won't start on a damaged journal, or on one that has lost its opening counts or has fewer orders than the file `orders_done` beside it says, and nothing is printed from one. Each start and each order saves that file, so removing it accepts a loss for just the next start. If only the latest readings are lost, their fuel is reconciled as after a crash.
+- A start that's refused for a journal that was cut short leaves it as it is. But if one of its two files is missing too, they're rewritten first, and a torn end goes to `journal.torn`.
 - A name needs a visible letter or decimal digit, of any script, or it's a wrong command line. A reason only has to be one line that isn't all white space.
 - Liters are exact to 0.001, times are in UTC, and registrations are kept in capitals.
 - So that totals can't overflow, a counter has at most 12 digits, one turn of it is at most a trillion liters, and a settlement can't take a meter's total past that.

@@ -93,7 +93,7 @@ The proofs are about the *books*, which are the recorder's own record of fuel, t
 
 **No ticket is on two receipts that count,** where a ticket and all its corrections are taken as one. But liters that a correction took off can go on another ticket and its receipt, while the out-of-date receipt still shows them.
 
-**An order is saved before the crew is told that it's done.** It's saved in the *journal*, the books' copy on disk, and after a failed save the recorder sends no more replies. Reading back what was saved gives the same books, if that finishes and is by the same version of the program. That a restart gets everything back from the disk, in order, is only tested. So is refusing a journal that has lost orders. A journal that's cut short before its first order can be taken for a new one, and nothing notices if the whole folder is replaced by an older copy.
+**An order is saved before the crew is told that it's done.** It's saved in the *journal*, the books' copy on disk, and after a failed save the recorder sends no more replies. Reading back what was saved gives the same books, if that finishes and is by the same version of the program. That a restart gets everything back from the disk, in order, is only tested. So is refusing a journal that has lost orders or its opening counts. The first release's records get that protection once today's recorder has started on them. Nothing notices if the whole folder is replaced by an older copy.
 
 **Only the recorder's own user or root can call it,** going by what the kernel says of the caller. Nothing checks that the name after `--by` is theirs.
 

@@ -11,7 +11,7 @@ import ./names { Hose }
 const name = "journal"
 
 // A log that has lost its end looks like one whose last write met a power cut. So the number of
-// orders that it should have is kept beside it.
+// orders that it should have is kept beside it. Even a tally of 0 says that it has opening counts.
 fn tally_file(folder: Path) -> Path { "{folder}/orders_done" }
 
 // A reading is saved with what was made of it, so that a replay doesn't depend on the settings.
@@ -35,14 +35,43 @@ pub unique type Journal { folder: Path, log: wal.BlockingLog, pub readonly books
 
 // Locks the journal until the program ends. If it's new, it begins with `first_books`.
 pub fn Journal.open<E>(folder: Path, first_books: fn() -> Books fails E) -> Journal {
+  // All that a start finds is in the tally, without waiting for an order.
+  claim if succeeds { save_tally(orders: result.books.orders_done) returned _ }
+
+  check_unopened(folder)
+
   var saved: Books? = none
   log = wal.open_blocking(folder, name, record => replay(edit saved, record))
-  check_whole(saved, read_tally(folder))
-  if take saved is some(books) { return Journal { folder, log, books } }
+  check_whole(saved?.orders_done, read_tally(folder))
 
-  var journal = Journal { folder, log, books: first_books() }
-  journal.save(:snapshot(journal.books))
+  // The tally mustn't count a record that a power cut could still take back.
+  if not log.is_ok() { fail NotSaved { cause: error.other("the disk is full") } }
+
+  is_new = saved is none
+  var journal = Journal { folder, log, books: saved else first_books() }
+  if is_new { journal.save(:snapshot(journal.books)) }
+  save_tally(folder, journal.books.orders_done)
   journal
+}
+
+// Opening a log rewrites one that was cut, so this refuses it first. It only counts the orders,
+// since a replay takes most of a restart's time.
+fn check_unopened(folder: Path) {
+  tally = read_tally(folder) else return
+  var orders: Int? = none
+  wal.read(folder, name, record => {
+    match bytes.try_decode<Entry>(record) else return false {
+      :snapshot(snapshot) => orders = snapshot.orders_done
+      :reading(_, _, _) => {}
+      :order(_, _) | :order_with_caveats(_, _, _) => orders = orders.map(count => count + 1)
+    }
+
+    true
+  }) catch error.Error { cause: :missing | :damaged, .. } {
+    return  // Opening it replaces a missing spare file, and has advice for any other damage.
+  }
+
+  check_whole(orders, tally)
 }
 
 // Reads the books without changing anything. It's none if the recorder never got to save any.
@@ -54,12 +83,12 @@ pub fn read(folder: Path) -> Books? {
     name,
     record => replay(edit saved, record),
   ) catch error.Error { cause: :missing, .. } {}
-  check_whole(saved, tally)
+  check_whole(saved?.orders_done, tally)
   saved
 }
 
-fn read_tally(folder: Path) -> Int {
-  text = io.read(tally_file(folder)) catch io.Error { reason: :missing, .. } { return 0 }
+fn read_tally(folder: Path) -> Int? {
+  text = io.read(tally_file(folder)) catch io.Error { reason: :missing, .. } { return none }
   text.trim().parse_digits(10) else fail error.failed(
     "the records' file orders_done is damaged; remove it to trust the journal as it is",
     :damaged,
@@ -67,11 +96,23 @@ fn read_tally(folder: Path) -> Int {
   )
 }
 
-// The journal can be ahead of the tally, by an order that the crew was never told of.
-fn check_whole(saved: Books?, tally: Int) {
-  if (saved?.orders_done else 0) >= tally { return }
+// What it counts is already in the log, so a signal to stop mustn't keep it from being saved.
+fn save_tally(folder: Path, orders: Int) {
+  claim if succeeds { io.save returned _ }
+
+  as_cleanup(() => io.save(tally_file(folder), "{orders}\n")) catch e {
+    fail NotSaved { cause: error.other("{e}") }
+  }
+}
+
+// `orders` is none if the journal has no books. It can be ahead of the tally, by an order that the
+// crew was never told of.
+fn check_whole(orders: Int?, tally: Int?) {
+  expected = tally else return
+  if orders is some(found) and found >= expected { return }
+  lost: Literal = if expected > 0 { "orders" } else { "its opening counts" }
   fail error.failed(
-    "the journal is damaged and has lost orders; restore it, or remove orders_done to accept that",
+    "the journal is damaged and has lost {lost}; restore it, or remove orders_done to accept that",
     :damaged,
     :store,
   )
@@ -165,13 +206,7 @@ fn Journal.save(edit self, entry: Entry) {
   claim before put_snapshot(record, _) { replayed(none, record) == old @books }
 
   @log.append(bytes.encode(entry)) catch cause { fail NotSaved { cause } }
-
-  // The order is done, so a signal to stop mustn't keep it out of the tally.
-  if entry is :order_with_caveats(_, _, _) {
-    as_cleanup(() => io.save(tally_file(@folder), "{@books.orders_done}\n")) catch e {
-      fail NotSaved { cause: error.other("{e}") }
-    }
-  }
+  if entry is :order_with_caveats(_, _, _) { save_tally(@folder, @books.orders_done) }
 
   // A snapshot has every ticket, but only the latest readings, which keeps a restart quick.
   @log.checkpoint_if_due(put => {

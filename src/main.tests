@@ -214,6 +214,7 @@ test "a damaged journal is reported, and isn't started afresh" {
 
     result = run_command(each("record truck.json", "ticket A-T1"))
     expect result.exit_code == 3 and result.stderr.contains("damaged")
+    expect run_command("record truck.json").stderr.contains("Keep both files")
     expect read_file_bytes("data/journal.0") == saved
   })
 }
