@@ -1,7 +1,6 @@
 // Orders that meet a signal to stop, on a simulated truck.
-import unix { SignalKind }
 import server/scenarios {
-  HostProcess, run_command, set_disk_fault, start_command, wait, write_file,
+  HostProcess, read_file, run_command, set_disk_fault, start_command, wait, write_file,
 }
 import ./main
 import ./rig { crew, on_readme_truck, pump, rows }
@@ -9,13 +8,7 @@ import ./rig { crew, on_readme_truck, pump, rows }
 with scenarios
 
 // Gives the order just as the meter stalls for 0.2 seconds, and sends the signal after `delay`.
-fn stop_during(
-  recorder: HostProcess,
-  order: Str,
-  slow_meter: Str = "a",
-  delay: Duration = 100ms,
-  signal: SignalKind = :term,
-) {
+fn stop_during(recorder: HostProcess, order: Str, slow_meter: Str = "a", delay: Duration = 100ms) {
   set_disk_fault(:stalled("meters/{slow_meter}"), optional: true)
   caller = start_command(order)
   wait(min(delay, 200ms))
@@ -24,7 +17,7 @@ fn stop_during(
     wait(delay - 200ms)
   }
 
-  recorder.signal(signal)
+  recorder.signal(:term)
   wait(max(200ms - delay, 0s))
   set_disk_fault(:ok)
   expect recorder.wait_for_exit(5s) == 0 and caller.wait_for_exit(1s) is not none
@@ -51,4 +44,56 @@ test "nor does it mark a summary" {
     stop_during(recorder, "close --by Ann")
     expect not crew("summary 1").contains("unreadable")
   })
+}
+
+// `earlier` is how many of `start B N1` and `finish B` come first. 5 liters flow after each.
+table Command | line: Str                                     | earlier: Size {
+  start       | "start B N1"                                  | 0
+  rename      | "rename B N2"                                 | 1
+  finish      | "finish B"                                    | 1
+  assign      | "assign B-D1 N2 --liters 5 --by Ann"          | 2
+  leave       | "leave B-D1 --by Ann"                         | 2
+  correct     | "correct B-T1 --liters 1 --reason x --by Ann" | 2
+  close       | "close --by Ann"                              | 0
+}
+
+type Milliseconds = Int where 0 <= it <= 300
+
+// All that can be printed, without the times of day.
+fn papers() -> Text {
+  printed =
+    ["status", "summary 1", "ticket B-T1", "ticket B-T2"].map(query => run_command(query).stdout)
+  printed.join("").words().filter(word => not word.contains("Z")).join(" ")
+}
+
+// Returns the papers if the scene got an order done.
+fn outcome(command: Command, has_flowed: Bool, scene: fn(HostProcess)) -> Text? {
+  var printed: Text? = none
+  on_readme_truck(main.main, recorder => {
+    for at, order in ["start B N1", "finish B"][..command.earlier] {
+      _ = crew(order)
+      pump("b", 50 * (at + 1), 1s)
+    }
+
+    if has_flowed { write_file("meters/b", "{50 * (command.earlier + 1)}") }
+    scene(recorder)
+    if read_file("data/orders_done") != "{command.earlier}\n" { printed = papers() }
+  })
+
+  printed
+}
+
+test "whenever a stop comes, an order is done as it would have been otherwise, or not at all" (
+  command: Command,
+  has_flowed: Bool,
+  is_a_slow: Bool,
+  delay: Milliseconds,
+) {
+  stopped = outcome(command, has_flowed, recorder => {
+    stop_during(recorder, command.line, if is_a_slow { "a" } else { "b" }, 1ms * delay)
+  })
+
+  if stopped is not none {
+    expect stopped == outcome(command, has_flowed, _ => { _ = run_command(command.line) })
+  }
 }
