@@ -19,6 +19,7 @@ None.
 13. **A rename never changes the liters that a meter has moved,** or any ticket or receipt that's been issued.
 14. **Once a rename is done, the fuel that the delivery has metered, and meters later, is the new aircraft's,** even after a crash.
 15. **A ticket is never lost, or its number reused, through a journal that's cut short,** unless someone accepts that loss.
+16. **Stopping the recorder never changes what a paper says.** An order during a stop is done just as it would have been otherwise, or not at all.
 
 ## Other rules
 - Each meter is a file that holds its count in decimal. A bridge that keeps one has to remove it whenever it's out of date, since the recorder can't tell an old count from a pump that's standing still.
@@ -57,7 +58,7 @@ None.
 - While both hoses' `count_file`s lead to one file, both meters count as unreadable.
 - An idle meter's count is saved once a minute, so an outage can seem up to a minute longer than it was.
 - The first start needs both meters. After it, a hose's `rollover` and `liters_per_count` can't change, so a different kind of meter needs a new folder of records.
-- A signal to stop gives the recorder 5 seconds to finish what it's saving. After that it ends as in a crash.
+- A signal to stop gives the recorder 5 seconds to finish what it's saving. After that it ends as in a crash. An order whose meters were still being read isn't done. Either way, its command may get no reply, and exit 3.
 - If the journal can't be written, the recorder exits, and its next start reconciles as after a crash.
 - The recorder won't start on a damaged journal, or on one that has lost its opening counts or has fewer orders than the file `orders_done` beside it says, and nothing is printed from one. Each start and each order saves that file, so removing it accepts a loss for just the next start. If only the latest readings are lost, their fuel is reconciled as after a crash.
 - A start that's refused for a journal that was cut short leaves it as it is. But if one of its two files is missing too, they're rewritten first, and a torn end goes to `journal.torn`.

@@ -79,11 +79,13 @@ The proofs are about the *books*, which are the recorder's own record of fuel, t
 
 **The crew gives the amount.** Fuel goes from a difference onto a ticket only if the order gives the liters, or the ticket's new total. They can be left out only when the fuel joins an open delivery. Orders that an earlier release took aren't covered.
 
-**An order does just what was asked.** The named hose gets the named aircraft and liters, a new delivery starts empty at the meter's latest count, and the other hose is left alone. The books accept an order just when its rule in src/account_rules.stet, src/receipt_rules.stet or src/books.stet allows it. The recorder also refuses one that has waited over 10 seconds, and a `start` on a meter that can't be read. An order that it refuses changes nothing.
+**An order does just what was asked.** The named hose gets the named aircraft and liters, a new delivery starts empty at the meter's latest count, and the other hose is left alone. The books accept an order just when its rule in src/account_rules.stet, src/receipt_rules.stet or src/books.stet allows it. The recorder also refuses one that has waited over 10 seconds or meets a stop, and a `start` on a meter that can't be read. An order that it refuses changes nothing.
 
 **A rename changes only an open delivery's aircraft.** Its start, its liters and any hold stay as they were, and so do the movement, the questions, the tickets and the receipts. The delivery keeps that aircraft until it's renamed again, and its ticket names it. A delivery that has confirmed fuel can't be renamed, so the new aircraft gets no fuel that the recorder didn't see.
 
 **A ticket or a shift that ended without a good count is marked.** It's marked just if the meter couldn't be read at that `finish` or `close`, or its count was being ignored as impossible. A correction keeps its original's mark, and no mark is added or removed later.
+
+**Stopping the recorder doesn't change a paper.** An order is only carried out if the recorder, after reading both meters for it, found that it hadn't been told to stop. That a signal tells it so is only tested.
 
 **A reset's shortfall is recorded, if the pump had time for it.** Where the crew settles a check for less than its counts show, the shift has just that shortfall as written off, and keeps it once it's closed. But if the counts looked too fast for the pump, nothing is written off, even if the fuel was real and the clock was slow. Adding up the write-offs is only tested.
 

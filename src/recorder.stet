@@ -105,14 +105,19 @@ fn new_account(settings: Truck, hose: Hose, boot: Str) -> Account {
 fn Recorder.handle(edit self, request: Request) -> Reply {
   claim if succeeds { Journal.save never failed }
 
-  // An order that's in time gets the books' answer, and any other is refused.
+  // An order that's in time, and meets no stop, gets the books' answer, and any other is refused.
+  claim if succeeds and is_stopping returned true {
+    result is :refused(_) and Recorder.carry_out never called
+  }
+
   claim if succeeds and request is :order(given, given_at) {
-    last stamp.uptime returned now
-      and if 0s <= now - given_at <= 10s {
-        last Recorder.carry_out(order: given) returned reply and reply == result
-      } else {
-        result is :refused(_) and Recorder.carry_out never called
-      }
+    is_stopping returned true
+      or (last stamp.uptime returned now
+        and if 0s <= now - given_at <= 10s {
+          last Recorder.carry_out(order: given) returned reply and reply == result
+        } else {
+          result is :refused(_) and Recorder.carry_out never called
+        })
   }
 
   claim before Recorder.carry_out(_, given) {
@@ -124,8 +129,20 @@ fn Recorder.handle(edit self, request: Request) -> Reply {
       and 0s <= now - given_at <= 10s
   }
 
+  // **Stopping the recorder never changes what a paper says.** The readings that an order goes by
+  // had ended before any stop began.
+  claim before Recorder.carry_out(_, _) {
+    after Recorder.read_meter returned _ { is_stopping returned false }
+  }
+
   // So that the fuel up to this moment is booked before the order changes where fuel goes.
   @read_meters()
+
+  // A stop cuts the readings short, so that even a good meter looks unreadable.
+  if is_stopping() {
+    return :refused("the recorder is stopping, so nothing was done")
+  }
+
   match request {
     :query(query) => desk.answer(@ledger.books, query, @fault_notice())
     :order(order, given_at) => if 0s <= stamp.uptime() - given_at <= longest_wait {
@@ -135,6 +152,9 @@ fn Recorder.handle(edit self, request: Request) -> Reply {
     }
   }
 }
+
+// A claim can't name the calls of `tasks.is_canceled` itself.
+fn is_stopping() -> Bool { tasks.is_canceled() }
 
 fn Recorder.carry_out(edit self, order: Order) -> Reply {
   // The crew is told "done" only of an order that's been saved, and "refused" only of one that
@@ -216,6 +236,9 @@ fn unreadable(hose: Hose, reason: Str) -> Text { "Hose {hose}'s meter can't be r
 
 fn Recorder.read_meters(edit self) {
   claim if succeeds { Journal.save never failed }
+  claim if succeeds {
+    Recorder.read_meter(hose: Hose.a) returned _ and Recorder.read_meter(hose: Hose.b) returned _
+  }
 
   for hose in Hose.all { @read_meter(hose) }
 }

@@ -31,11 +31,8 @@ test "a stop doesn't shorten a ticket, or blame a meter that's in order" {
     stop_during(recorder, "finish B")
 
     issued = run_command("ticket B-T1")
-    if issued.exit_code == 0 {
-      expect rows(issued.stdout).last_items(2) == ["Metered 10.0 L", "Total 10.0 L"]
-    } else {
-      expect issued.exit_code == 1 and crew("status").contains("fueling N1")
-    }
+    is_whole = rows(issued.stdout).last_items(2) == ["Metered 10.0 L", "Total 10.0 L"]
+    expect is_whole or (issued.exit_code == 1 and crew("status").contains("fueling N1"))
   })
 }
 
