@@ -1,7 +1,7 @@
 // What tickets and summaries say about fuel that they may lack, on a simulated truck.
-import server/scenarios { kill, power_loss, remove_file, write_file }
+import server/scenarios { kill, power_loss, remove_file, start_command, wait, write_file }
 import ./main
-import ./rig { crew, from_count_1000, pump, rows, switch_on }
+import ./rig { crew, from_count_1000, pump, refusal, rows, switch_on }
 
 with scenarios
 
@@ -43,6 +43,20 @@ test "a meter that's back in time leaves no warning" {
     pump("a", 1300, 10s)
     expect not crew("finish A").contains("unreadable")
     expect not crew("close --by Ann").contains("unreadable")
+  })
+}
+
+test "a file that's empty for a moment leaves no warning, but one that stays so is unreadable" {
+  from_count_1000(main.main, () => {
+    _ = crew("start A N1")
+    pump("a", 1300, 1s)
+    write_file("meters/a", "")
+    caller = start_command("finish A")
+    pump("a", 1400, 50ms)
+    expect rows(caller.stdout()).last_items(2) == ["Metered 40.0 L", "Total 40.0 L"]
+
+    write_file("meters/a", "")
+    expect refusal("start A N2").contains("its file holds no count")
   })
 }
 

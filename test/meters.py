@@ -99,3 +99,15 @@ with new_recorder() as recorder:
 with new_recorder() as recorder:
     stop_during(recorder, "close", "--by", "Ann", count_b=0)
     assert "unreadable" not in crew("summary", "1")
+
+
+def rewrite_in_place():
+    with open("a", "w") as file:
+        time.sleep(0.001)
+        file.write("1000\n")
+
+
+with new_recorder(), bridge(rewrite_in_place):
+    for _ in range(int(os.environ.get("DELIVERIES", 100))):
+        crew("start", "A", "N1")
+        assert "Warning" not in crew("finish", "A")
