@@ -55,6 +55,7 @@ None.
 - A delivery can't start while its meter is unreadable. It can finish, and a shift can close, at the last good count. That ticket and each correction of it then have a Warning row above Total, and that summary has a line for the hose under its Closed line. A count that's being ignored as impossible is no good count either. Any fuel since then becomes a difference when the meter is back.
 - A delivery can resume while its meter is unreadable, but goes back on hold if the next good count has moved, since some of that fuel may be from the hold.
 - The meters are read twice a second and before each command. An impossible count is ignored if it's gone within a second of the last good one. The maximum flow is allowed 2 seconds and one count of slack.
+- A count file that has only white space is taken as empty. While it stays so, each command waits a fifth of a second for it.
 - While both hoses' `count_file`s lead to one file, both meters count as unreadable.
 - An idle meter's count is saved once a minute, so an outage can seem up to a minute longer than it was.
 - The first start needs both meters. After it, a hose's `rollover` and `liters_per_count` can't change, so a different kind of meter needs a new folder of records.

@@ -34,7 +34,7 @@ kill $!
 ## On a truck
 Have the system start `fuelrec record SETTINGS` at boot, and again whenever it ends. Each `count_file` holds its meter's count in decimal, as /sys/bus/counter/devices/counter0/count0/count does. `rollover` is the first count that the meter can't show, which is that driver's `ceiling` plus 1. The records are in `--data`, or FUELREC_DATA, or /var/lib/fuelrec. The crew's commands reach the recorder by a socket there, and have to run as its user or as root.
 
-If you write a bridge that keeps a count file for a meter, keep that file where a reboot clears it, such as /run, and remove it whenever it's out of date. The recorder can't tell an old count from a pump that's standing still.
+If you write a bridge that keeps a count file for a meter, keep that file where a reboot clears it, such as /run, and remove it whenever it's out of date. The recorder can't tell an old count from a pump that's standing still. Replace the file by renaming a new one over it. One that's rewritten in place is empty for a moment, and the meter counts as unreadable if that lasts a fifth of a second.
 
 | Command | What it does |
 |-|-|

@@ -27,6 +27,9 @@ const max_file_bytes = 1 << 16
 // With the meter's own delay, this has to fit in `meter.reading_lag`.
 const slowest_read = 1s
 
+// A file that's rewritten in place is empty for a moment, but not for this long.
+const longest_rewrite = 200ms
+
 const shared_file = "both hoses have the same count_file"
 
 pub fn Truck.fitting(self, hose: Hose) -> read Fitting {
@@ -63,7 +66,10 @@ pub fn Fitting.read(self, other: Fitting, boot: Str) -> Reading {
 
   // The count is the one in the file, and is at most a second older than its time.
   claim before io.read_text(file, _) { identical(file, @count_file) and stamp.now returned _ }
-  claim after io.read_text returned _ { stamp.now called }
+  claim if succeeds {
+    after io.read_text returned _ { stamp.now called }
+  }
+
   claim if succeeds {
     (last io.read_text returned contents and contents.trim().parse_digits(10) == Int(result.count))
       and (last stamp.now returned latest and latest == result.at)
@@ -71,7 +77,7 @@ pub fn Fitting.read(self, other: Fitting, boot: Str) -> Reading {
   }
 
   before = stamp.now(boot)
-  text = tasks.limit_waits(slowest_read, () => io.read_text(@count_file, max_file_bytes)) catch e {
+  text = tasks.limit_waits(slowest_read, () => read_when_written(@count_file)) catch e {
     fail Unreadable { reason: "{e.unquoted()}" }
   }
 
@@ -89,4 +95,19 @@ pub fn Fitting.read(self, other: Fitting, boot: Str) -> Reading {
   }
 
   Reading { count: Count(number), at }
+}
+
+fn read_when_written(file: Path) -> Text {
+  claim if succeeds { last io.read_text returned contents and contents == result }
+
+  var text = io.read_text(file, max_file_bytes)
+  began = Clock.monotonic()
+  var waited = 0s
+  while text.is_blank() and waited < longest_rewrite and tasks.sleep(2ms) is :woke {
+    // This comes first, so that the last try is after the limit even if the recorder is held up.
+    waited = Clock.monotonic() - began
+    text = io.read_text(file, max_file_bytes)
+  }
+
+  text
 }

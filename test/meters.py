@@ -100,14 +100,23 @@ with new_recorder() as recorder:
     stop_during(recorder, "close", "--by", "Ann", count_b=0)
     assert "unreadable" not in crew("summary", "1")
 
+rewrite_times = []
+
 
 def rewrite_in_place():
+    began = time.monotonic()
     with open("a", "w") as file:
         time.sleep(0.001)
         file.write("1000\n")
+    rewrite_times.append(time.monotonic() - began)
 
 
 with new_recorder(), bridge(rewrite_in_place):
-    for _ in range(int(os.environ.get("DELIVERIES", 100))):
-        crew("start", "A", "N1")
-        assert "Warning" not in crew("finish", "A")
+    replies = [
+        subprocess.run([PROGRAM, *order], capture_output=True, text=True)
+        for order in [("start", "A", "N1"), ("finish", "A")] * int(os.environ.get("DELIVERIES", 100))
+    ]
+
+# A busy machine can hold the bridge up for so long that its meter really is unreadable.
+faulty = [reply for reply in replies if reply.returncode != 0 or "Warning" in reply.stdout]
+assert not faulty or max(rewrite_times) >= 0.2, (len(faulty), faulty[0])
