@@ -242,3 +242,12 @@ test "the recorder starts without the journal's spare file, which holds nothing"
   io.remove("data/journal.1")
   expect Journal.open("data", new_books).books == kept
 }
+
+test "a settlement that an earlier release saved still counts, though the pump had no time for it" {
+  var journal = Journal.open("data", new_books)
+  journal.record(:a, reading(9799), :doubtful(:too_fast))
+  order = Order.settle(CheckId { hose: :a, number: 1 }, 59_999, false, "Ann")
+  journal.save(:order_with_caveats(order, noon, Caveats { lists_write_offs: true }))
+  Disk.restart(0)
+  expect load(each(false, true))?.accounts[0].moved == 59_999
+}
