@@ -2,7 +2,7 @@
 // ports, and a refused call changes nothing.
 import bytes { Bytes }
 import ./liters { Liters, Volume, max_volume }
-import ./meter { Count, Counter, Doubt }
+import ./meter { Count, Counter, Doubt, Flow }
 import ./names { Aircraft, Number, Words }
 import ./stamp { Stamp }
 import ./tickets { Confirmation, Correction, Delivery, Load, Signature, Ticket }

@@ -181,6 +181,17 @@ pub spec fn Account.can_settle(self, number: Number, liters: Volume, was_reset: 
     and (liters == 0 or @moved + liters <= 1_000_000_000_000)
 }
 
+// Less than a turn adds nothing to the counts. More has to fit the maximum flow, with its slack of
+// 2 seconds and one count, unless the time is unknown.
+pub spec fn Check.has_time_for(self, liters: Volume, counter: Counter, max_flow: Flow) -> Bool {
+  liters < counter.liters_per_count * counter.rollover or match (@doubt, @to.at.since(@from.at)) {
+    (:too_fast, _) => false
+    (:could_have_turned, some(time)) =>
+      (liters.units - counter.liters_per_count.units) * 60 <= max_flow * (time + 2s).ms()
+    else => true
+  }
+}
+
 // The crew's liters are booked, and all of them are unexplained.
 pub spec fn Account.has_settled(
   self,

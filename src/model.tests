@@ -4,9 +4,9 @@ import server/scenarios { kill, power_loss, remove_file, run_command, wait, writ
 import ./main
 import ./rig { crew, rows, switch_on, with_truck }
 
-table Side | letter: Str | turn: Int | counts_per_liter: Int {
-  a        | "A"         | 100_000   | 10
-  b        | "B"         | 10_000    | 1
+table Side | letter: Str | turn: Int | counts_per_liter: Int | liters_per_minute: Int {
+  a        | "A"         | 100_000   | 10                    | 1200
+  b        | "B"         | 10_000    | 1                     | 300
 }
 
 table Plane | registration: Str {
@@ -25,7 +25,10 @@ type Amount = Int where 0 <= it <= 10
 // Counts back from the newest of its kind, so that a step usually names a real one.
 type Place = Int where 1 <= it <= 3
 
-type Answer = by_the_counter | a_turn_more | a_liter_more | after_reset(Amount)
+// A night has time for 5 on hose A, and 14 on B.
+type Turns = Int where 1 <= it <= 15
+
+type Answer = by_the_counter | turns_more(Turns) | a_liter_more | after_reset(Amount)
 
 type Action =
   | start(Plane)
@@ -178,7 +181,7 @@ fn Line.liters_for(self, check: Int, answer: Answer) -> Int {
   least = @checks.get(check - 1)?.least else 0
   match answer {
     :by_the_counter => least
-    :a_turn_more => least + @side.turn
+    :turns_more(turns) => least + turns * @side.turn
     :a_liter_more => least + 1
     :after_reset(liters) => liters
   }
@@ -242,6 +245,8 @@ fn Line.act(edit self, action: Action) -> Bool {
       number = number_at(place, @checks.size)
       if @checks.get(number - 1)?.is_settled != false or answer is :a_liter_more { return false }
       liters = @liters_for(number, answer)
+      minutes = if @checks[number - 1].is_impossible { 0 } else { 8 * 60 }
+      if answer is :turns_more(_) and liters > minutes * @side.liters_per_minute { return false }
       @checks[number - 1].settle(liters)
       @moved += liters
       if liters > 0 { @strays.push(Stray { liters }) }
@@ -671,7 +676,7 @@ test "so do the crew's answers after a busy morning" (orders: Orders) with scena
 
 test "every kind of step is accepted in its turn, over three shifts" with scenarios {
   afternoon: List<Step> = [
-    :order(:a, :settle(1, :a_turn_more)),
+    :order(:a, :settle(1, :turns_more(1))),
     :order(:b, :settle(1, :by_the_counter)),
     :order(:b, :rename(:n1)),
     :order(:b, :rename(:n2)),
@@ -697,6 +702,17 @@ test "every kind of step is accepted in its turn, over three shifts" with scenar
   ]
 
   expect compare(busy_morning + afternoon) == 0
+}
+
+test "each hose's own flow limits the turns that a settlement adds" with scenarios {
+  answers: List<Step> = [
+    :order(:a, :settle(1, :turns_more(6))),
+    :order(:a, :settle(1, :turns_more(5))),
+    :order(:b, :settle(1, :turns_more(15))),
+    :order(:b, :settle(1, :turns_more(14))),
+  ]
+
+  expect compare(busy_morning + answers) == 2
 }
 
 // Random steps seldom come back to one difference, so these all do.

@@ -173,6 +173,14 @@ fn Recorder.carry_out(edit self, order: Order) -> Reply {
     (result is :done(_, _)) == (is_allowed and not lacks_a_count)
   }
 
+  // **Only a reset books turns of a counter that its own pump had no time for.**
+  claim if succeeds and result is :done(_, _) and order is :settle(id, liters, false, _) {
+    was = (old @ledger.books).account(id.hose)
+    max_flow = (old @settings).fitting(id.hose).max_liters_per_minute
+    was.checks.get(id.number - 1) is some(check)
+      and check.has_time_for(liters, was.counter, max_flow)
+  }
+
   // The paper lists what's written off, and warns of just the meters whose latest reading was no
   // good.
   claim before Journal.carry_out(_, _, _, told) {
