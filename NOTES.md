@@ -40,6 +40,7 @@ None.
 - Fuel stays with its hose. A ticket can't take any from the other hose's differences.
 - Only a delivery's newest ticket can be corrected. Fuel that's taken off it becomes unexplained, and `--liters 0` voids it.
 - A closed shift's summary never changes. A late correction or assignment counts in the shift that makes it, whose ticketed or unexplained liters can then be negative.
+- The time that limits a settlement's turns is the one between the check's two saved readings, and the flow is the one in today's settings. A check for a count that was too fast allows no added turn.
 - `settle --reset` takes one name. If it gives fewer liters than the least that the two counts show, the shortfall is *written off*, unless the check arose because the pump couldn't have moved that much. That's no part of the liters moved. The check's line then ends with it, and that shift's table has a last row, `Written off`, even while the shift is open.
 - A reset that an earlier release recorded shows as written off if its shift was still open at the upgrade. The shift's other figures stay the same.
 - A real reset in a long outage can write off nearly a whole turn. If a count of 5000 is reset to 0 overnight, the pump had time to get there through a rollover, so the least that the counts show is a turn less 5000 counts.

@@ -44,7 +44,7 @@ If you write a bridge that keeps a count file for a meter, keep that file where 
 | `resume HOSE` | Goes on with a delivery that's on hold, and confirms no fuel |
 | `assign A-D1 AIRCRAFT --liters L --by NAME` | Confirms that those liters of a difference went into an aircraft. If its delivery is open on that hose, leave out `--liters` to confirm them all |
 | `leave A-D1 --by NAME` | Leaves a difference unexplained |
-| `settle A-C1 --liters L --by NAME [--reset]` | Says how much moved, where the counter doesn't tell. If that's less than the counts show, the summary has the rest as written off |
+| `settle A-C1 --liters L --by NAME [--reset]` | Says how much moved, where the counter doesn't tell. Without `--reset`, that's the least that the counts show, plus only such turns as the pump had time for. If it's less than the counts show, the summary has the rest as written off |
 | `correct A-T1 --reason TEXT --by NAME [--aircraft A] [--liters L [--from A-D1]]` | Issues a ticket in place of another. L is its new total |
 | `receipt TICKET... --density D --by NAME [--flight F] [--replaces R1 --reason TEXT]` | Issues one receipt for an aircraft's tickets, in liters and kilograms. D is 0.6 to 0.9 kg/L. If one of them is corrected, the receipt is out of date, and has to be replaced before the shift can close. A replacement inherits nothing |
 | `ticket A-T1`, `ticket R1`, `summary [SHIFT]` | Prints a ticket, a receipt or a summary. Like `status`, these work while the recorder is down |
@@ -73,7 +73,7 @@ The proofs are about the *books*, which are the recorder's own record of fuel, t
 
 **The liters balance.** On each hose, the liters on tickets that count, those unexplained and those of an open delivery always add up to the movement that's been booked. A shift can close just when no delivery or question is open and no receipt is out of date. The next shift opens where it closed, and a closed shift's figures never change.
 
-**A rollover never loses or invents fuel.** However often the counter rolled over between two readings, the recorder books the true movement or asks the crew. It asks just when the time is unknown, or when the time and the flow allow no amount or several. It then books what the crew answers. Without `--reset` that has to fit the two counts, but nothing checks that the pump had time to move it. A count is ignored only if it's impossible and within a second of a good one.
+**A rollover never loses or invents fuel.** However often the counter rolled over between two readings, the recorder books the true movement or asks the crew. It asks just when the time is unknown, or when the time and the flow allow no amount or several. It then books what the crew answers. Without `--reset` that has to fit the two counts, and it can add turns only if the time is unknown or that hose's maximum flow allows the total. The least that the counts show is accepted whatever the time, since the clock may be wrong. Settlements that an earlier release took aren't covered, and the amount that a refusal names is only tested. A count is ignored only if it's impossible and within a second of a good one.
 
 **Unseen fuel needs the crew's word.** A delivery gets fuel by itself only while it isn't on hold, and only between two readings at most 5 seconds apart, with no restart between them. Any other fuel on a ticket has a confirmation with a name. Each hose is read from its own file, and a reading that takes over a second isn't used. Both meters are read before each order. If a delivery resumes while its meter can't be read, it doesn't get the next reading's fuel by itself.
 

@@ -2,7 +2,7 @@
 // ports, and a refused call changes nothing.
 import bytes { Bytes }
 import ./liters { Liters, Volume, max_volume }
-import ./meter { Count, Counter, Doubt, Flow }
+import ./meter { Count, Counter, Doubt, Flow, Meter }
 import ./names { Aircraft, Number, Words }
 import ./stamp { Stamp }
 import ./tickets { Confirmation, Correction, Delivery, Load, Signature, Ticket }
@@ -141,6 +141,7 @@ pub type Refusal =
   | already_answered
   | no_such_check
   | disagrees_with_counter(least: Liters, turn: Liters)
+  | too_many_turns(most: Liters)
   | too_much
   | no_such_ticket
   | already_corrected(by: Number)
@@ -403,6 +404,26 @@ pub fn Account.leave(edit self, number: Number, by: Signature) {
   if not difference.needs_answer() { fail Refusal.already_answered }
   difference.left_by = by
   if @collecting == number - 1 { @collecting = none }
+}
+
+// Refuses an answer to a check that adds turns which the pump had no time for. Any other mistake
+// is left for `settle` to name.
+pub fn Account.admit_turns(self, number: Number, liters: Volume, max_flow: Flow) {
+  claim fails == @has_too_many_turns(number, liters, max_flow)
+
+  check = @checks.get(number - 1) else return
+  least = @counter.advance(check.from.count, check.to.count)
+  if check.settlement is not none or liters % @counter.turn() != least { return }
+
+  most = match (check.doubt, check.to.at.since(check.from.at)) {
+    // It had no time for even the least, though an idle meter's `from` can be a minute old.
+    (:too_fast, _) => least
+    (:could_have_turned, some(time)) =>
+      Meter { counter: @counter, max_flow }.limit_turns(liters, time)
+    else => return
+  }
+
+  if liters > most { fail Refusal.too_many_turns(most) }
 }
 
 // The crew says how much fuel moved between a check's two readings. That's unexplained until they

@@ -192,6 +192,19 @@ pub spec fn Check.has_time_for(self, liters: Volume, counter: Counter, max_flow:
   }
 }
 
+pub spec fn Account.has_too_many_turns(
+  self,
+  number: Number,
+  liters: Volume,
+  max_flow: Flow,
+) -> Bool {
+  @checks.get(number - 1) is some(check)
+    and check.settlement is none
+    and liters % (@counter.liters_per_count * @counter.rollover)
+      == @counter.advance(check.from.count, check.to.count)
+    and not check.has_time_for(liters, @counter, max_flow)
+}
+
 // The crew's liters are booked, and all of them are unexplained.
 pub spec fn Account.has_settled(
   self,

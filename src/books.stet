@@ -2,6 +2,7 @@
 import bytes { Bytes }
 import ./account { Account, Assigned, Change, Finding, Reading, Refusal, Settlement }
 import ./liters { Volume }
+import ./meter { Flow }
 import ./names {
   Aircraft, CheckId, DifferenceId, Hose, Number, ReceiptId, TicketId, Words, shows_someone,
 }
@@ -172,20 +173,26 @@ pub spec fn Books.allows(self, order: Order) -> Bool {
 }
 
 // What a new order has to meet as well. One from an earlier release's journal may not.
-pub spec fn Books.admits(self, order: Order) -> Bool {
+pub spec fn Books.admits(self, order: Order, max_flows: [Flow; 2]) -> Bool {
   if order.signer() is some(crew) and not shows_someone(crew) { return false }
   match order {
     :assign(id, aircraft, none, _) => @account(id.hose).delivery?.aircraft == aircraft
     :correct(_, change, _, _) => change.from is none or change.liters is not none
+    :settle(id, liters, false, _) =>
+      not @account(id.hose).has_too_many_turns(id.number, liters, max_flows[Int(id.hose)])
     else => true
   }
 }
 
 // Refuses a new order that only an earlier release would have taken.
-pub fn Books.admit(self, order: Order) {
-  claim succeeds == @admits(order)
+pub fn Books.admit(self, order: Order, max_flows: [Flow; 2]) {
+  claim succeeds == @admits(order, max_flows)
 
   if order.signer() is some(crew) and not shows_someone(crew) { fail Refusal.needs_a_name }
+
+  if order is :settle(id, liters, false, _) {
+    @account(id.hose).admit_turns(id.number, liters, max_flows[Int(id.hose)])
+  }
 
   // A difference can grow after the crew has looked at it.
   match order {

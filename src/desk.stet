@@ -81,6 +81,8 @@ pub fn explain(refusal: Refusal) -> Text {
     :disagrees_with_counter(least, turn) =>
       "the counter allows {amount(least)}, plus {amount(turn)} for each full turn; "
         + "if it was reset or replaced, add --reset"
+    :too_many_turns(most) =>
+      "the pump had no time for that many turns of the counter, so the most is {amount(most)}"
     :too_much => "that would take the meter's total over a trillion liters"
     :no_such_ticket => "there's no such ticket"
     :already_corrected(number) =>

@@ -6,6 +6,7 @@ import io
 import server/wal
 import ./account { Finding, Reading }
 import ./books { Books, Caveats, Order, Outcome }
+import ./meter { Flow }
 import ./names { Hose }
 
 const name = "journal"
@@ -163,6 +164,7 @@ pub fn Journal.carry_out(
   edit self,
   order: Order,
   now: Moment,
+  max_flows: [Flow; 2],
   caveats: Caveats = Caveats {},
 ) -> Outcome {
   claim if succeeds {
@@ -180,13 +182,13 @@ pub fn Journal.carry_out(
   }
 
   // A refused order leaves no trace, and only the disk can fail any other.
-  claim if (old @books).admits(order) and (old @books).allows(order) {
+  claim if (old @books).admits(order, max_flows) and (old @books).allows(order) {
     succeeds or fails NotSaved
   } else {
     fails and @books == old @books and wal.BlockingLog.append never called
   }
 
-  @books.admit(order)
+  @books.admit(order, max_flows)
   outcome = @books.carry_out(order, now, caveats)
   @save(:order_with_caveats(order, now, caveats))
   outcome

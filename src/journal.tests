@@ -7,33 +7,41 @@ import ./receipts { Draft, Replacement }
 
 with Fs, Disk, FileInfo, FileControl = FakeDisk.new(), Log = FakeLog.new()
 
+const flows: [Flow; 2] = [600, 600]
+
 // Makes every kind of entry that's still written.
 fn work_a_shift(edit journal: Journal) {
   caveats = Caveats { is_unreadable: [true, false], lists_write_offs: true }
-  _ = journal.carry_out(:start(:a, plane("N9")), noon)
+  _ = journal.carry_out(:start(:a, plane("N9")), noon, flows)
   journal.record(:a, reading(9900), :watched)
-  _ = journal.carry_out(:rename(:a, plane("N1")), noon)
+  _ = journal.carry_out(:rename(:a, plane("N1")), noon, flows)
   journal.record(:a, reading(50), :missed(1m))
-  _ = journal.carry_out(:resume(:a), noon)
+  _ = journal.carry_out(:resume(:a), noon, flows)
   _ = journal.carry_out(
     :assign(DifferenceId { hose: :a, number: 1 }, plane("N1"), 100, "Ann"),
     noon,
+    flows,
   )
-  _ = journal.carry_out(:leave(DifferenceId { hose: :a, number: 1 }, "Ann"), noon)
-  _ = journal.carry_out(:finish(:a), noon, caveats)
+  _ = journal.carry_out(:leave(DifferenceId { hose: :a, number: 1 }, "Ann"), noon, flows)
+  _ = journal.carry_out(:finish(:a), noon, flows, caveats)
   journal.record(:b, reading(0), :doubtful(:time_unknown))
-  _ = journal.carry_out(:settle(CheckId { hose: :b, number: 1 }, 0, false, "Ann"), noon)
+  _ = journal.carry_out(:settle(CheckId { hose: :b, number: 1 }, 0, false, "Ann"), noon, flows)
   journal.record(:a, reading(80), :doubtful(:could_have_turned))
-  _ = journal.carry_out(:settle(CheckId { hose: :a, number: 1 }, 0, true, "Ann"), noon)
+  _ = journal.carry_out(:settle(CheckId { hose: :a, number: 1 }, 0, true, "Ann"), noon, flows)
   _ = journal.carry_out(
     :correct(TicketId { hose: :a, number: 1 }, Change { liters: 5 }, "x", "Bo"),
     noon,
+    flows,
   )
   draft = Draft { tickets: [TicketId { hose: :a, number: 2 }], density: 0.8 }
   replaces = Replacement { original: ReceiptId { number: 1 }, reason: "x" }
-  _ = journal.carry_out(:receipt(Draft { ..draft, flight: Flight.read("LH400") }, "Ann"), noon)
-  _ = journal.carry_out(:receipt(Draft { ..draft, replaces }, "Bo"), noon)
-  _ = journal.carry_out(:close_shift("Ann"), noon, caveats)
+  _ = journal.carry_out(
+    :receipt(Draft { ..draft, flight: Flight.read("LH400") }, "Ann"),
+    noon,
+    flows,
+  )
+  _ = journal.carry_out(:receipt(Draft { ..draft, replaces }, "Bo"), noon, flows)
+  _ = journal.carry_out(:close_shift("Ann"), noon, flows, caveats)
 }
 
 test "the books outlast a power cut" {
@@ -61,20 +69,20 @@ test "a snapshot drops old readings, and keeps the rest" {
 
 test "a refused order isn't saved" {
   var journal = Journal.open("data", new_books)
-  expect journal.carry_out(:finish(:a), noon) fails account.Refusal.no_delivery
+  expect journal.carry_out(:finish(:a), noon, flows) fails account.Refusal.no_delivery
   expect read("data") == new_books()
 }
 
 test "nor is one with no name, whatever sent it" {
   var journal = Journal.open("data", new_books)
-  expect journal.carry_out(:close_shift("\u{200b}"), noon) fails account.Refusal.needs_a_name
+  expect journal.carry_out(:close_shift("\u{200b}"), noon, flows) fails account.Refusal.needs_a_name
   expect read("data") == new_books()
 }
 
 test "a full disk is reported" {
   var journal = Journal.open("data", new_books)
   Fs.free_bytes = 0
-  expect journal.carry_out(:start(:a, plane("N1")), noon) fails NotSaved { .. }
+  expect journal.carry_out(:start(:a, plane("N1")), noon, flows) fails NotSaved { .. }
 }
 
 test "there are no books before the first start" { expect read("data") is none }
@@ -105,7 +113,7 @@ test "a restart has every order that was confirmed, whatever failed while a snap
     var journal = Journal.open("data", new_books) catch _ { return }
     journal.log.set_checkpoint_size(1)
     for order in orders {
-      _ = journal.carry_out(order, noon) catch _ { return }
+      _ = journal.carry_out(order, noon, flows) catch _ { return }
       confirmed += 1
     }
   })
@@ -185,7 +193,7 @@ fn live_through(history: History) -> Books {
   var journal = Journal.open("data", new_books)
   for event in history {
     match event {
-      :order => _ = journal.carry_out(:close_shift("Ann"), noon)
+      :order => _ = journal.carry_out(:close_shift("Ann"), noon, flows)
       :reading => journal.record(:b, reading(0), :watched)
       :restart(tally) => {
         Disk.restart(0)

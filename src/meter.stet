@@ -76,6 +76,22 @@ pub fn Meter.doubt(self, from: Count, to: Count, elapsed: Duration?) -> Doubt? {
   none
 }
 
+// Takes whole turns off the fuel until the pump had time for the rest, or that's less than a turn.
+pub fn Meter.limit_turns(self, liters: Volume, elapsed: Duration) -> Volume {
+  require elapsed >= 0s
+  spec turn = @counter.turn()
+  claim result <= liters and result % turn == liters % turn
+  claim result < turn or @can_pump(result, elapsed)
+  claim result == liters or not @can_pump(result + turn, elapsed)
+  claim (result == liters) == (liters < turn or @can_pump(liters, elapsed))
+
+  if @can_pump(liters, elapsed) { return liters }
+  least = liters % @counter.turn()
+  by_flow = Liters.units(Int(i128(@max_flow) * (elapsed + reading_lag).ms() / 60))
+  spare = max(by_flow + @counter.liters_per_count - least, 0)
+  least + spare - spare % @counter.turn()
+}
+
 // **A rollover never loses or invents fuel.** Suppose that the counter really ticked `ticks` times,
 // rolling over as often as that takes, with the pump no faster than its maximum. Then the recorder
 // never calls that impossible, and either asks the crew or finds exactly that fuel.

@@ -49,3 +49,10 @@ test "matches a dial that's turned one count at a time" {
     }
   }
 }
+
+test "turns are limited to the maximum flow, with its slack" {
+  expect small.limit_turns(50_000.1, 1998s) == 20_000.1
+  expect small.limit_turns(50_000.2, 1998s) == 10_000.2
+  expect small.limit_turns(59_999, 0s) == 9999
+  expect Meter { ..small, max_flow: 1_000_000 }.limit_turns(max_volume, forever) == max_volume
+}

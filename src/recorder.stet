@@ -169,7 +169,8 @@ fn Recorder.carry_out(edit self, order: Order) -> Reply {
 
   claim if succeeds {
     lacks_a_count = order is :start(hose, _) and (old @faults)[Int(hose)] is not none
-    is_allowed = (old @ledger.books).admits(order) and (old @ledger.books).allows(order)
+    is_allowed = (old @ledger.books).admits(order, (old @settings).max_flows())
+      and (old @ledger.books).allows(order)
     (result is :done(_, _)) == (is_allowed and not lacks_a_count)
   }
 
@@ -183,7 +184,7 @@ fn Recorder.carry_out(edit self, order: Order) -> Reply {
 
   // The paper lists what's written off, and warns of just the meters whose latest reading was no
   // good.
-  claim before Journal.carry_out(_, _, _, told) {
+  claim before Journal.carry_out(caveats: told) {
     told.lists_write_offs
       and every at in 0..2 { told.is_unreadable[at] == ((old @faults)[at] is not none) }
   }
@@ -211,7 +212,7 @@ fn Recorder.carry_out(edit self, order: Order) -> Reply {
     lists_write_offs: true,
   }
 
-  outcome = @ledger.carry_out(order, Clock.now(), caveats) catch e {
+  outcome = @ledger.carry_out(order, Clock.now(), @settings.max_flows(), caveats) catch e {
     return match e {
       account.Refusal(refusal) => :refused(desk.explain(refusal))
       receipts.Refusal(refusal) => :refused(desk.explain_receipt(refusal))

@@ -39,6 +39,10 @@ pub fn Truck.fitting(self, hose: Hose) -> read Fitting {
   }
 }
 
+pub fn Truck.max_flows(self) -> [Flow; 2] {
+  [@hose_a.max_liters_per_minute, @hose_b.max_liters_per_minute]
+}
+
 pub fn Fitting.meter(self) -> Meter {
   counter = Counter { rollover: @rollover, liters_per_count: @liters_per_count }
   Meter { counter, max_flow: @max_liters_per_minute }
