@@ -186,7 +186,7 @@ test "whatever happens to the journal's files, it has every order that was done 
 // What a start finds beside the journal. A crash during an order leaves the tally one behind.
 type Tally = as_saved | missing | behind
 
-type Event = order | reading | restart(Tally)
+type Event = order | reading | snapshot | restart(Tally)
 type History = List<Event> where it.size <= 8
 
 fn live_through(history: History) -> Books {
@@ -195,6 +195,11 @@ fn live_through(history: History) -> Books {
     match event {
       :order => _ = journal.carry_out(:close_shift("Ann"), noon, flows)
       :reading => journal.record(:b, reading(0), :watched)
+      :snapshot => {
+        // The long name makes one due.
+        journal.log.set_checkpoint_size(1)
+        _ = journal.carry_out(:close_shift("Ann".repeat(300)), noon, flows)
+      }
       :restart(tally) => {
         Disk.restart(0)
         match tally {
@@ -249,6 +254,16 @@ test "the recorder starts without the journal's spare file, which holds nothing"
   kept = live_through([:order])
   io.remove("data/journal.1")
   expect Journal.open("data", new_books).books == kept
+}
+
+test "a start with no room to secure the journal puts none of it in the tally" {
+  var journal = Journal.open("data", new_books)
+  _ = journal.carry_out(:close_shift("Ann".repeat(100_000)), noon, flows)
+  Disk.restart(0)
+  io.remove(tally_file("data"))
+  Fs.free_bytes = 100_000
+  expect Journal.open("data", new_books) fails NotSaved { .. }
+  expect read_tally("data") is none
 }
 
 test "a settlement that an earlier release saved still counts, though the pump had no time for it" {
