@@ -75,7 +75,7 @@ The proofs are about the *books*, which are the recorder's own record of fuel, t
 
 **A rollover never loses or invents fuel.** However often the counter rolled over between two readings, the recorder books the true movement or asks the crew. It asks just when the time is unknown, or when the time and the flow allow no amount or several. It then books what the crew answers. Without `--reset` that has to fit the two counts, and it can add turns only if the time is unknown or that hose's maximum flow allows the total. The least that the counts show is accepted whatever the time, since the clock may be wrong. Settlements that an earlier release took aren't covered, and the amount that a refusal names is only tested. A count is ignored only if it's impossible and within a second of a good one.
 
-**Unseen fuel needs the crew's word.** A delivery gets fuel by itself only while it isn't on hold, and only between two readings at most 5 seconds apart, with no restart between them. Any other fuel on a ticket has a confirmation with a name. Each hose is read from its own file, and a reading that takes over a second isn't used. Both meters are read before each order. If a delivery resumes while its meter can't be read, it doesn't get the next reading's fuel by itself.
+**Unseen fuel needs the crew's word.** A delivery gets fuel by itself only while it isn't on hold, and only between two readings at most 5 seconds apart, with no restart between them. Any other fuel on a ticket has a confirmation with a name. Each hose is read from its own file, and a reading that takes over a second isn't used. Both meters are read before each order. If a delivery resumes while its meter can't be read, it doesn't get the next reading's fuel by itself. Nor does it get a first change after a restart that's over 2.5 seconds' maximum flow, or that follows a failed reading. That the recorder notes a restart, and remembers it through any orders until that change, is only tested.
 
 **The crew gives the amount.** Fuel goes from a difference onto a ticket only if the order gives the liters, or the ticket's new total. They can be left out only when the fuel joins an open delivery. Orders that an earlier release took aren't covered.
 
@@ -85,7 +85,7 @@ The proofs are about the *books*, which are the recorder's own record of fuel, t
 
 **A ticket or a shift that ended without a good count is marked.** It's marked just if the meter couldn't be read at that `finish` or `close`, or its count was being ignored as impossible. A correction keeps its original's mark, and no mark is added or removed later.
 
-**Stopping the recorder doesn't change a paper.** An order is only carried out if the recorder, after reading both meters for it, found that it hadn't been told to stop. That a signal tells it so is only tested.
+**No order goes by readings that a stop cut short.** An order is only carried out if the recorder, after reading both meters for it, found that it hadn't been told to stop. That a signal tells it so, and that a later one doesn't change the paper, are only tested.
 
 **A reset's shortfall is recorded, if the pump had time for it.** Where the crew settles a check for less than its counts show, the shift has just that shortfall as written off, and keeps it once it's closed. But if the counts looked too fast for the pump, nothing is written off, even if the fuel was real and the clock was slow. Adding up the write-offs is only tested.
 
@@ -100,7 +100,7 @@ The proofs are about the *books*, which are the recorder's own record of fuel, t
 **Only the recorder's own user or root can call it,** going by what the kernel says of the caller. Nothing checks that the name after `--by` is theirs.
 
 ## What's only tested
-Besides what's named above: the exit codes, which characters make a name, that an earlier release's records open and print as they did, how often the meters are read and saved, and the first start of a new journal.
+Besides what's named above: the exit codes, which characters make a name, that an earlier release's records open and print as they did, how often the meters are read and saved, the wait for an empty count file, and the first start of a new journal.
 
 The tests run the whole program on a simulated truck, with kills, power cuts, bad disks, wrong clocks and crews who act at once. They compare it with a plain model of both hoses that has every order, and they replay journals that earlier releases wrote. Callers who are another user are only simulated. The scripts in test/ use real processes and signals. It hasn't been tried on a real meter.
 
