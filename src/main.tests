@@ -3,7 +3,7 @@ import server/scenarios {
   CommandResult, kill, read_file, read_file_bytes, remove_file, run_command, start_command, wait,
   write_file,
 }
-import ./rig { crew, pump, switch_on, totals, truck_json, with_truck }
+import ./scenes/rig { crew, pump, switch_on, totals, truck_json, with_truck }
 
 with scenarios
 

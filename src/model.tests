@@ -2,7 +2,7 @@
 // moved, and so nothing of counters, clocks or journals.
 import server/scenarios { kill, power_loss, remove_file, run_command, wait, write_file }
 import ./main
-import ./rig { crew, rows, switch_on, with_truck }
+import ./scenes/rig { crew, rows, switch_on, with_truck }
 
 table Side | letter: Str | turn: Int | counts_per_liter: Int | liters_per_minute: Int {
   a        | "A"         | 100_000   | 10                    | 1200

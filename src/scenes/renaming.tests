@@ -1,6 +1,6 @@
 // Renaming an open delivery, on a simulated truck with README.md's settings.
 import server/scenarios { kill, power_loss, remove_file, run_command, wait, write_file }
-import ./main
+import ../main
 import ./rig {
   crew, on_readme_truck, pump, readme_json, refusal, rows, switch_on, totals, with_truck,
 }

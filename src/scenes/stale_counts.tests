@@ -1,6 +1,6 @@
 // A count file that's left over from before a restart, on a simulated truck.
 import server/scenarios { kill, remove_file, wait, write_file }
-import ./main
+import ../main
 import ./rig { crew, on_readme_truck, pump, rows, switch_on }
 
 with scenarios

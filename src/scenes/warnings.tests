@@ -1,6 +1,6 @@
 // What tickets and summaries say about fuel that they may lack, on a simulated truck.
 import server/scenarios { kill, power_loss, remove_file, start_command, wait, write_file }
-import ./main
+import ../main
 import ./rig { crew, from_count_1000, pump, refusal, rows, switch_on }
 
 with scenarios

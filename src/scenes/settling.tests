@@ -1,6 +1,6 @@
 // How many turns of a counter the crew can add, on a simulated truck.
 import server/scenarios { kill, move_clock, power_loss, wait, write_file }
-import ./main
+import ../main
 import ./rig {
   boot_id_file, crew, on_readme_truck, pump, readme_json, refusal, switch_on, totals, with_truck,
 }

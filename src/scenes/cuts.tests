@@ -1,6 +1,6 @@
 // A journal that's cut short, on a simulated truck.
 import server/scenarios { kill, read_file_bytes, remove_file, start_command, write_file }
-import ./main
+import ../main
 import ./rig { crew, on_readme_truck, pump, switch_on, truck_json, with_truck }
 
 with scenarios
@@ -25,7 +25,7 @@ fn expect_refusals() {
   }
 }
 
-const old_records = embed "old_records/"
+const old_records = embed "../old_records/"
 
 test "the first release's orders are protected as soon as the recorder has started on them" {
   with_truck(main.main, () => {

@@ -1,7 +1,7 @@
 // Receipts, on a simulated truck with README.md's settings.
 import server/scenarios { kill, read_file, remove_file, run_command, wait, write_file }
-import ./main
-import ./paperwork { timestamp }
+import ../main
+import ../paperwork { timestamp }
 import ./rig {
   crew, on_readme_truck, pump, readme_json, refusal, rows, switch_on, totals, with_truck,
 }
@@ -203,7 +203,7 @@ test "a receipt can have all that both meters may ever move" {
 
 // The last release without receipts wrote this, so don't write it again. It issued A-T1 to N1 for
 // 30 liters, and closed shift 1.
-const receiptless_records = embed "receiptless_records/"
+const receiptless_records = embed "../receiptless_records/"
 
 test "records from before there were receipts still say the same, and can have one" {
   with_truck(main.main, () => {

@@ -2,7 +2,7 @@
 import sockets { Credentials, Sockets }
 import unix { Process }
 import server/scenarios { run_command }
-import ./main
+import ../main
 import ./rig { crew, switch_on, with_truck }
 
 const own_id = 1000

@@ -6,7 +6,7 @@ import server/scenarios {
 import file_details
 import io
 import unix { Process }
-import ./main
+import ../main
 import ./rig { boot_id_file, crew, pump, switch_on, totals, with_truck }
 
 // A scene's uptime runs on through a power cut, where a real one starts again.

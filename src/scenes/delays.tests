@@ -1,6 +1,6 @@
 // Orders that wait for a recorder which isn't getting on with its work.
 import server/scenarios { set_disk_fault, start_command, wait }
-import ./main
+import ../main
 import ./rig { crew, pump, switch_on, with_truck }
 
 with scenarios

@@ -2,7 +2,7 @@
 import server/scenarios {
   HostProcess, read_file, run_command, set_disk_fault, start_command, wait, write_file,
 }
-import ./main
+import ../main
 import ./rig { crew, on_readme_truck, pump, rows }
 
 with scenarios

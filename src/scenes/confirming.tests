@@ -2,7 +2,7 @@
 import shlex
 import unicode
 import server/scenarios { kill, run_command }
-import ./main
+import ../main
 import ./rig { crew, from_count_1000, pump, refusal, switch_on, totals }
 
 with scenarios

@@ -2,7 +2,7 @@
 import sim
 import tasks
 import server/scenarios { kill, power_loss, run_command, start_command, wait, write_file }
-import ./main
+import ../main
 import ./rig { crew, pump, rows, switch_on, totals, with_truck }
 
 with scenarios
