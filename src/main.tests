@@ -1,14 +1,14 @@
 // These tests run the real main on a simulated truck.
 import server/scenarios {
-  CommandResult, kill, read_file, read_file_bytes, remove_file, run_command, start_command, wait,
+  CommandResult, kill, read_file, read_file_bytes, remove_file, run_command, start_command,
   write_file,
 }
-import ./scenes/rig { crew, pump, switch_on, totals, truck_json, with_truck }
+import ./scenes/rig { crew, pump, settings_of, switch_on, totals, with_truck }
 
 with scenarios
 
 test "the recorder reports fuel that moved while it was down" {
-  with_truck(main, () => {
+  with_truck(:b_in_liters, () => {
     first = switch_on()
     expect first.stdout() == "Hose A at count 999000: no delivery\nHose B at count 0: no delivery\n"
 
@@ -19,7 +19,7 @@ test "the recorder reports fuel that moved while it was down" {
 }
 
 test "a signal stops the recorder" {
-  with_truck(main, () => {
+  with_truck(:b_in_liters, () => {
     process = switch_on()
     process.signal(each(:term, :int, :hup))
     expect process.wait_for_exit(1s) == 0
@@ -27,7 +27,7 @@ test "a signal stops the recorder" {
 }
 
 test "only one recorder uses a folder" {
-  with_truck(main, () => {
+  with_truck(:b_in_liters, () => {
     _ = switch_on()
     expect run_command("record truck.json")
       == CommandResult { exit_code: 3, stderr: "fuelrec: another recorder is using data\n" }
@@ -43,25 +43,25 @@ table BadSetting | good: Str            | bad: Str   | message: Str {
 
 test "settings that can't work are refused" {
   setting = each(BadSetting.all)
-  with_truck(main, () => {
-    write_file("truck.json", truck_json.replace(setting.good, setting.bad))
+  with_truck(:b_in_liters, () => {
+    write_file("truck.json", settings_of(:b_in_liters).replace(setting.good, setting.bad))
     result = run_command("record truck.json")
     expect result.exit_code == 2 and result.stderr.contains(setting.message)
   })
 }
 
 test "a counter's scale can't change under its records" {
-  with_truck(main, () => {
+  with_truck(:b_in_liters, () => {
     _ = switch_on()
     kill()
-    write_file("truck.json", truck_json.replace("0.1", "0.2"))
+    write_file("truck.json", settings_of(:b_in_liters).replace("0.1", "0.2"))
     result = run_command("record truck.json")
     expect result.exit_code == 3 and result.stderr.contains("0.100 liters per count")
   })
 }
 
 test "the first start needs both meters, and later ones don't" {
-  with_truck(main, () => {
+  with_truck(:b_in_liters, () => {
     remove_file("meters/a")
     result = run_command("record truck.json")
     expect result.exit_code == 3 and result.stderr.contains("needs a first reading")
@@ -79,7 +79,7 @@ test "the first start needs both meters, and later ones don't" {
 }
 
 test "the records can be read while the recorder is down" {
-  with_truck(main, () => {
+  with_truck(:b_in_liters, () => {
     expect run_command("status")
       == CommandResult { exit_code: 3, stderr: "fuelrec: there are no records in data\n" }
 
@@ -96,7 +96,7 @@ test "the records can be read while the recorder is down" {
 }
 
 test "the crew is told when the recorder or a meter isn't working" {
-  with_truck(main, () => {
+  with_truck(:b_in_liters, () => {
     _ = switch_on()
     idle = "Hose A at count 999000: no delivery\nHose B at count 0: no delivery\n"
     expect run_command("status") == CommandResult { stdout: idle }
@@ -111,7 +111,7 @@ test "the crew is told when the recorder or a meter isn't working" {
 }
 
 test "a shift with an interrupted delivery, from start to close" {
-  with_truck(main, () => {
+  with_truck(:b_in_liters, () => {
     _ = switch_on()
     expect crew("start a n123ab") == "Hose A at count 999000: fueling N123AB, 0.0 L so far\n"
     pump("a", 999_300, 1s)
@@ -137,7 +137,7 @@ test "a shift with an interrupted delivery, from start to close" {
 }
 
 test "fuel that the crew doesn't confirm stays off the ticket" {
-  with_truck(main, () => {
+  with_truck(:b_in_liters, () => {
     _ = switch_on()
     _ = crew("start B N1")
     kill()
@@ -157,7 +157,7 @@ test "fuel that the crew doesn't confirm stays off the ticket" {
 }
 
 test "a dead meter can end a delivery, but not begin one" {
-  with_truck(main, () => {
+  with_truck(:b_in_liters, () => {
     _ = switch_on()
     _ = crew("start B N1")
     pump("b", 10, 1s)
@@ -189,7 +189,7 @@ table Mistake   | command: Str                                   | exit_code: In
 
 test "a mistake is explained, and changes nothing" {
   mistake = each(Mistake.all)
-  with_truck(main, () => {
+  with_truck(:b_in_liters, () => {
     _ = switch_on()
     _ = crew("start A N1")
     pump("b", 9, 1s)
@@ -201,7 +201,7 @@ test "a mistake is explained, and changes nothing" {
 }
 
 test "a damaged journal is reported, and isn't started afresh" {
-  with_truck(main, () => {
+  with_truck(:b_in_liters, () => {
     _ = switch_on()
     _ = crew("start A N123AB")
     _ = crew("finish A")
@@ -224,7 +224,7 @@ test "a damaged journal is reported, and isn't started afresh" {
 const old_records = embed "old_records/"
 
 test "the first release's records still say the same" {
-  with_truck(main, () => {
+  with_truck(:b_in_liters, () => {
     for (name, contents) in old_records { write_file("old/{name}", contents) }
     printed =
       ["status", "summary 1", "summary 2", "ticket B-T2"].map(query => crew("--data old {query}"))
@@ -239,7 +239,7 @@ const lax_records = embed "lax_records/"
 
 test "records from before the rules were tightened still say the same" {
   is_running = each(false, true)
-  with_truck(main, () => {
+  with_truck(:b_in_liters, () => {
     for (name, contents) in lax_records { write_file("data/{name}", contents) }
     if is_running { _ = switch_on() }
 
@@ -250,7 +250,7 @@ test "records from before the rules were tightened still say the same" {
 }
 
 test "a shift that such a release left open shows what it wrote off" {
-  with_truck(main, () => {
+  with_truck(:b_in_liters, () => {
     for (name, contents) in lax_records { write_file("data/{name}", contents) }
     summary = crew("summary")
     expect totals(summary) == "0.0 0.0 0.0" and summary.ends_with("; 50.0 L written off\n")
@@ -258,7 +258,7 @@ test "a shift that such a release left open shows what it wrote off" {
 }
 
 test "a journal that was cut short is reported, and its ticket numbers aren't used again" {
-  with_truck(main, () => {
+  with_truck(:b_in_liters, () => {
     _ = switch_on()
     for aircraft in ["N111", "N222", "N333"] {
       _ = crew("start A {aircraft}")
@@ -276,7 +276,7 @@ test "a journal that was cut short is reported, and its ticket numbers aren't us
 }
 
 test "without its tally of orders, a journal is taken as it is" {
-  with_truck(main, () => {
+  with_truck(:b_in_liters, () => {
     _ = switch_on()
     _ = crew("start A N1")
     kill()
@@ -292,12 +292,12 @@ test "without its tally of orders, a journal is taken as it is" {
 }
 
 test "one meter's fuel isn't booked to both hoses, even if its file appears after the start" {
-  with_truck(main, () => {
+  with_truck(:b_in_liters, () => {
     write_file("meters/a", "0")
     _ = switch_on()
     kill()
 
-    write_file("truck.json", truck_json.replace("meters/b", "meters/a"))
+    write_file("truck.json", settings_of(:b_in_liters).replace("meters/b", "meters/a"))
     remove_file("meters/a")
     _ = switch_on()
     pump("a", 10, 1s)

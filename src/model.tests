@@ -1,7 +1,6 @@
 // Compares the whole program with a plain model of the truck, which knows how much fuel really
 // moved, and so nothing of counters, clocks or journals.
 import server/scenarios { kill, power_loss, remove_file, run_command, wait, write_file }
-import ./main
 import ./scenes/rig { crew, rows, switch_on, with_truck }
 
 table Side | letter: Str | turn: Int | counts_per_liter: Int | liters_per_minute: Int {
@@ -633,7 +632,7 @@ fn Model.check_history(self) {
 // Returns the number of steps that were refused.
 fn compare(steps: [Step]) -> Int {
   var refused = 0
-  with_truck(main.main, () => {
+  with_truck(:b_in_liters, () => {
     var model = Model {}
     model.show_counts()
     _ = switch_on()

@@ -2,7 +2,6 @@
 import sockets { Credentials, Sockets }
 import unix { Process }
 import server/scenarios { run_command }
-import ../main
 import ./rig { crew, switch_on, with_truck }
 
 const own_id = 1000
@@ -29,7 +28,7 @@ table Visitor   | user: Int? | group: Int | is_admitted: Bool {
 
 test "only the recorder's own user and root can give an order" {
   visitor = each(Visitor.all)
-  with_truck(main.main, () => {
+  with_truck(:b_in_liters, () => {
     _ = switch_on()
     Sockets.peer_credentials.answer_next(match visitor.user {
       some(user) => :known(Credentials { process: 7, user, group: visitor.group })

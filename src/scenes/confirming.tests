@@ -2,14 +2,13 @@
 import shlex
 import unicode
 import server/scenarios { kill, run_command }
-import ../main
-import ./rig { crew, from_count_1000, pump, refusal, switch_on, totals }
+import ./rig { crew, on_new_records, pump, refusal, switch_on, totals }
 
 with scenarios
 
 // N1 is on hold at 30 liters, and A-D1 has 80.
 fn after_a_crash(scene: fn()) {
-  from_count_1000(main.main, () => {
+  on_new_records(:b_in_liters, _ => {
     _ = crew("start A N1")
     pump("a", 1300, 1s)
     kill()
@@ -53,7 +52,7 @@ test "the command that `status` suggests works for any aircraft" {
 }
 
 test "an aircraft whose ticket was corrected to another can be given the rest" {
-  from_count_1000(main.main, () => {
+  on_new_records(:b_in_liters, _ => {
     kill()
     pump("a", 1900, 2s)
     _ = switch_on()
@@ -72,7 +71,7 @@ test "an aircraft whose ticket was corrected to another can be given the rest" {
 
 test "a name that shows nobody is a wrong command line" {
   name = each("\u{200b}", "\u{2800}", "\u{3164}", ".")
-  from_count_1000(main.main, () => {
+  on_new_records(:b_in_liters, _ => {
     expect run_command("close --by {name}").exit_code == 2
     expect crew("summary").starts_with("SHIFT 1 ")
   })
@@ -80,7 +79,7 @@ test "a name that shows nobody is a wrong command line" {
 
 test "a name can be in any script, or a number" {
   name = each("李", "007", "O'Neil")
-  from_count_1000(main.main, () => {
+  on_new_records(:b_in_liters, _ => {
     expect crew("close --by \"{name}\"").contains("Closed by {name} at")
   })
 }
@@ -109,7 +108,7 @@ test "every order that's signed needs a visible letter or digit, and no more" {
   nobodies: List<Text> = ["Default_Ignorable_Code_Point", "Z", "M", "P", "S"].map(samples)
     + ["\u{115f}\u{1160}\u{3164}\u{ffa0}", "\u{13441}\u{13442}"]  // Blank, but classed as letters.
 
-  from_count_1000(main.main, () => {
+  on_new_records(:b_in_liters, _ => {
     for nobody in nobodies {
       refused = run_command("{signing.line} {shlex.join(["--by={nobody}"])}")
       expect refused.exit_code == 2 and refused.stderr.contains("--by")

@@ -1,7 +1,6 @@
 // A journal that's cut short, on a simulated truck.
 import server/scenarios { kill, read_file_bytes, remove_file, start_command, write_file }
-import ../main
-import ./rig { crew, on_readme_truck, pump, switch_on, truck_json, with_truck }
+import ./rig { crew, on_new_records, pump, settings_of, switch_on, with_truck }
 
 with scenarios
 
@@ -28,9 +27,12 @@ fn expect_refusals() {
 const old_records = embed "../old_records/"
 
 test "the first release's orders are protected as soon as the recorder has started on them" {
-  with_truck(main.main, () => {
+  with_truck(:b_in_liters, () => {
     for (name, contents) in old_records { write_file("data/{name}", contents) }
-    write_file("truck.json", truck_json.replace("1000000", "10000").replace("0.1", "1"))
+    write_file(
+      "truck.json",
+      settings_of(:b_in_liters).replace("1000000", "10000").replace("0.1", "1"),
+    )
     write_file("meters/a", "7")
     _ = switch_on()
     kill()
@@ -43,7 +45,7 @@ test "the first release's orders are protected as soon as the recorder has start
 }
 
 test "so are the opening counts, though no order was ever given" {
-  on_readme_truck(main.main, _ => {
+  on_new_records(:b_in_tenths, _ => {
     pump("a", 1400, 1s)
     kill()
     cut_journal(100)
@@ -52,7 +54,7 @@ test "so are the opening counts, though no order was ever given" {
 }
 
 test "removing the tally accepts a loss for just the next start" {
-  on_readme_truck(main.main, _ => {
+  on_new_records(:b_in_tenths, _ => {
     _ = crew("start A N1")
     pump("a", 1300, 1s)
     issued = crew("finish A")

@@ -1,6 +1,5 @@
 // Orders that wait for a recorder which isn't getting on with its work.
 import server/scenarios { set_disk_fault, start_command, wait }
-import ../main
 import ./rig { crew, pump, switch_on, with_truck }
 
 with scenarios
@@ -37,7 +36,7 @@ test "an order is carried out within 10 seconds or never" (
   stall: Stall,
   seconds: Seconds,
 ) {
-  with_truck(main.main, () => {
+  with_truck(:b_in_liters, () => {
     recorder = switch_on()
     if command.has_questions { raise_questions() }
     before = papers()

@@ -2,14 +2,13 @@
 import sim
 import tasks
 import server/scenarios { kill, power_loss, run_command, start_command, wait, write_file }
-import ../main
 import ./rig { crew, pump, rows, switch_on, totals, with_truck }
 
 with scenarios
 
 // The recorder is down, and 40 liters have moved since it saw 10 go into N1.
 fn after_a_crash(scene: fn()) {
-  with_truck(main.main, () => {
+  with_truck(:b_in_liters, () => {
     _ = switch_on()
     _ = crew("start B N1")
     pump("b", 10, 1s)
@@ -158,7 +157,7 @@ test "of three people who issue or replace the same receipt at once, one does" {
 }
 
 test "an order books the fuel up to that moment, without waiting for the next reading" {
-  with_truck(main.main, () => {
+  with_truck(:b_in_liters, () => {
     _ = switch_on()
     write_file("meters/b", "3")
     _ = crew("start B N1")
@@ -169,7 +168,7 @@ test "an order books the fuel up to that moment, without waiting for the next re
 }
 
 test "a signal in the middle of an order stops the recorder cleanly" {
-  with_truck(main.main, () => {
+  with_truck(:b_in_liters, () => {
     process = switch_on()
     write_file("meters/b", "3")
 

@@ -1,12 +1,11 @@
 // Each way that the recorder can lose sight of the meters, on a simulated truck.
+import file_details
+import io
+import unix { Process }
 import server/scenarios {
   becomes_true, kill, main_host, move_clock, power_loss, remove_file, run_command, set_disk_fault,
   wait, write_file,
 }
-import file_details
-import io
-import unix { Process }
-import ../main
 import ./rig { boot_id_file, crew, pump, switch_on, totals, with_truck }
 
 // A scene's uptime runs on through a power cut, where a real one starts again.
@@ -23,7 +22,7 @@ with scenarios, Process = Rebootable {}
 
 // N1 has had 10 liters from hose B.
 fn while_fueling(scene: fn(scenarios.HostProcess)) {
-  with_truck(main.main, () => {
+  with_truck(:b_in_liters, () => {
     process = switch_on()
     _ = crew("start B N1")
     pump("b", 10, 1s)
@@ -195,7 +194,7 @@ test "an order that the crew gave up on doesn't confirm fuel that was pumped aft
 test "no fuel is booked while both hoses' files lead to one meter, whenever that begins" {
   (linked, target) = each(("a", "b"), ("b", "a"))
   is_before_start = each(false, true)
-  with_truck(main.main, () => {
+  with_truck(:b_in_liters, () => {
     write_file("meters/a", "0")
     _ = switch_on()
     remove_file("meters/{linked}")

@@ -1,17 +1,12 @@
 // Receipts, on a simulated truck with README.md's settings.
 import server/scenarios { kill, read_file, remove_file, run_command, wait, write_file }
-import ../main
 import ../paperwork { timestamp }
-import ./rig {
-  crew, on_readme_truck, pump, readme_json, refusal, rows, switch_on, totals, with_truck,
-}
+import ./rig { crew, on_new_records, pump, refusal, rows, switch_on, totals, with_truck }
 
 with scenarios
 
 const usual = "--density 0.802 --by Ann"
 const warning = "Warning meter unreadable at the end, so the total may be short"
-
-fn on_new_records(scene: fn()) { on_readme_truck(main.main, _ => scene()) }
 
 // A receipt's rows on one line, without the time that it was issued.
 fn gist(receipt: Str) -> Text {
@@ -30,7 +25,7 @@ fn issue_r1() -> Text {
 }
 
 test "both hoses' tickets go on one receipt, which outlasts a crash" {
-  on_new_records(() => {
+  on_new_records(:b_in_tenths, _ => {
     issued = issue_r1()
     expect gist(issued)
       == "FUEL RECEIPT R1; Aircraft D-AIXA; Flight LH400; A-T1 110.0 L; "
@@ -45,7 +40,7 @@ test "both hoses' tickets go on one receipt, which outlasts a crash" {
 }
 
 test "a correction leaves a receipt out of date, and the shift open, until it's replaced" {
-  on_new_records(() => {
+  on_new_records(:b_in_tenths, _ => {
     issued = issue_r1()
     corrected = run_command("correct A-T1 --liters 106 --reason x --by Ann")
     expect corrected.stdout == crew("ticket A-T2")
@@ -91,7 +86,7 @@ test "a correction leaves a receipt out of date, and the shift open, until it's 
 }
 
 test "fuel that's moved to another aircraft in a later shift stays on its receipt until it's freed" {
-  on_new_records(() => {
+  on_new_records(:b_in_tenths, _ => {
     _ = issue_r1()
     first = crew("close --by Ann")
     for change in ["B-T1 --aircraft N3", "B-T2 --aircraft N2"] {
@@ -116,7 +111,7 @@ test "fuel that's moved to another aircraft in a later shift stays on its receip
 }
 
 test "a receipt waits for the crew's answers, and its mass is rounded once" {
-  on_new_records(() => {
+  on_new_records(:b_in_tenths, _ => {
     _ = crew("start A N1")
     pump("a", 1300, 1s)
     kill()
@@ -133,7 +128,7 @@ test "a receipt waits for the crew's answers, and its mass is rounded once" {
 }
 
 test "a receipt has its ticket's warning, and doesn't wait for another aircraft" {
-  on_new_records(() => {
+  on_new_records(:b_in_tenths, _ => {
     _ = crew("start A N1")
     _ = crew("start B N2")
     pump("a", 1300, 1s)
@@ -157,7 +152,7 @@ test "a receipt has its ticket's warning, and doesn't wait for another aircraft"
 }
 
 test "a wrong command line or a refusal uses up no number" {
-  on_new_records(() => {
+  on_new_records(:b_in_tenths, _ => {
     _ = crew("start A N1")
     pump("a", 1300, 1s)
     _ = crew("finish A")
@@ -186,7 +181,7 @@ const thirty_liters =
   "FUEL RECEIPT R1; Aircraft N1; A-T1 30.0 L; Total 30.0 L; Density 0.8020 kg/L; Mass 24 kg"
 
 test "a receipt can have all that both meters may ever move" {
-  on_new_records(() => {
+  on_new_records(:b_in_tenths, _ => {
     kill()
     write_file("meters/b", "500000\n")
     pump("a", 500_000, 2s)
@@ -206,9 +201,8 @@ test "a receipt can have all that both meters may ever move" {
 const receiptless_records = embed "../receiptless_records/"
 
 test "records from before there were receipts still say the same, and can have one" {
-  with_truck(main.main, () => {
+  with_truck(:b_in_tenths, () => {
     for (name, contents) in receiptless_records { write_file("data/{name}", contents) }
-    write_file("truck.json", readme_json)
     write_file("meters/a", "1300\n")
     wait(1m)
     _ = switch_on()

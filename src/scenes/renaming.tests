@@ -1,13 +1,8 @@
 // Renaming an open delivery, on a simulated truck with README.md's settings.
-import server/scenarios { kill, power_loss, remove_file, run_command, wait, write_file }
-import ../main
-import ./rig {
-  crew, on_readme_truck, pump, readme_json, refusal, rows, switch_on, totals, with_truck,
-}
+import server/scenarios { kill, power_loss, remove_file, run_command, wait }
+import ./rig { crew, on_new_records, pump, refusal, rows, switch_on, totals, with_truck }
 
 with scenarios
-
-fn on_new_records(scene: fn()) { on_readme_truck(main.main, _ => scene()) }
 
 // A ticket's rows on one line, without those that have times.
 fn gist(ticket: Str) -> Text {
@@ -15,7 +10,7 @@ fn gist(ticket: Str) -> Text {
 }
 
 test "a mistyped registration leaves no trace on paper" {
-  on_new_records(() => {
+  on_new_records(:b_in_tenths, _ => {
     _ = crew("start A N123BA")
     pump("a", 1300, 1s)
     expect crew("rename a n123ab") == "Hose A at count 1300: fueling N123AB, 30.0 L so far\n"
@@ -33,7 +28,7 @@ test "a mistyped registration leaves no trace on paper" {
 }
 
 test "a renamed delivery holds up its new aircraft's receipt, and then goes on it" {
-  on_new_records(() => {
+  on_new_records(:b_in_tenths, _ => {
     _ = crew("start A D-AIXA")
     _ = crew("start B D-AIAX")
     for count in [1400, 1800, 2100] { pump("a", count, 1s) }
@@ -52,7 +47,7 @@ test "a renamed delivery holds up its new aircraft's receipt, and then goes on i
 
 test "the latest rename outlasts a crash, and none is taken while the recorder is down" {
   is_power_cut = each(false, true)
-  on_new_records(() => {
+  on_new_records(:b_in_tenths, _ => {
     _ = crew("start A N1")
     pump("a", 1300, 1s)
     _ = crew("rename A N2")
@@ -70,7 +65,7 @@ test "the latest rename outlasts a crash, and none is taken while the recorder i
 
 // N1 is on hold at 30 liters, and A-D1 has 80.
 fn after_a_crash(scene: fn()) {
-  on_new_records(() => {
+  on_new_records(:b_in_tenths, _ => {
     _ = crew("start A N1")
     pump("a", 1300, 1s)
     kill()
@@ -95,7 +90,7 @@ test "a renamed delivery stays on hold, with its question open" {
 }
 
 test "a rename needs no meter, and leaves the other hose alone" {
-  on_new_records(() => {
+  on_new_records(:b_in_tenths, _ => {
     for hose in ["A", "B"] { _ = crew("start {hose} N1") }
     pump("a", 1300, 1s)
     remove_file("meters/a")
@@ -108,7 +103,7 @@ test "a rename needs no meter, and leaves the other hose alone" {
 }
 
 test "a rename needs a hose, a registration and an open delivery" {
-  on_new_records(() => {
+  on_new_records(:b_in_tenths, _ => {
     expect refusal("rename A N2").contains("no delivery open")
     _ = crew("start A N1")
     expect refusal("rename B N2").contains("no delivery open")
@@ -123,7 +118,7 @@ test "a rename needs a hose, a registration and an open delivery" {
 }
 
 test "the help lists `rename`" {
-  with_truck(main.main, () => { expect crew("--help").contains("rename HOSE AIRCRAFT") })
+  with_truck(:b_in_tenths, () => { expect crew("--help").contains("rename HOSE AIRCRAFT") })
 }
 
 test "only the new aircraft's fuel joins a renamed delivery" {

@@ -1,32 +1,47 @@
 // A simulated truck, for the tests that run the real main.
 import server/scenarios { HostProcess, becomes_true, run_command, start_command, wait, write_file }
+import ../main
 
-// Hose A counts tenths, with a turn of 100,000 liters, at up to 20 liters a second. Hose B counts
-// liters, with a turn of 10,000, at up to 5 a second.
-pub const truck_json = `
-  {
-    "hose_a": {
-      "count_file": "meters/a",
-      "rollover": 1000000, "liters_per_count": 0.1, "max_liters_per_minute": 1200
-    },
-    "hose_b": {
-      "count_file": "meters/b",
-      "rollover": 10000, "liters_per_count": 1, "max_liters_per_minute": 300
+// The two trucks differ only in hose B. The one that counts tenths has README.md's settings.
+pub table Truck | rollover: Int | liters_per_count: Str | max_liters_per_minute: Int {
+  b_in_tenths   | 1_000_000     | "0.1"                 | 200
+  b_in_liters   | 10_000        | "1"                   | 300
+}
+
+// Hose A counts tenths, with a turn of 100,000 liters, at up to 20 liters a second.
+pub fn settings_of(truck: Truck) -> Text {
+  """
+    \{
+      "hose_a": \{
+        "count_file": "meters/a",
+        "rollover": 1000000,
+        "liters_per_count": 0.1,
+        "max_liters_per_minute": 1200
+      },
+      "hose_b": \{
+        "count_file": "meters/b",
+        "rollover": {truck.rollover},
+        "liters_per_count": {truck.liters_per_count},
+        "max_liters_per_minute": {truck.max_liters_per_minute}
+      }
     }
-  }
-  `
+    """
+}
 
 pub const boot_id_file = "/proc/sys/kernel/random/boot_id"
 
-pub fn with_truck(main: concurrent fn() -> u8, scene: fn()) {
+// The recorder has never run. Hose A is at count 999,000, so that it soon rolls over, and B is
+// at 0.
+pub fn with_truck(truck: Truck, scene: fn()) {
+  settings = settings_of(truck)
   files: [(Str, [u8])] = [
-    ("truck.json", truck_json),
+    ("truck.json", settings),
     ("meters/a", "999000\n"),
     ("meters/b", "0\n"),
     (boot_id_file, "first\n"),
   ]
 
-  scenarios.run(main, autostart: false, settings: ["FUELREC_DATA=data"], files: files, scene)
+  scenarios.run(main.main, autostart: false, settings: ["FUELREC_DATA=data"], files: files, scene)
 }
 
 // Starts the recorder, and waits until it has reconciled both hoses.
@@ -36,33 +51,9 @@ pub fn switch_on() -> HostProcess {
   process
 }
 
-// The recorder is running on new records, with hose A at count 1000.
-pub fn from_count_1000(main: concurrent fn() -> u8, scene: fn()) {
-  with_truck(main, () => {
-    write_file("meters/a", "1000\n")
-    _ = switch_on()
-    scene()
-  })
-}
-
-// README.md's settings, where hose B counts tenths too, at up to 200 liters a minute.
-pub const readme_json = `
-  {
-    "hose_a": {
-      "count_file": "meters/a",
-      "rollover": 1000000, "liters_per_count": 0.1, "max_liters_per_minute": 1200
-    },
-    "hose_b": {
-      "count_file": "meters/b",
-      "rollover": 1000000, "liters_per_count": 0.1, "max_liters_per_minute": 200
-    }
-  }
-  `
-
-// The recorder is running on new records and README.md's settings, with hose A at count 1000.
-pub fn on_readme_truck(main: concurrent fn() -> u8, scene: fn(HostProcess)) {
-  with_truck(main, () => {
-    write_file("truck.json", readme_json)
+// The recorder is running on new records, with hose A at count 1000 and B at 0.
+pub fn on_new_records(truck: Truck, scene: fn(HostProcess)) {
+  with_truck(truck, () => {
     write_file("meters/a", "1000\n")
     scene(switch_on())
   })

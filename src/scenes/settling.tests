@@ -1,8 +1,7 @@
 // How many turns of a counter the crew can add, on a simulated truck.
 import server/scenarios { kill, move_clock, power_loss, wait, write_file }
-import ../main
 import ./rig {
-  boot_id_file, crew, on_readme_truck, pump, readme_json, refusal, switch_on, totals, with_truck,
+  boot_id_file, crew, on_new_records, pump, refusal, settings_of, switch_on, totals, with_truck,
 }
 
 with scenarios
@@ -10,7 +9,7 @@ with scenarios
 test "a count that went back can be settled for what it shows, but no turn more" {
   (answer, liters) =
     each(("99999.9", "99999.9"), ("0 --reset", "0.0"), ("599999.9 --reset", "599999.9"))
-  on_readme_truck(main.main, _ => {
+  on_new_records(:b_in_tenths, _ => {
     pump("a", 999, 1s)
     wait(1s)
     expect refusal("settle A-C1 --liters 599999.9 --by Ann").contains(" 99999.9 L")
@@ -22,8 +21,8 @@ test "a count that went back can be settled for what it shows, but no turn more"
 
 // A turn of hose A's counter is 200 liters, which takes 10 seconds.
 fn with_a_short_counter(scene: fn()) {
-  with_truck(main.main, () => {
-    write_file("truck.json", readme_json.replace("1000000", "2000"))
+  with_truck(:b_in_tenths, () => {
+    write_file("truck.json", settings_of(:b_in_tenths).replace("1000000", "2000"))
     write_file("meters/a", "1000\n")
     _ = switch_on()
     scene()

@@ -1,13 +1,12 @@
 // A count file that's left over from before a restart, on a simulated truck.
 import server/scenarios { kill, remove_file, wait, write_file }
-import ../main
-import ./rig { crew, on_readme_truck, pump, rows, switch_on }
+import ./rig { crew, on_new_records, pump, rows, switch_on }
 
 with scenarios
 
 // N1 has had 30 liters from hose A, which is at count 1300.
 fn while_fueling(scene: fn()) {
-  on_readme_truck(main.main, _ => {
+  on_new_records(:b_in_tenths, _ => {
     _ = crew("start A N1")
     pump("a", 1300, 1s)
     scene()
@@ -85,7 +84,7 @@ test "once the count has changed, a meter may drop out for a moment" {
 }
 
 test "so it may after the first start, which ends no outage" {
-  on_readme_truck(main.main, _ => {
+  on_new_records(:b_in_tenths, _ => {
     _ = crew("start A N1")
     drop_out(2s, 1400)
     expect crew("status").contains("fueling N1, 40.0 L so far")
@@ -131,7 +130,7 @@ test "a count that's late charges at most 2.5 seconds' flow unconfirmed, and non
   just_before: Failure?,
   late: Tenths,
 ) {
-  on_readme_truck(main.main, _ => {
+  on_new_records(:b_in_tenths, _ => {
     _ = crew("start A N1")
     old_count = if was_partly_shown { 1100 } else { 1000 }
     kill()

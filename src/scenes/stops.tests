@@ -2,8 +2,7 @@
 import server/scenarios {
   HostProcess, read_file, run_command, set_disk_fault, start_command, wait, write_file,
 }
-import ../main
-import ./rig { crew, on_readme_truck, pump, rows }
+import ./rig { crew, on_new_records, pump, rows }
 
 with scenarios
 
@@ -24,7 +23,7 @@ fn stop_during(recorder: HostProcess, order: Str, slow_meter: Str = "a", delay: 
 }
 
 test "a stop doesn't shorten a ticket, or blame a meter that's in order" {
-  on_readme_truck(main.main, recorder => {
+  on_new_records(:b_in_tenths, recorder => {
     _ = crew("start B N1")
     pump("b", 50, 1s)
     write_file("meters/b", "100")
@@ -37,7 +36,7 @@ test "a stop doesn't shorten a ticket, or blame a meter that's in order" {
 }
 
 test "nor does it mark a summary" {
-  on_readme_truck(main.main, recorder => {
+  on_new_records(:b_in_tenths, recorder => {
     stop_during(recorder, "close --by Ann")
     expect not crew("summary 1").contains("unreadable")
   })
@@ -66,7 +65,7 @@ fn papers() -> Text {
 // Returns the papers if the scene got an order done.
 fn outcome(command: Command, has_flowed: Bool, scene: fn(HostProcess)) -> Text? {
   var printed: Text? = none
-  on_readme_truck(main.main, recorder => {
+  on_new_records(:b_in_tenths, recorder => {
     for at, order in ["start B N1", "finish B"][..command.earlier] {
       _ = crew(order)
       pump("b", 50 * (at + 1), 1s)

@@ -1,7 +1,6 @@
 // What tickets and summaries say about fuel that they may lack, on a simulated truck.
-import server/scenarios { kill, power_loss, remove_file, start_command, wait, write_file }
-import ../main
-import ./rig { crew, from_count_1000, pump, refusal, rows, switch_on }
+import server/scenarios { kill, power_loss, remove_file, start_command, write_file }
+import ./rig { crew, on_new_records, pump, refusal, rows, switch_on }
 
 with scenarios
 
@@ -10,7 +9,7 @@ const close_warning = "Hose A's meter was unreadable at the close, so its figure
 
 // N1 has had 30 liters, and hose A's meter has just died.
 fn with_a_dead_meter(scene: fn()) {
-  from_count_1000(main.main, () => {
+  on_new_records(:b_in_liters, _ => {
     _ = crew("start A N1")
     pump("a", 1300, 1s)
     remove_file("meters/a")
@@ -47,7 +46,7 @@ test "a meter that's back in time leaves no warning" {
 }
 
 test "a file that's empty for a moment leaves no warning, but one that stays so is unreadable" {
-  from_count_1000(main.main, () => {
+  on_new_records(:b_in_liters, _ => {
     _ = crew("start A N1")
     pump("a", 1300, 1s)
     write_file("meters/a", "")
@@ -73,7 +72,7 @@ fn break_meter(meter: Str, failure: Failure?) {
 }
 
 test "however a meter fails, just its own hose's paper warns of that" (failures: [Failure?; 2]) {
-  from_count_1000(main.main, () => {
+  on_new_records(:b_in_liters, _ => {
     for hose in ["A", "B"] { _ = crew("start {hose} N1") }
     for at, meter in ["a", "b"] { break_meter(meter, failures[at]) }
     for hose in ["A", "B"] { _ = crew("finish {hose}") }
@@ -91,7 +90,7 @@ test "however a meter fails, just its own hose's paper warns of that" (failures:
 
 // The counter went from 1000 to 1900, which is 90 liters, or a turn more.
 fn after_two_hours_off(scene: fn()) {
-  from_count_1000(main.main, () => {
+  on_new_records(:b_in_liters, _ => {
     power_loss()
     pump("a", 1900, 2h)
     _ = switch_on()
@@ -136,7 +135,7 @@ test "a reset for as much as the counter shows writes nothing off" {
 }
 
 test "nor does one for a count that the pump can't have reached" {
-  from_count_1000(main.main, () => {
+  on_new_records(:b_in_liters, _ => {
     kill()
     pump("a", 5, 2s)
     _ = switch_on()
