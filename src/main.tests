@@ -3,7 +3,7 @@ import server/scenarios {
   CommandResult, kill, read_file, read_file_bytes, remove_file, run_command, start_command,
   write_file,
 }
-import ./scenes/rig { crew, pump, settings_of, switch_on, totals, with_truck }
+import ./scenes/rig { crew, pump, settings_of, switch_on, totals, while_fueling_on_b, with_truck }
 
 with scenarios
 
@@ -157,10 +157,7 @@ test "fuel that the crew doesn't confirm stays off the ticket" {
 }
 
 test "a dead meter can end a delivery, but not begin one" {
-  with_truck(:b_in_liters, () => {
-    _ = switch_on()
-    _ = crew("start B N1")
-    pump("b", 10, 1s)
+  while_fueling_on_b(_ => {
     remove_file("meters/b")
     finished = run_command("finish B")
     expect finished.stdout.ends_with("Total     10.0 L\n")

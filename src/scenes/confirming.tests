@@ -2,24 +2,12 @@
 import shlex
 import unicode
 import server/scenarios { kill, run_command }
-import ./rig { crew, on_new_records, pump, refusal, switch_on, totals }
+import ./rig { crew, on_new_records, pump, refusal, switch_on, totals, while_on_hold_on_a }
 
 with scenarios
 
-// N1 is on hold at 30 liters, and A-D1 has 80.
-fn after_a_crash(scene: fn()) {
-  on_new_records(:b_in_liters, _ => {
-    _ = crew("start A N1")
-    pump("a", 1300, 1s)
-    kill()
-    pump("a", 2100, 2s)
-    _ = switch_on()
-    scene()
-  })
-}
-
 test "a finished aircraft isn't charged for the next one's fuel" {
-  after_a_crash(() => {
+  while_on_hold_on_a(() => {
     expect crew("finish A").ends_with("Total        30.0 L\n")
     for count in 2300..=7100 by 200 { pump("a", count, 0s) }
     expect refusal("assign A-D1 N1 --by Ann").contains("580.0 L")
@@ -33,7 +21,7 @@ test "a finished aircraft isn't charged for the next one's fuel" {
 }
 
 test "only the aircraft that's being fueled can be confirmed without liters" {
-  after_a_crash(() => {
+  while_on_hold_on_a(() => {
     pump("a", 2400, 1s)
     expect refusal("assign A-D1 N2 --by Ann").contains("110.0 L")
     expect crew("assign A-D1 N1 --by Ann").contains("fueling N1, 140.0 L so far")
@@ -43,7 +31,7 @@ test "only the aircraft that's being fueled can be confirmed without liters" {
 
 test "the command that `status` suggests works for any aircraft" {
   aircraft = each("N1", "N2")
-  after_a_crash(() => {
+  while_on_hold_on_a(() => {
     status = crew("status")
     (_, some(rest)) = status.cut_text("Into an aircraft:  fuelrec ") else panic("A-D1 is open")
     _ = crew(rest.cut('\n').0.replace("AIRCRAFT", aircraft).replace(" L ", " 80 "))

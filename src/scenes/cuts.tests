@@ -1,6 +1,6 @@
 // A journal that's cut short, on a simulated truck.
 import server/scenarios { kill, read_file_bytes, remove_file, start_command, write_file }
-import ./rig { crew, on_new_records, pump, settings_of, switch_on, with_truck }
+import ./rig { crew, on_new_records, pump, settings_of, switch_on, while_fueling_on_a, with_truck }
 
 with scenarios
 
@@ -54,9 +54,7 @@ test "so are the opening counts, though no order was ever given" {
 }
 
 test "removing the tally accepts a loss for just the next start" {
-  on_new_records(:b_in_tenths, _ => {
-    _ = crew("start A N1")
-    pump("a", 1300, 1s)
+  while_fueling_on_a(() => {
     issued = crew("finish A")
     kill()
     remove_file("data/orders_done")

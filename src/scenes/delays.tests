@@ -1,19 +1,19 @@
 // Orders that wait for a recorder which isn't getting on with its work.
 import server/scenarios { set_disk_fault, start_command, wait }
-import ./rig { crew, pump, switch_on, with_truck }
+import ./rig { crew, pump, status_and_summary, switch_on, with_truck }
 
 with scenarios
 
 // Each would be accepted, with or without the open questions, as its last column says.
-table Command | line: Str                                     | has_questions: Bool {
-  start       | "start A N2"                                  | false
-  resume      | "resume B"                                    | true
-  finish      | "finish B"                                    | true
-  assign      | "assign B-D1 N1 --by Ann"                     | true
-  leave       | "leave B-D1 --by Ann"                         | true
-  settle      | "settle B-C1 --liters 0 --reset --by Ann"     | true
-  correct     | "correct B-T1 --liters 5 --reason x --by Ann" | true
-  close       | "close --by Ann"                              | false
+table DelayedOrder | line: Str                                     | has_questions: Bool {
+  start            | "start A N2"                                  | false
+  resume           | "resume B"                                    | true
+  finish           | "finish B"                                    | true
+  assign           | "assign B-D1 N1 --by Ann"                     | true
+  leave            | "leave B-D1 --by Ann"                         | true
+  settle           | "settle B-C1 --liters 0 --reset --by Ann"     | true
+  correct          | "correct B-T1 --liters 5 --reason x --by Ann" | true
+  close            | "close --by Ann"                              | false
 }
 
 type Stall = frozen | stuck_on_a_meter
@@ -29,17 +29,15 @@ fn raise_questions() {
   pump("b", 5, 1s)
 }
 
-fn papers() -> Text { crew("status") + crew("summary") }
-
 test "an order is carried out within 10 seconds or never" (
-  command: Command,
+  command: DelayedOrder,
   stall: Stall,
   seconds: Seconds,
 ) {
   with_truck(:b_in_liters, () => {
     recorder = switch_on()
     if command.has_questions { raise_questions() }
-    before = papers()
+    before = status_and_summary()
 
     match stall {
       :frozen => recorder.signal(:stop)
@@ -56,7 +54,7 @@ test "an order is carried out within 10 seconds or never" (
     // A simulated stall outlasts its wait by up to 2 seconds, so its length has to be measured.
     is_in_time = if stall is :frozen { seconds < 10 } else { Clock.monotonic() - began <= 10s }
     wait(2s)
-    expect (papers() != before) == is_in_time
+    expect (status_and_summary() != before) == is_in_time
     expect (caller.exit_code() == 0) == is_in_time
   })
 }

@@ -2,16 +2,13 @@
 import sim
 import tasks
 import server/scenarios { kill, power_loss, run_command, start_command, wait, write_file }
-import ./rig { crew, pump, rows, switch_on, totals, with_truck }
+import ./rig { crew, pump, rows, switch_on, totals, while_fueling_on_b, with_truck }
 
 with scenarios
 
-// The recorder is down, and 40 liters have moved since it saw 10 go into N1.
-fn after_a_crash(scene: fn()) {
-  with_truck(:b_in_liters, () => {
-    _ = switch_on()
-    _ = crew("start B N1")
-    pump("b", 10, 1s)
+// The recorder is down, and 40 liters have moved on hose B since it saw 10 go into N1.
+fn while_down(scene: fn()) {
+  while_fueling_on_b(_ => {
     kill()
     pump("b", 50, 1m)
     scene()
@@ -19,7 +16,7 @@ fn after_a_crash(scene: fn()) {
 }
 
 test "a crash while reconciling neither loses fuel nor tickets it" {
-  after_a_crash(() => {
+  while_down(() => {
     simulate(() => {
       _ = start_command("record truck.json")
       pump("b", 55, 1s)
@@ -51,7 +48,7 @@ test "whatever fails, what the crew was told is kept, and repeating an order doe
     "correct B-T1 --liters 22 --reason sample --by Ann",
   ]
 
-  after_a_crash(() => {
+  while_down(() => {
     _ = switch_on()
     replies = simulate(() => run_until_one_fails(orders))
 
@@ -69,7 +66,7 @@ test "whatever fails, what the crew was told is kept, and repeating an order doe
 }
 
 test "of three people who claim the same fuel at once, one gets it" {
-  after_a_crash(() => {
+  while_down(() => {
     _ = switch_on()
     codes = simulate(only: [], () => {
       tasks.map_index(3, at => run_command("assign B-D1 G{at} --liters 30 --by Ann").exit_code)
@@ -81,7 +78,7 @@ test "of three people who claim the same fuel at once, one gets it" {
 }
 
 test "whatever fails, a rename that was done is kept, and it moves no liters" {
-  after_a_crash(() => {
+  while_down(() => {
     _ = switch_on()
     was_done = simulate(() => run_command("rename B N2").exit_code == 0)
 
@@ -96,7 +93,7 @@ test "whatever fails, a rename that was done is kept, and it moves no liters" {
 }
 
 test "fuel that's confirmed while someone else renames goes to the aircraft that was named for it" {
-  after_a_crash(() => {
+  while_down(() => {
     _ = switch_on()
     orders: List<Text> = ["assign B-D1 N1 --liters 15 --by Ann", "rename B N2"]
     codes = simulate(only: [], () => tasks.map_index(2, at => run_command(orders[at]).exit_code))
@@ -114,7 +111,7 @@ test "fuel that's confirmed while someone else renames goes to the aircraft that
 
 // N1's 10 liters are on B-T1, and no question is open.
 fn with_a_ticket(scene: fn()) {
-  after_a_crash(() => {
+  while_down(() => {
     _ = switch_on()
     _ = crew("finish B")
     _ = crew("leave B-D1 --by Ann")

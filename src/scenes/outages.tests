@@ -6,7 +6,7 @@ import server/scenarios {
   becomes_true, kill, main_host, move_clock, power_loss, remove_file, run_command, set_disk_fault,
   wait, write_file,
 }
-import ./rig { boot_id_file, crew, pump, switch_on, totals, with_truck }
+import ./rig { boot_id_file, crew, pump, switch_on, totals, while_fueling_on_b, with_truck }
 
 // A scene's uptime runs on through a power cut, where a real one starts again.
 shared type Rebootable { booted: Int = 0 }
@@ -20,23 +20,13 @@ Rebootable is Process {
 
 with scenarios, Process = Rebootable {}
 
-// N1 has had 10 liters from hose B.
-fn while_fueling(scene: fn(scenarios.HostProcess)) {
-  with_truck(:b_in_liters, () => {
-    process = switch_on()
-    _ = crew("start B N1")
-    pump("b", 10, 1s)
-    scene(process)
-  })
-}
-
 fn boot_again() {
   Process.booted += Process.read_clock(:since_boot)
   write_file(boot_id_file, "boot at {Process.booted}\n")
 }
 
 test "a delivery resumes by itself after a reboot in which no fuel moved" {
-  while_fueling(_ => {
+  while_fueling_on_b(_ => {
     power_loss()
     wait(2m)
     boot_again()
@@ -47,7 +37,7 @@ test "a delivery resumes by itself after a reboot in which no fuel moved" {
 }
 
 test "an outage that's long enough to hide a turn of the counter isn't guessed at" {
-  while_fueling(_ => {
+  while_fueling_on_b(_ => {
     power_loss()
     pump("b", 50, 40m)
     boot_again()
@@ -62,7 +52,7 @@ test "an outage that's long enough to hide a turn of the counter isn't guessed a
 }
 
 test "a date that's set back matters only after a reboot" {
-  while_fueling(_ => {
+  while_fueling_on_b(_ => {
     kill()
     move_clock(-24h)
     pump("b", 50, 1m)
@@ -76,7 +66,7 @@ test "a date that's set back matters only after a reboot" {
 }
 
 test "a date that jumps doesn't interrupt a delivery" {
-  while_fueling(_ => {
+  while_fueling_on_b(_ => {
     move_clock(each(-24h, 24h))
     pump("b", 20, 1s)
     expect crew("finish B").ends_with("Total     20.0 L\n")
@@ -84,7 +74,7 @@ test "a date that jumps doesn't interrupt a delivery" {
 }
 
 test "a reset that the pump had no time for isn't taken for a rollover" {
-  while_fueling(_ => {
+  while_fueling_on_b(_ => {
     kill()
     pump("b", 0, 1m)
     expect switch_on().stdout().contains("The pump can't move that much")
@@ -97,7 +87,7 @@ test "a reset that the pump had no time for isn't taken for a rollover" {
 }
 
 test "fuel that moves while the recorder is frozen needs confirming" {
-  while_fueling(_ => {
+  while_fueling_on_b(_ => {
     main_host().pause(30s)
     pump("b", 50, 10s)
     wait(30s)
@@ -106,7 +96,7 @@ test "fuel that moves while the recorder is frozen needs confirming" {
 }
 
 test "so does fuel that moves while the meter doesn't answer" {
-  while_fueling(_ => {
+  while_fueling_on_b(_ => {
     remove_file("meters/b")
     pump("b", 50, 10s)
     expect crew("status").contains("N1 is ON HOLD at 10.0 L")
@@ -114,7 +104,7 @@ test "so does fuel that moves while the meter doesn't answer" {
 }
 
 test "a full disk stops the recorder, and it issues no ticket that it can't keep" {
-  while_fueling(process => {
+  while_fueling_on_b(process => {
     set_disk_fault(each(:full, :error))
     finished = run_command("finish B")
     expect finished.exit_code == 3 and finished.stdout == ""
@@ -129,7 +119,7 @@ test "a full disk stops the recorder, and it issues no ticket that it can't keep
 }
 
 test "one wild count is ignored" {
-  while_fueling(process => {
+  while_fueling_on_b(process => {
     write_file("meters/b", "7000")
     expect becomes_true(1s, () => process.stdout().contains("its count jumped to 7000"))
     pump("b", 12, 0s)
@@ -138,7 +128,7 @@ test "one wild count is ignored" {
 }
 
 test "fuel that flowed on hold stays off a delivery that resumes while its meter can't be read" {
-  while_fueling(_ => {
+  while_fueling_on_b(_ => {
     kill()
     pump("b", 50, 1m)
     _ = switch_on()
@@ -154,7 +144,7 @@ test "fuel that flowed on hold stays off a delivery that resumes while its meter
 }
 
 test "a delivery that resumes while its meter can't be read goes on if no fuel has moved" {
-  while_fueling(_ => {
+  while_fueling_on_b(_ => {
     kill()
     pump("b", 50, 1m)
     _ = switch_on()
@@ -167,7 +157,7 @@ test "a delivery that resumes while its meter can't be read goes on if no fuel h
 }
 
 test "a meter that drops out for a moment doesn't interrupt a delivery, even during an order" {
-  while_fueling(_ => {
+  while_fueling_on_b(_ => {
     remove_file("meters/b")
     _ = crew("start A N2")
     pump("b", 18, 2s)
@@ -176,7 +166,7 @@ test "a meter that drops out for a moment doesn't interrupt a delivery, even dur
 }
 
 test "an order that the crew gave up on doesn't confirm fuel that was pumped after it" {
-  while_fueling(_ => {
+  while_fueling_on_b(_ => {
     kill()
     pump("b", 50, 1m)
     process = switch_on()

@@ -1,15 +1,17 @@
 // Receipts, on a simulated truck with README.md's settings.
 import server/scenarios { kill, read_file, remove_file, run_command, wait, write_file }
 import ../paperwork { timestamp }
-import ./rig { crew, on_new_records, pump, refusal, rows, switch_on, totals, with_truck }
+import ./rig {
+  crew, on_new_records, pump, refusal, rows, switch_on, totals, warning_row, while_fueling_on_a,
+  while_on_hold_on_a, with_truck,
+}
 
 with scenarios
 
 const usual = "--density 0.802 --by Ann"
-const warning = "Warning meter unreadable at the end, so the total may be short"
 
 // A receipt's rows on one line, without the time that it was issued.
-fn gist(receipt: Str) -> Text {
+fn receipt_gist(receipt: Str) -> Text {
   rows(receipt).filter(row => not row.starts_with("Issued by ")).join("; ")
 }
 
@@ -27,7 +29,7 @@ fn issue_r1() -> Text {
 test "both hoses' tickets go on one receipt, which outlasts a crash" {
   on_new_records(:b_in_tenths, _ => {
     issued = issue_r1()
-    expect gist(issued)
+    expect receipt_gist(issued)
       == "FUEL RECEIPT R1; Aircraft D-AIXA; Flight LH400; A-T1 110.0 L; "
         + "B-T1 20.0 L; Total 130.0 L; Density 0.8020 kg/L; Mass 104 kg"
     expect refusal("receipt b-t1 A-T1 --flight lh400 {usual}").contains("R1")
@@ -99,10 +101,10 @@ test "fuel that's moved to another aircraft in a later shift stays on its receip
       .contains("different aircraft")
     expect refusal("close --by Ann").contains("R1")
 
-    expect gist(crew("receipt A-T1 --replaces R1 --reason x {usual}"))
+    expect receipt_gist(crew("receipt A-T1 --replaces R1 --reason x {usual}"))
       == "FUEL RECEIPT R2; Aircraft D-AIXA; Replaces R1; Reason x; A-T1 110.0 L; Total 110.0 L; "
         + "Density 0.8020 kg/L; Mass 88 kg"
-    expect gist(crew("receipt B-T3 --density 0.725 --by Ann"))
+    expect receipt_gist(crew("receipt B-T3 --density 0.725 --by Ann"))
       == "FUEL RECEIPT R3; Aircraft N2; B-T3 20.0 L; Total 20.0 L; Density 0.7250 kg/L; Mass 15 kg"
     expect rows(crew("close --by Ann")).last_items(3)
       == ["Receipts", "R2 D-AIXA 110.0 L 88 kg replaces R1", "R3 N2 20.0 L 15 kg"]
@@ -111,17 +113,12 @@ test "fuel that's moved to another aircraft in a later shift stays on its receip
 }
 
 test "a receipt waits for the crew's answers, and its mass is rounded once" {
-  on_new_records(:b_in_tenths, _ => {
-    _ = crew("start A N1")
-    pump("a", 1300, 1s)
-    kill()
-    pump("a", 2100, 2s)
-    _ = switch_on()
+  while_on_hold_on_a(() => {
     expect crew("finish A").ends_with(" 30.0 L\n")
     expect refusal("receipt A-T1 {usual}").contains("hose A has a question")
 
     _ = crew("assign A-D1 N1 --liters 80 --by Ann")
-    expect gist(crew("receipt A-T2 A-T1 --density 0.78 --by Ann"))
+    expect receipt_gist(crew("receipt A-T2 A-T1 --density 0.78 --by Ann"))
       == "FUEL RECEIPT R1; Aircraft N1; A-T1 30.0 L; A-T2 80.0 L; Total 110.0 L; "
         + "Density 0.7800 kg/L; Mass 86 kg"
   })
@@ -134,17 +131,17 @@ test "a receipt has its ticket's warning, and doesn't wait for another aircraft"
     pump("a", 1300, 1s)
     remove_file("meters/a")
     _ = crew("finish A")
-    expect gist(crew("receipt A-T1 --density 0.6 --by Ann"))
-      == "FUEL RECEIPT R1; Aircraft N1; A-T1 30.0 L; {warning}; Total 30.0 L; "
+    expect receipt_gist(crew("receipt A-T1 --density 0.6 --by Ann"))
+      == "FUEL RECEIPT R1; Aircraft N1; A-T1 30.0 L; {warning_row}; Total 30.0 L; "
         + "Density 0.6000 kg/L; Mass 18 kg"
 
-    expect gist(crew("receipt A-T1 --density 0.9 --replaces R1 --reason x --by Ann"))
-      == "FUEL RECEIPT R2; Aircraft N1; Replaces R1; Reason x; A-T1 30.0 L; {warning}; "
+    expect receipt_gist(crew("receipt A-T1 --density 0.9 --replaces R1 --reason x --by Ann"))
+      == "FUEL RECEIPT R2; Aircraft N1; Replaces R1; Reason x; A-T1 30.0 L; {warning_row}; "
         + "Total 30.0 L; Density 0.9000 kg/L; Mass 27 kg"
 
     _ = crew("correct A-T1 --liters 0 --reason x --by Ann")
-    expect gist(crew("receipt A-T2 --replaces R2 --reason void {usual}"))
-      == "FUEL RECEIPT R3; Aircraft N1; Replaces R2; Reason void; A-T2 0.0 L; {warning}; "
+    expect receipt_gist(crew("receipt A-T2 --replaces R2 --reason void {usual}"))
+      == "FUEL RECEIPT R3; Aircraft N1; Replaces R2; Reason void; A-T2 0.0 L; {warning_row}; "
         + "Total 0.0 L; Density 0.8020 kg/L; Mass 0 kg"
     expect crew("ticket R1")
       .ends_with(" 18 kg\nThis receipt no longer counts. It was replaced by R2.\n")
@@ -152,9 +149,7 @@ test "a receipt has its ticket's warning, and doesn't wait for another aircraft"
 }
 
 test "a wrong command line or a refusal uses up no number" {
-  on_new_records(:b_in_tenths, _ => {
-    _ = crew("start A N1")
-    pump("a", 1300, 1s)
+  while_fueling_on_a(() => {
     _ = crew("finish A")
     for density in ["0.5999", "0.9001", "0.80205", "802"] {
       expect run_command("receipt A-T1 --density {density} --by Ann").exit_code == 2
@@ -173,7 +168,7 @@ test "a wrong command line or a refusal uses up no number" {
     expect refusal("receipt A-T1 --replaces R1 --reason x {usual}").contains("no receipt R1")
     expect refusal("receipt A-T2 {usual}").contains("no ticket A-T2")
     expect refusal("ticket R1").contains("no receipt R1")
-    expect gist(crew("receipt A-T1 {usual}")) == thirty_liters
+    expect receipt_gist(crew("receipt A-T1 {usual}")) == thirty_liters
   })
 }
 
@@ -191,7 +186,7 @@ test "a receipt can have all that both meters may ever move" {
       _ = crew("assign {hose}-D1 N1 --liters 1000000000000 --by Ann")
     }
 
-    expect gist(crew("receipt A-T1 B-T1 --density 0.8999 --by Ann"))
+    expect receipt_gist(crew("receipt A-T1 B-T1 --density 0.8999 --by Ann"))
       .ends_with("Total 2000000000000.0 L; Density 0.8999 kg/L; Mass 1799800000000 kg")
   })
 }
@@ -206,7 +201,7 @@ test "records from before there were receipts still say the same, and can have o
     write_file("meters/a", "1300\n")
     wait(1m)
     _ = switch_on()
-    expect gist(crew("receipt A-T1 {usual}")) == thirty_liters
+    expect receipt_gist(crew("receipt A-T1 {usual}")) == thirty_liters
     expect read_file("data/printed.txt") == crew("ticket A-T1") + crew("summary 1")
 
     closed = crew("close --by Ann")

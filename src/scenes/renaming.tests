@@ -1,11 +1,14 @@
 // Renaming an open delivery, on a simulated truck with README.md's settings.
 import server/scenarios { kill, power_loss, remove_file, run_command, wait }
-import ./rig { crew, on_new_records, pump, refusal, rows, switch_on, totals, with_truck }
+import ./rig {
+  crew, on_new_records, pump, refusal, rows, switch_on, totals, warning_row, while_fueling_on_a,
+  while_on_hold_on_a, with_truck,
+}
 
 with scenarios
 
 // A ticket's rows on one line, without those that have times.
-fn gist(ticket: Str) -> Text {
+fn ticket_gist(ticket: Str) -> Text {
   rows(ticket).filter(row => row.cut(' ').0 is not "Issued" | "Started" | "Ended").join("; ")
 }
 
@@ -18,7 +21,7 @@ test "a mistyped registration leaves no trace on paper" {
 
     pump("a", 1500, 1s)
     ticket = crew("finish A")
-    expect gist(ticket) == "FUEL TICKET A-T1; Aircraft N123AB; Metered 50.0 L; Total 50.0 L"
+    expect ticket_gist(ticket) == "FUEL TICKET A-T1; Aircraft N123AB; Metered 50.0 L; Total 50.0 L"
     expect ticket.contains(" at count 1000\nEnded ")
 
     summary = crew("close --by Ann")
@@ -47,9 +50,7 @@ test "a renamed delivery holds up its new aircraft's receipt, and then goes on i
 
 test "the latest rename outlasts a crash, and none is taken while the recorder is down" {
   is_power_cut = each(false, true)
-  on_new_records(:b_in_tenths, _ => {
-    _ = crew("start A N1")
-    pump("a", 1300, 1s)
+  while_fueling_on_a(() => {
     _ = crew("rename A N2")
     _ = crew("rename A N3")
     if is_power_cut { power_loss() } else { kill() }
@@ -63,27 +64,15 @@ test "the latest rename outlasts a crash, and none is taken while the recorder i
   })
 }
 
-// N1 is on hold at 30 liters, and A-D1 has 80.
-fn after_a_crash(scene: fn()) {
-  on_new_records(:b_in_tenths, _ => {
-    _ = crew("start A N1")
-    pump("a", 1300, 1s)
-    kill()
-    pump("a", 2100, 2s)
-    _ = switch_on()
-    scene()
-  })
-}
-
 test "a renamed delivery stays on hold, with its question open" {
-  after_a_crash(() => {
+  while_on_hold_on_a(() => {
     shown = crew("rename A N2")
     expect shown.contains("N2 is ON HOLD at 30.0 L") and shown.contains("A-D1: where did 80.0 L go")
 
     _ = crew("leave A-D1 --by Ann")
     _ = crew("resume A")
     pump("a", 2200, 1s)
-    ticket = gist(crew("finish A"))
+    ticket = ticket_gist(crew("finish A"))
     expect ticket.starts_with("FUEL TICKET A-T1; Aircraft N2;") and ticket.ends_with("Total 40.0 L")
     expect totals(crew("close --by Ann")) == "120.0 40.0 80.0"
   })
@@ -96,9 +85,8 @@ test "a rename needs no meter, and leaves the other hose alone" {
     remove_file("meters/a")
     _ = crew("rename A N2")
     expect crew("status").contains("Hose B at count 0: fueling N1,")
-    expect gist(crew("finish A"))
-      == "FUEL TICKET A-T1; Aircraft N2; Metered 30.0 L; "
-        + "Warning meter unreadable at the end, so the total may be short; Total 30.0 L"
+    expect ticket_gist(crew("finish A"))
+      == "FUEL TICKET A-T1; Aircraft N2; Metered 30.0 L; {warning_row}; Total 30.0 L"
   })
 }
 
@@ -122,7 +110,7 @@ test "the help lists `rename`" {
 }
 
 test "only the new aircraft's fuel joins a renamed delivery" {
-  after_a_crash(() => {
+  while_on_hold_on_a(() => {
     _ = crew("rename A N2")
     pump("a", 2200, 1s)
     expect refusal("assign A-D1 N1 --by Ann").contains("now has 90.0 L")
@@ -131,7 +119,7 @@ test "only the new aircraft's fuel joins a renamed delivery" {
 }
 
 test "a rename doesn't let an aircraft be assigned the same difference twice" {
-  after_a_crash(() => {
+  while_on_hold_on_a(() => {
     order = "assign A-D1 N2 --liters 20 --by Ann"
     ticket = crew(order)
     expect crew("rename A N2").contains("N2 is ON HOLD at 30.0 L")
@@ -142,7 +130,7 @@ test "a rename doesn't let an aircraft be assigned the same difference twice" {
 
 test "fuel that was confirmed for one aircraft goes to another only under someone's name" {
   liters = each(20, 80)  // The delivery stays on hold, or resumes.
-  after_a_crash(() => {
+  while_on_hold_on_a(() => {
     _ = crew("assign A-D1 N1 --liters {liters} --by Ann")
     expect refusal("rename A N2").contains("finish it and correct its ticket")
 

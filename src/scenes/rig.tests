@@ -1,5 +1,7 @@
 // A simulated truck, for the tests that run the real main.
-import server/scenarios { HostProcess, becomes_true, run_command, start_command, wait, write_file }
+import server/scenarios {
+  HostProcess, becomes_true, kill, remove_file, run_command, start_command, wait, write_file,
+}
 import ../main
 
 // The two trucks differ only in hose B. The one that counts tenths has README.md's settings.
@@ -59,11 +61,54 @@ pub fn on_new_records(truck: Truck, scene: fn(HostProcess)) {
   })
 }
 
+// N1 has had 30 liters from hose A, which is at count 1300. Hose B counts tenths.
+pub fn while_fueling_on_a(scene: fn()) {
+  on_new_records(:b_in_tenths, _ => {
+    _ = crew("start A N1")
+    pump("a", 1300, 1s)
+    scene()
+  })
+}
+
+// After a crash, N1 is on hold at 30 liters, A-D1 has 80, and hose A is at count 2100.
+pub fn while_on_hold_on_a(scene: fn()) {
+  while_fueling_on_a(() => {
+    kill()
+    pump("a", 2100, 2s)
+    _ = switch_on()
+    scene()
+  })
+}
+
+// N1 has had 10 liters from hose B, which counts liters and is at count 10.
+pub fn while_fueling_on_b(scene: fn(HostProcess)) {
+  with_truck(:b_in_liters, () => {
+    process = switch_on()
+    _ = crew("start B N1")
+    pump("b", 10, 1s)
+    scene(process)
+  })
+}
+
 // Lets the time pass, and then has the meter show the count for long enough to be read.
 pub fn pump(meter: Str, count: Int, time: Duration) {
   wait(time)
   write_file("meters/{meter}", "{count}\n")
   wait(1s)
+}
+
+// A wild count can be read, but the pump had no time to reach it.
+pub type MeterFault = missing | empty | junk | past_the_rollover | wild_count
+
+pub fn break_meter(meter: Str, fault: MeterFault) {
+  file = "meters/{meter}"
+  match fault {
+    :missing => remove_file(file)
+    :empty => write_file(file, "")
+    :junk => write_file(file, "ERR")
+    :past_the_rollover => write_file(file, "1000000")
+    :wild_count => write_file(file, "7000")
+  }
 }
 
 // Runs a command that has to succeed, and returns its output.
@@ -73,16 +118,20 @@ pub fn crew(command: Str) -> Text {
   result.stdout
 }
 
+pub fn status_and_summary() -> Text { crew("status") + crew("summary") }
+
 // The order has to be refused, and to change nothing. Returns its message.
 pub fn refusal(command: Str) -> Text {
-  before = crew("status") + crew("summary")
+  before = status_and_summary()
   result = run_command(command)
-  expect result.exit_code == 1 and crew("status") + crew("summary") == before
+  expect result.exit_code == 1 and status_and_summary() == before
   result.stderr
 }
 
 // The lines, without the padding of their columns.
 pub fn rows(text: Str) -> List<Text> { text.lines().map(line => line.words().list().join(" ")) }
+
+pub const warning_row = "Warning meter unreadable at the end, so the total may be short"
 
 // The liters that moved, were ticketed and were unexplained in a summary, for both hoses together.
 pub fn totals(summary: Str) -> Text {

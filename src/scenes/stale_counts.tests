@@ -1,17 +1,10 @@
 // A count file that's left over from before a restart, on a simulated truck.
-import server/scenarios { kill, remove_file, wait, write_file }
-import ./rig { crew, on_new_records, pump, rows, switch_on }
+import server/scenarios { kill, remove_file, wait }
+import ./rig {
+  MeterFault, break_meter, crew, on_new_records, pump, rows, switch_on, while_fueling_on_a,
+}
 
 with scenarios
-
-// N1 has had 30 liters from hose A, which is at count 1300.
-fn while_fueling(scene: fn()) {
-  on_new_records(:b_in_tenths, _ => {
-    _ = crew("start A N1")
-    pump("a", 1300, 1s)
-    scene()
-  })
-}
 
 fn restart() {
   kill()
@@ -31,7 +24,7 @@ fn expect_hold(aircraft: Str, metered: Str, difference: Str) {
 }
 
 test "an outage's fuel needs confirming, even if the count file shows it late" {
-  while_fueling(() => {
+  while_fueling_on_a(() => {
     restart()
     wait(1s)
     drop_out(4s, 2500)
@@ -46,7 +39,7 @@ test "an outage's fuel needs confirming, even if the count file shows it late" {
 }
 
 test "so does a little, if the file was gone just before" {
-  while_fueling(() => {
+  while_fueling_on_a(() => {
     restart()
     wait(1s)
     drop_out(2s, 1500)
@@ -55,7 +48,7 @@ test "so does a little, if the file was gone just before" {
 }
 
 test "so does a jump, though the file was never gone" {
-  while_fueling(() => {
+  while_fueling_on_a(() => {
     restart()
     pump("a", 1890, 1s)
     wait(1s)
@@ -64,7 +57,7 @@ test "so does a jump, though the file was never gone" {
 }
 
 test "a delivery that began after the restart goes on hold too" {
-  while_fueling(() => {
+  while_fueling_on_a(() => {
     _ = crew("finish A")
     restart()
     _ = crew("start A N2")
@@ -74,7 +67,7 @@ test "a delivery that began after the restart goes on hold too" {
 }
 
 test "once the count has changed, a meter may drop out for a moment" {
-  while_fueling(() => {
+  while_fueling_on_a(() => {
     restart()
     pump("a", 1400, 1s)
     drop_out(2s, 1800)
@@ -91,20 +84,15 @@ test "so it may after the first start, which ends no outage" {
   })
 }
 
-type Failure = missing | empty | junk
+type ReadFault = MeterFault where it is not :wild_count
 
-fn fail_for_a_second(failure: Failure) {
-  match failure {
-    :missing => remove_file("meters/a")
-    :empty => write_file("meters/a", "")
-    :junk => write_file("meters/a", "ERR")
-  }
-
+fn fail_for_a_second(fault: ReadFault) {
+  break_meter("a", fault)
   wait(1s)
 }
 
 // What can happen while the file still has its old count. None of it shows that the count is good.
-type Interlude = failure(Failure) | wild_count | new_delivery | restart | pause
+type Interlude = unreadable(ReadFault) | wild_count | new_delivery | restart | pause
 
 type Interludes = List<Interlude> where it.size <= 4
 
@@ -113,8 +101,8 @@ type Tenths = Int where 1 <= it <= 600
 
 fn play(interlude: Interlude, old_count: Int) {
   match interlude {
-    :failure(failure) => fail_for_a_second(failure)
-    :wild_count => write_file("meters/a", "7000")
+    :unreadable(fault) => fail_for_a_second(fault)
+    :wild_count => break_meter("a", :wild_count)
     :new_delivery => _ = crew("finish A") + crew("start A N1")
     :restart => restart()
     :pause => drop_out(6s, old_count)
@@ -127,7 +115,7 @@ fn play(interlude: Interlude, old_count: Int) {
 test "a count that's late charges at most 2.5 seconds' flow unconfirmed, and none after a fault" (
   was_partly_shown: Bool,
   interludes: Interludes,
-  just_before: Failure?,
+  just_before: ReadFault?,
   late: Tenths,
 ) {
   on_new_records(:b_in_tenths, _ => {
@@ -139,7 +127,7 @@ test "a count that's late charges at most 2.5 seconds' flow unconfirmed, and non
     if was_partly_shown { _ = crew("resume A") + crew("leave A-D1 --by Ann") }
 
     for interlude in interludes { play(interlude, old_count) }
-    if just_before is some(failure) { fail_for_a_second(failure) }
+    if just_before is some(fault) { fail_for_a_second(fault) }
     pump("a", old_count + late, 0s)
     wait(1s)
 

@@ -43,27 +43,27 @@ test "nor does it mark a summary" {
 }
 
 // `earlier` is how many of `start B N1` and `finish B` come first. 5 liters flow after each.
-table Command | line: Str                                     | earlier: Size {
-  start       | "start B N1"                                  | 0
-  rename      | "rename B N2"                                 | 1
-  finish      | "finish B"                                    | 1
-  assign      | "assign B-D1 N2 --liters 5 --by Ann"          | 2
-  leave       | "leave B-D1 --by Ann"                         | 2
-  correct     | "correct B-T1 --liters 1 --reason x --by Ann" | 2
-  close       | "close --by Ann"                              | 0
+table StoppedOrder | line: Str                                     | earlier: Size {
+  start            | "start B N1"                                  | 0
+  rename           | "rename B N2"                                 | 1
+  finish           | "finish B"                                    | 1
+  assign           | "assign B-D1 N2 --liters 5 --by Ann"          | 2
+  leave            | "leave B-D1 --by Ann"                         | 2
+  correct          | "correct B-T1 --liters 1 --reason x --by Ann" | 2
+  close            | "close --by Ann"                              | 0
 }
 
 type Milliseconds = Int where 0 <= it <= 300
 
 // All that can be printed, without the times of day.
-fn papers() -> Text {
+fn papers_without_times() -> Text {
   printed =
     ["status", "summary 1", "ticket B-T1", "ticket B-T2"].map(query => run_command(query).stdout)
   printed.join("").words().filter(word => not word.contains("Z")).join(" ")
 }
 
 // Returns the papers if the scene got an order done.
-fn outcome(command: Command, has_flowed: Bool, scene: fn(HostProcess)) -> Text? {
+fn outcome(command: StoppedOrder, has_flowed: Bool, scene: fn(HostProcess)) -> Text? {
   var printed: Text? = none
   on_new_records(:b_in_tenths, recorder => {
     for at, order in ["start B N1", "finish B"][..command.earlier] {
@@ -73,14 +73,14 @@ fn outcome(command: Command, has_flowed: Bool, scene: fn(HostProcess)) -> Text? 
 
     if has_flowed { write_file("meters/b", "{50 * (command.earlier + 1)}") }
     scene(recorder)
-    if read_file("data/orders_done") != "{command.earlier}\n" { printed = papers() }
+    if read_file("data/orders_done") != "{command.earlier}\n" { printed = papers_without_times() }
   })
 
   printed
 }
 
 test "whenever a stop comes, an order is done as it would have been otherwise, or not at all" (
-  command: Command,
+  command: StoppedOrder,
   has_flowed: Bool,
   is_a_slow: Bool,
   delay: Milliseconds,

@@ -1,17 +1,17 @@
 // What tickets and summaries say about fuel that they may lack, on a simulated truck.
 import server/scenarios { kill, power_loss, remove_file, start_command, write_file }
-import ./rig { crew, on_new_records, pump, refusal, rows, switch_on }
+import ./rig {
+  MeterFault, break_meter, crew, on_new_records, pump, refusal, rows, switch_on, warning_row,
+  while_fueling_on_a,
+}
 
 with scenarios
 
-const ticket_warning = "Warning meter unreadable at the end, so the total may be short"
 const close_warning = "Hose A's meter was unreadable at the close, so its figures may be short"
 
 // N1 has had 30 liters, and hose A's meter has just died.
 fn with_a_dead_meter(scene: fn()) {
-  on_new_records(:b_in_liters, _ => {
-    _ = crew("start A N1")
-    pump("a", 1300, 1s)
+  while_fueling_on_a(() => {
     remove_file("meters/a")
     scene()
   })
@@ -20,7 +20,7 @@ fn with_a_dead_meter(scene: fn()) {
 test "a ticket and a summary that ended on a dead meter say so for good" {
   with_a_dead_meter(() => {
     issued = crew("finish A")
-    expect rows(issued).last_items(2) == [ticket_warning, "Total 30.0 L"]
+    expect rows(issued).last_items(2) == [warning_row, "Total 30.0 L"]
     closed = crew("close --by Ann")
     expect closed.lines()[2].starts_with("Closed by Ann")
     expect closed.lines()[3..5] == [close_warning, ""]
@@ -32,7 +32,7 @@ test "a ticket and a summary that ended on a dead meter say so for good" {
 
     corrected = crew(`correct A-T1 --from A-D1 --liters 110 --reason "meter cable" --by Bo`)
     expect corrected.starts_with("FUEL TICKET A-T2\n")
-    expect rows(corrected).last_items(2) == [ticket_warning, "Total 110.0 L"]
+    expect rows(corrected).last_items(2) == [warning_row, "Total 110.0 L"]
     expect not crew("close --by Bo").contains("unreadable")
   })
 }
@@ -46,9 +46,7 @@ test "a meter that's back in time leaves no warning" {
 }
 
 test "a file that's empty for a moment leaves no warning, but one that stays so is unreadable" {
-  on_new_records(:b_in_liters, _ => {
-    _ = crew("start A N1")
-    pump("a", 1300, 1s)
+  while_fueling_on_a(() => {
     write_file("meters/a", "")
     caller = start_command("finish A")
     pump("a", 1400, 50ms)
@@ -59,30 +57,25 @@ test "a file that's empty for a moment leaves no warning, but one that stays so 
   })
 }
 
-type Failure = missing | junk | past_the_rollover | wild_count
+// Each order waits for an empty file, and meanwhile the other hose's wild count would become a
+// counter check.
+type InstantFault = MeterFault where it is not :empty
 
-fn break_meter(meter: Str, failure: Failure?) {
-  match failure {
-    none => {}
-    some(:missing) => remove_file("meters/{meter}")
-    some(:junk) => write_file("meters/{meter}", "ERR")
-    some(:past_the_rollover) => write_file("meters/{meter}", "1000000")
-    some(:wild_count) => write_file("meters/{meter}", "7000")
-  }
-}
-
-test "however a meter fails, just its own hose's paper warns of that" (failures: [Failure?; 2]) {
+test "however a meter fails, just its own hose's paper warns of that" (faults: [InstantFault?; 2]) {
   on_new_records(:b_in_liters, _ => {
     for hose in ["A", "B"] { _ = crew("start {hose} N1") }
-    for at, meter in ["a", "b"] { break_meter(meter, failures[at]) }
+    for at, meter in ["a", "b"] {
+      if faults[at] is some(fault) { break_meter(meter, fault) }
+    }
+
     for hose in ["A", "B"] { _ = crew("finish {hose}") }
     closed = crew("close --by Ann")
 
     power_loss()
     expect crew("summary 1") == closed
     for at, hose in ["A", "B"] {
-      has_failed = failures[at] is not none
-      expect rows(crew("ticket {hose}-T1")).has(ticket_warning) == has_failed
+      has_failed = faults[at] is not none
+      expect rows(crew("ticket {hose}-T1")).has(warning_row) == has_failed
       expect closed.contains("Hose {hose}'s meter was unreadable") == has_failed
     }
   })
