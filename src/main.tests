@@ -1,8 +1,5 @@
 // These tests run the real main on a simulated truck.
-import server/scenarios {
-  CommandResult, kill, read_file, read_file_bytes, remove_file, run_command, start_command,
-  write_file,
-}
+import server/scenarios { CommandResult, kill, remove_file, run_command, write_file }
 import ./scenes/rig { crew, pump, settings_of, switch_on, totals, while_fueling_on_b, with_truck }
 
 with scenarios
@@ -194,97 +191,6 @@ test "a mistake is explained, and changes nothing" {
     result = run_command(mistake.command)
     expect result.exit_code == mistake.exit_code and result.stderr.contains(mistake.message)
     expect crew("summary") == before
-  })
-}
-
-test "a damaged journal is reported, and isn't started afresh" {
-  with_truck(:b_in_liters, () => {
-    _ = switch_on()
-    _ = crew("start A N123AB")
-    _ = crew("finish A")
-    kill()
-
-    var saved = read_file_bytes("data/journal.0") else panic("that's the first of its two files")
-    at = saved.find_bytes("N123AB") else panic("the order is in the journal")
-    saved[at] = 'M'
-    write_file("data/journal.0", saved)
-
-    result = run_command(each("record truck.json", "ticket A-T1"))
-    expect result.exit_code == 3 and result.stderr.contains("damaged")
-    expect run_command("record truck.json").stderr.contains("Keep both files")
-    expect read_file_bytes("data/journal.0") == saved
-  })
-}
-
-// The first release wrote this journal, which is a snapshot and then every kind of entry. If this
-// test fails, an upgrade would change a truck's old tickets, so don't write the journal again.
-const old_records = embed "old_records/"
-
-test "the first release's records still say the same" {
-  with_truck(:b_in_liters, () => {
-    for (name, contents) in old_records { write_file("old/{name}", contents) }
-    printed =
-      ["status", "summary 1", "summary 2", "ticket B-T2"].map(query => crew("--data old {query}"))
-    expect read_file("old/printed.txt") == printed.join("")
-  })
-}
-
-// A release with laxer rules wrote this one, so don't write it again either. Shift 1 is in its
-// snapshot, and shift 2 is in the entries after that. Each has an `assign` and a `correct --from`
-// with no liters, names with no letter, and a `settle --reset` for less than the counts show.
-const lax_records = embed "lax_records/"
-
-test "records from before the rules were tightened still say the same" {
-  is_running = each(false, true)
-  with_truck(:b_in_liters, () => {
-    for (name, contents) in lax_records { write_file("data/{name}", contents) }
-    if is_running { _ = switch_on() }
-
-    var printed = crew("summary 1") + crew("summary 2")
-    for number in 1..=8 { printed.add(crew("ticket A-T{number}")) }
-    expect read_file("data/printed.txt") == printed
-  })
-}
-
-test "a shift that such a release left open shows what it wrote off" {
-  with_truck(:b_in_liters, () => {
-    for (name, contents) in lax_records { write_file("data/{name}", contents) }
-    summary = crew("summary")
-    expect totals(summary) == "0.0 0.0 0.0" and summary.ends_with("; 50.0 L written off\n")
-  })
-}
-
-test "a journal that was cut short is reported, and its ticket numbers aren't used again" {
-  with_truck(:b_in_liters, () => {
-    _ = switch_on()
-    for aircraft in ["N111", "N222", "N333"] {
-      _ = crew("start A {aircraft}")
-      _ = crew("finish A")
-    }
-
-    kill()
-    saved = read_file_bytes("data/journal.0") else panic("that's the first of its two files")
-    at = saved.find_bytes("N222") else panic("the order is in the journal")
-    write_file("data/journal.0", saved[..at])
-
-    process = start_command(each("record truck.json", "ticket A-T3"))
-    expect process.wait_for_exit(5s) == 3 and process.stderr().contains("damaged")
-  })
-}
-
-test "without its tally of orders, a journal is taken as it is" {
-  with_truck(:b_in_liters, () => {
-    _ = switch_on()
-    _ = crew("start A N1")
-    kill()
-    write_file("data/orders_done", each("2\n", "", "junk"))
-    result = run_command("record truck.json")
-    expect result.exit_code == 3 and result.stderr.contains("orders_done")
-
-    remove_file("data/orders_done")
-    expect switch_on().stdout().contains("fueling N1")
-    _ = crew("finish A")
-    expect read_file("data/orders_done") == "2\n"
   })
 }
 

@@ -1,9 +1,9 @@
 // Receipts, on a simulated truck with README.md's settings.
-import server/scenarios { kill, read_file, remove_file, run_command, wait, write_file }
+import server/scenarios { kill, remove_file, run_command, write_file }
 import ../paperwork { timestamp }
 import ./rig {
   crew, on_new_records, pump, refusal, rows, switch_on, totals, warning_row, while_fueling_on_a,
-  while_on_hold_on_a, with_truck,
+  while_on_hold_on_a,
 }
 
 with scenarios
@@ -11,7 +11,7 @@ with scenarios
 const usual = "--density 0.802 --by Ann"
 
 // A receipt's rows on one line, without the time that it was issued.
-fn receipt_gist(receipt: Str) -> Text {
+pub fn receipt_gist(receipt: Str) -> Text {
   rows(receipt).filter(row => not row.starts_with("Issued by ")).join("; ")
 }
 
@@ -172,7 +172,7 @@ test "a wrong command line or a refusal uses up no number" {
   })
 }
 
-const thirty_liters =
+pub const thirty_liters =
   "FUEL RECEIPT R1; Aircraft N1; A-T1 30.0 L; Total 30.0 L; Density 0.8020 kg/L; Mass 24 kg"
 
 test "a receipt can have all that both meters may ever move" {
@@ -188,24 +188,5 @@ test "a receipt can have all that both meters may ever move" {
 
     expect receipt_gist(crew("receipt A-T1 B-T1 --density 0.8999 --by Ann"))
       .ends_with("Total 2000000000000.0 L; Density 0.8999 kg/L; Mass 1799800000000 kg")
-  })
-}
-
-// The last release without receipts wrote this, so don't write it again. It issued A-T1 to N1 for
-// 30 liters, and closed shift 1.
-const receiptless_records = embed "../receiptless_records/"
-
-test "records from before there were receipts still say the same, and can have one" {
-  with_truck(:b_in_tenths, () => {
-    for (name, contents) in receiptless_records { write_file("data/{name}", contents) }
-    write_file("meters/a", "1300\n")
-    wait(1m)
-    _ = switch_on()
-    expect receipt_gist(crew("receipt A-T1 {usual}")) == thirty_liters
-    expect read_file("data/printed.txt") == crew("ticket A-T1") + crew("summary 1")
-
-    closed = crew("close --by Ann")
-    expect closed.starts_with("SHIFT 2 ") and totals(closed) == "0.0 0.0 0.0"
-    expect closed.ends_with("\n\nReceipts\nR1  N1  30.0 L  24 kg\n")
   })
 }
