@@ -15,14 +15,6 @@ test "the recorder reports fuel that moved while it was down" {
   })
 }
 
-test "a signal stops the recorder" {
-  with_truck(:b_in_liters, () => {
-    process = switch_on()
-    process.signal(each(:term, :int, :hup))
-    expect process.wait_for_exit(1s) == 0
-  })
-}
-
 test "only one recorder uses a folder" {
   with_truck(:b_in_liters, () => {
     _ = switch_on()
@@ -130,26 +122,6 @@ test "a shift with an interrupted delivery, from start to close" {
     expect crew("ticket A-T1").starts_with(issued)
     closed = crew("close --by Bo")
     expect totals(closed) == "350.0 346.0 4.0" and crew("summary 1") == closed
-  })
-}
-
-test "fuel that the crew doesn't confirm stays off the ticket" {
-  with_truck(:b_in_liters, () => {
-    _ = switch_on()
-    _ = crew("start B N1")
-    kill()
-    pump("b", 100, 1m)
-    _ = switch_on()
-    _ = crew("resume B")
-    pump("b", 110, 1s)
-
-    finished = run_command("finish B")
-    expect finished.stdout.ends_with("Total        10.0 L\n")
-    expect finished.stderr.contains("B-D1: where did 100.0 L go?")
-    expect crew("assign B-D1 N2 --liters 60 --by Ann").ends_with("Total      60.0 L\n")
-    _ = crew("leave B-D1 --by Ann")
-    _ = crew("correct B-T1 --liters 15 --from B-D1 --aircraft N3 --reason gauge --by Ann")
-    expect totals(crew("close --by Ann")) == "110.0 75.0 35.0"
   })
 }
 

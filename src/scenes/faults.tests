@@ -1,7 +1,7 @@
 // Crashes at any moment, and crews who act at once.
 import sim
 import tasks
-import server/scenarios { kill, power_loss, run_command, start_command, wait, write_file }
+import server/scenarios { kill, power_loss, run_command, start_command, write_file }
 import ./rig { crew, pump, rows, switch_on, totals, while_fueling_on_b, with_truck }
 
 with scenarios
@@ -161,28 +161,5 @@ test "an order books the fuel up to that moment, without waiting for the next re
     write_file("meters/b", "8")
     _ = crew("finish B")
     expect totals(crew("summary")) == "8.0 5.0 3.0"
-  })
-}
-
-test "a signal in the middle of an order stops the recorder cleanly" {
-  with_truck(:b_in_liters, () => {
-    process = switch_on()
-    write_file("meters/b", "3")
-
-    // Longer delays can add up to the 5 seconds after which a signal ends the recorder outright.
-    sim.set_max_delay(100ms)
-    (result, _) = simulate(
-      only: [],
-      () => tasks.all(
-        () => run_command("start B N1"),
-        () => {
-          wait(1ms * Sim.below(40))
-          process.signal(:term)
-        },
-      ),
-    )
-
-    expect process.wait_for_exit(1m) == 0 and not process.stdout().contains("can't be read")
-    if result.exit_code == 0 { expect crew("status").contains("fueling N1") }
   })
 }

@@ -1,10 +1,43 @@
-// Orders that meet a signal to stop, on a simulated truck.
+// A signal to stop, and the orders that meet one, on a simulated truck.
+import sim
+import tasks
 import server/scenarios {
   HostProcess, read_file, run_command, set_disk_fault, start_command, wait, write_file,
 }
-import ./rig { crew, on_new_records, pump, rows }
+import ./rig { crew, on_new_records, pump, rows, switch_on, with_truck }
 
 with scenarios
+
+test "a signal stops the recorder" {
+  with_truck(:b_in_liters, () => {
+    process = switch_on()
+    process.signal(each(:term, :int, :hup))
+    expect process.wait_for_exit(1s) == 0
+  })
+}
+
+test "a signal in the middle of an order stops the recorder cleanly" {
+  with_truck(:b_in_liters, () => {
+    process = switch_on()
+    write_file("meters/b", "3")
+
+    // Longer delays can add up to the 5 seconds after which a signal ends the recorder outright.
+    sim.set_max_delay(100ms)
+    (result, _) = simulate(
+      only: [],
+      () => tasks.all(
+        () => run_command("start B N1"),
+        () => {
+          wait(1ms * Sim.below(40))
+          process.signal(:term)
+        },
+      ),
+    )
+
+    expect process.wait_for_exit(1m) == 0 and not process.stdout().contains("can't be read")
+    if result.exit_code == 0 { expect crew("status").contains("fueling N1") }
+  })
+}
 
 // Gives the order just as the meter stalls for 0.2 seconds, and sends the signal after `delay`.
 fn stop_during(recorder: HostProcess, order: Str, slow_meter: Str = "a", delay: Duration = 100ms) {
