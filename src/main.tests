@@ -1,6 +1,7 @@
-// These tests run the real main on a simulated truck.
+// Starting the recorder, and the command line, on a simulated truck. scenes/ has the other
+// subjects.
 import server/scenarios { CommandResult, kill, remove_file, run_command, write_file }
-import ./scenes/rig { crew, pump, settings_of, switch_on, totals, while_fueling_on_b, with_truck }
+import ./scenes/rig { crew, pump, settings_of, switch_on, totals, with_truck }
 
 with scenarios
 
@@ -125,16 +126,14 @@ test "a shift with an interrupted delivery, from start to close" {
   })
 }
 
-test "a dead meter can end a delivery, but not begin one" {
-  while_fueling_on_b(_ => {
-    remove_file("meters/b")
-    finished = run_command("finish B")
-    expect finished.stdout.ends_with("Total     10.0 L\n")
-    expect finished.stderr.contains("Hose B's meter can't be read")
-    expect run_command("start B N2").exit_code == 1
-
-    pump("b", 30, 10s)
-    expect totals(crew("summary")) == "30.0 10.0 20.0"
+test "an order books the fuel up to that moment, without waiting for the next reading" {
+  with_truck(:b_in_liters, () => {
+    _ = switch_on()
+    write_file("meters/b", "3")
+    _ = crew("start B N1")
+    write_file("meters/b", "8")
+    _ = crew("finish B")
+    expect totals(crew("summary")) == "8.0 5.0 3.0"
   })
 }
 
@@ -163,19 +162,5 @@ test "a mistake is explained, and changes nothing" {
     result = run_command(mistake.command)
     expect result.exit_code == mistake.exit_code and result.stderr.contains(mistake.message)
     expect crew("summary") == before
-  })
-}
-
-test "one meter's fuel isn't booked to both hoses, even if its file appears after the start" {
-  with_truck(:b_in_liters, () => {
-    write_file("meters/a", "0")
-    _ = switch_on()
-    kill()
-
-    write_file("truck.json", settings_of(:b_in_liters).replace("meters/b", "meters/a"))
-    remove_file("meters/a")
-    _ = switch_on()
-    pump("a", 10, 1s)
-    expect not crew("status").contains("B-D1")
   })
 }

@@ -1,8 +1,24 @@
 // Orders that wait for a recorder which isn't getting on with its work.
-import server/scenarios { set_disk_fault, start_command, wait }
-import ./rig { crew, pump, status_and_summary, switch_on, with_truck }
+import server/scenarios { kill, run_command, set_disk_fault, start_command, wait }
+import ./rig { crew, pump, status_and_summary, switch_on, while_fueling_on_b, with_truck }
 
 with scenarios
+
+test "an order that the crew gave up on doesn't confirm fuel that was pumped after it" {
+  while_fueling_on_b(_ => {
+    kill()
+    pump("b", 50, 1m)
+    process = switch_on()
+
+    // Ann confirms 40 liters, gets no reply, and fuels another aircraft.
+    process.signal(:stop)
+    expect run_command("assign B-D1 N1 --by Ann").exit_code == 3
+    pump("b", 550, 5m)
+    process.signal(:cont)
+    wait(2s)
+    expect crew("status").contains("N1 is ON HOLD at 10.0 L")
+  })
+}
 
 // Each would be accepted, with or without the open questions, as its last column says.
 table DelayedOrder | line: Str                                     | has_questions: Bool {

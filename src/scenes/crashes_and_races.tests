@@ -1,8 +1,8 @@
 // Crashes at any moment, and crews who act at once.
 import sim
 import tasks
-import server/scenarios { kill, power_loss, run_command, start_command, write_file }
-import ./rig { crew, pump, rows, switch_on, totals, while_fueling_on_b, with_truck }
+import server/scenarios { kill, power_loss, run_command, start_command }
+import ./rig { crew, pump, rows, switch_on, totals, while_fueling_on_b }
 
 with scenarios
 
@@ -150,16 +150,5 @@ test "of three people who issue or replace the same receipt at once, one does" {
 
     expect codes == [[0, 1, 1], [0, 1, 1]]
     expect run_command("ticket R3").exit_code == 1
-  })
-}
-
-test "an order books the fuel up to that moment, without waiting for the next reading" {
-  with_truck(:b_in_liters, () => {
-    _ = switch_on()
-    write_file("meters/b", "3")
-    _ = crew("start B N1")
-    write_file("meters/b", "8")
-    _ = crew("finish B")
-    expect totals(crew("summary")) == "8.0 5.0 3.0"
   })
 }
