@@ -61,7 +61,7 @@ test "a delivery resumes by itself if the counter hasn't moved" {
   expect account.totals() == Totals { moved: 150, ticketed: 0, unexplained: 0, in_progress: 150 }
 }
 
-test "after a long outage it waits for the crew, even so" {
+test "after a long outage a delivery waits for the crew, even if the counter hasn't moved" {
   var account = fueling()
   account.record(reading(9900), :missed(10m + 1s))
   expect account.is_held() and account.differences.is_empty()

@@ -73,7 +73,7 @@ test "a refused order isn't saved" {
   expect read("data") == new_books()
 }
 
-test "nor is one with no name, whatever sent it" {
+test "an order with no name isn't saved, whatever sent it" {
   var journal = Journal.open("data", new_books)
   expect journal.carry_out(:close_shift("\u{200b}"), noon, flows) fails account.Refusal.needs_a_name
   expect read("data") == new_books()

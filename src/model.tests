@@ -669,7 +669,8 @@ test "the recorder agrees with a plain model" (steps: Steps, is_busy: Bool) with
 
 type Orders = List<(Side, Action)> where it.size <= 24
 
-test "so do the crew's answers after a busy morning" (orders: Orders) with scenarios {
+test "the crew's answers after a busy morning agree with the model" (orders: Orders)
+    with scenarios {
   _ = compare(busy_morning + orders.map(((side, action)) => Step.order(side, action)) + [:wrap_up])
 }
 
@@ -725,7 +726,8 @@ type Share =
 
 type Shares = List<Share> where it.size <= 12
 
-test "so does sharing one difference, through any corrections" (shares: Shares) with scenarios {
+test "sharing one difference agrees with the model, through any corrections" (shares: Shares)
+    with scenarios {
   steps = shares.map(share => Step.order(:a, match share {
     :assign(plane) => :assign(1, plane, 1)
     :move(ticket, plane) => :correct(ticket, plane, none)
@@ -749,7 +751,7 @@ type Paperwork =
 
 type Evening = List<Paperwork> where it.size <= 16
 
-test "so do receipts, through any corrections" (evening: Evening) with scenarios {
+test "receipts agree with the model, through any corrections" (evening: Evening) with scenarios {
   // Each hose gets three tickets for N1. The last two have warnings, and share R1.
   var steps = List<Step>()
   for liters in 1..=3 {

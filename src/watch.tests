@@ -56,7 +56,7 @@ test "the first change after a restart is an outage's if it's over 2.5 seconds' 
   expect watch.judge(at(2s, count), at(4s, count + 40)) == :save(:watched)
 }
 
-test "a misread doesn't hide that the meter was unreadable before that change" {
+test "a misread doesn't hide that the meter was unreadable before a restart's first change" {
   var watch = watching()
   watch.note_unreadable()
   expect watch.judge(at(0s, 100), at(500ms, 900)) == :misread

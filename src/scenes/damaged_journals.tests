@@ -63,7 +63,7 @@ test "a journal that was cut short is reported, and its ticket numbers aren't us
   })
 }
 
-test "so are the opening counts, though no order was ever given" {
+test "a journal that has lost its opening counts is refused, though no order was ever given" {
   on_new_records(:b_in_tenths, _ => {
     pump("a", 1400, 1s)
     kill()

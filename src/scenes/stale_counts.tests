@@ -38,7 +38,7 @@ test "an outage's fuel needs confirming, even if the count file shows it late" {
   })
 }
 
-test "so does a little, if the file was gone just before" {
+test "a small first change after a restart needs confirming, if the file was gone just before" {
   while_fueling_on_a(() => {
     restart()
     wait(1s)
@@ -47,7 +47,7 @@ test "so does a little, if the file was gone just before" {
   })
 }
 
-test "so does a jump, though the file was never gone" {
+test "a large first change after a restart needs confirming, though the file was never gone" {
   while_fueling_on_a(() => {
     restart()
     pump("a", 1890, 1s)
@@ -56,7 +56,7 @@ test "so does a jump, though the file was never gone" {
   })
 }
 
-test "a delivery that began after the restart goes on hold too" {
+test "a late count holds even a delivery that began after the restart" {
   while_fueling_on_a(() => {
     _ = crew("finish A")
     restart()
@@ -66,7 +66,7 @@ test "a delivery that began after the restart goes on hold too" {
   })
 }
 
-test "once the count has changed, a meter may drop out for a moment" {
+test "once its count has changed since a restart, a meter may drop out for a moment" {
   while_fueling_on_a(() => {
     restart()
     pump("a", 1400, 1s)
@@ -76,7 +76,7 @@ test "once the count has changed, a meter may drop out for a moment" {
   })
 }
 
-test "so it may after the first start, which ends no outage" {
+test "a meter may drop out for a moment after the first start, which ends no outage" {
   on_new_records(:b_in_tenths, _ => {
     _ = crew("start A N1")
     drop_out(2s, 1400)

@@ -68,7 +68,7 @@ test "a stop doesn't shorten a ticket, or blame a meter that's in order" {
   })
 }
 
-test "nor does it mark a summary" {
+test "a stop doesn't mark a summary's meters as unreadable" {
   on_new_records(:b_in_tenths, recorder => {
     stop_during(recorder, "close --by Ann")
     expect not crew("summary 1").contains("unreadable")

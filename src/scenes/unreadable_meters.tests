@@ -21,7 +21,7 @@ test "a dead meter can end a delivery, but not begin one" {
   })
 }
 
-test "so does fuel that moves while the meter doesn't answer" {
+test "fuel that moves while the meter doesn't answer needs confirming" {
   while_fueling_on_b(_ => {
     remove_file("meters/b")
     pump("b", 50, 10s)

@@ -61,7 +61,7 @@ test "records from before the rules were tightened still say the same" {
   })
 }
 
-test "a shift that such a release left open shows what it wrote off" {
+test "a shift that a release without write-offs left open shows what it wrote off" {
   with_truck(:b_in_liters, () => {
     unpack(lax_records)
     summary = crew("summary")

@@ -50,7 +50,7 @@ test "a reset for as much as the counter shows writes nothing off" {
   })
 }
 
-test "nor does one for a count that the pump can't have reached" {
+test "a reset for a count that the pump can't have reached writes nothing off" {
   on_new_records(:b_in_liters, _ => {
     kill()
     pump("a", 5, 2s)
