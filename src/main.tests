@@ -1,7 +1,9 @@
 // Starting the recorder, and the command line, on a simulated truck. scenes/ has the other
 // subjects.
 import server/scenarios { CommandResult, kill, remove_file, run_command, write_file }
-import ./scenes/rig { crew, pump, settings_of, switch_on, totals, with_truck }
+import ./scenes/rig {
+  crew, pump, refusal, settings_of, switch_on, totals, while_fueling_on_a, with_truck,
+}
 
 with scenarios
 
@@ -162,5 +164,19 @@ test "a mistake is explained, and changes nothing" {
     result = run_command(mistake.command)
     expect result.exit_code == mistake.exit_code and result.stderr.contains(mistake.message)
     expect crew("summary") == before
+  })
+}
+
+test "a close, a correction or an assignment that can't be done says why" {
+  while_fueling_on_a(() => {
+    expect refusal("close --by Ann").contains("hose A has a delivery or a question open")
+    _ = crew("finish A")
+
+    correct = "correct A-T1 --reason x --by Ann"
+    expect refusal("{correct} --liters 30").contains("that wouldn't change the ticket")
+    expect refusal("{correct} --liters 31").contains("so add --from")
+    expect crew("{correct} --liters 26").starts_with("FUEL TICKET A-T2\n")
+    expect refusal("{correct} --liters 26").contains("corrected by this hose's T2")
+    expect refusal("assign A-D1 N2 --liters 0 --by Ann").contains("no more fuel")
   })
 }

@@ -20,9 +20,11 @@ test "a count that went back can be settled for what it shows, but no turn more"
 }
 
 // A turn of hose A's counter is 200 liters, which takes 10 seconds.
+fn short_counter_settings() -> Text { settings_of(:b_in_tenths).replace_first("1000000", "2000") }
+
 fn with_a_short_counter(scene: fn()) {
   with_truck(:b_in_tenths, () => {
-    write_file("truck.json", settings_of(:b_in_tenths).replace("1000000", "2000"))
+    write_file("truck.json", short_counter_settings())
     write_file("meters/a", "1000\n")
     _ = switch_on()
     scene()
@@ -37,6 +39,20 @@ test "an outage can be settled for just the turns that it had time for" {
     expect refusal("settle A-C1 --liters 410 --by Ann").contains(" 210.0 L")
     expect refusal("settle A-C1 --liters 400 --by Ann").contains("the counter allows 10.0 L")
     expect crew("settle A-C1 --liters 210 --by Ann").contains("A-D1: where did 210.0 L go?")
+  })
+}
+
+test "a settlement's turns are limited by the flow in today's settings" {
+  with_a_short_counter(() => {
+    kill()
+    pump("a", 1100, 11s)
+    expect switch_on().stdout().contains("A-C1: how much fuel moved")
+
+    kill()
+    write_file("truck.json", short_counter_settings().replace("1200", "600"))
+    _ = switch_on()
+    expect refusal("settle A-C1 --liters 210 --by Ann").contains("the most is 10.0 L")
+    expect crew("settle A-C1 --liters 10 --by Ann").contains("A-D1: where did 10.0 L go?")
   })
 }
 

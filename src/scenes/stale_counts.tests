@@ -66,6 +66,37 @@ test "a late count holds even a delivery that began after the restart" {
   })
 }
 
+test "each hose's first change after a restart is judged by itself, and by its own flow" {
+  count = each(83, 84)
+  on_new_records(:b_in_tenths, _ => {
+    _ = crew("start A N1")
+    _ = crew("start B N2")
+    restart()
+    pump("a", 1100, 1s)
+    pump("b", count, 0s)
+    wait(1s)
+
+    status = crew("status")
+    expect status.starts_with("Hose A at count 1100: fueling N1, 10.0 L so far\nHose B")
+    if count == 83 {
+      expect status.ends_with("fueling N2, 8.3 L so far\n")
+    } else {
+      expect status.contains("N2 is ON HOLD at 0.0 L")
+      expect status.contains("B-D1: where did 8.4 L go?")
+    }
+  })
+}
+
+test "a rename while the file is gone doesn't let a late count onto the delivery" {
+  while_fueling_on_a(() => {
+    restart()
+    remove_file("meters/a")
+    _ = crew("rename A N2")
+    pump("a", 1500, 2s)
+    expect_hold("N2", "30.0", "20.0")
+  })
+}
+
 test "once its count has changed since a restart, a meter may drop out for a moment" {
   while_fueling_on_a(() => {
     restart()

@@ -4,7 +4,10 @@ import io
 import server/scenarios {
   becomes_true, kill, main_host, remove_file, run_command, wait, write_file,
 }
-import ./rig { crew, pump, settings_of, switch_on, totals, while_fueling_on_b, with_truck }
+import ./rig {
+  break_meter, crew, on_new_records, pump, settings_of, switch_on, totals, while_fueling_on_b,
+  with_truck,
+}
 
 with scenarios
 
@@ -35,6 +38,20 @@ test "a meter that drops out for a moment doesn't interrupt a delivery, even dur
     _ = crew("start A N2")
     pump("b", 18, 2s)
     expect crew("finish B").ends_with("Total     18.0 L\n")
+  })
+}
+
+test "the recorder announces an unreadable meter once, and `status` has the latest reason" {
+  on_new_records(:b_in_tenths, recorder => {
+    break_meter("a", :missing)
+    wait(1500ms)
+    break_meter("a", :junk)
+    wait(1500ms)
+    expect run_command("status").stderr.contains("its file holds no count")
+
+    pump("a", 1000, 0s)
+    expect recorder.stdout().count("Hose A's meter can't be read") == 1
+    expect recorder.stdout().count("Hose A's meter can be read again") == 1
   })
 }
 

@@ -46,13 +46,16 @@ test "a meter that's back in time leaves no warning" {
 }
 
 test "a file that's empty for a moment leaves no warning, but one that stays so is unreadable" {
+  nothing = each("", "\n")
   while_fueling_on_a(() => {
-    write_file("meters/a", "")
+    write_file("meters/a", nothing)
     caller = start_command("finish A")
     pump("a", 1400, 50ms)
     expect rows(caller.stdout()).last_items(2) == ["Metered 40.0 L", "Total 40.0 L"]
+    expect rows(crew("receipt A-T1 --density 0.80200 --by Ann")).last_items(4)
+      == ["A-T1 40.0 L", "Total 40.0 L", "Density 0.8020 kg/L", "Mass 32 kg"]
 
-    write_file("meters/a", "")
+    write_file("meters/a", nothing)
     expect refusal("start A N2").contains("its file holds no count")
   })
 }
