@@ -83,11 +83,9 @@ pub type Outcome =
   | receipt_issued(ReceiptId)
   | shift_closed(Number)
 
-// A shift can't close while this hose has a delivery or a question open.
-pub data Unfinished { hose: Hose }
-
-// Nor can it until these receipts are replaced.
-pub data OutOfDate { receipts: List<ReceiptId> }
+pub type CannotClose =
+  | unfinished(Hose)  // It has a delivery or a question open.
+  | out_of_date(List<ReceiptId>)
 
 spec fn Books.has_sound_receipts(self) -> Bool {
   @receipts.have_no_fuel_twice() and @receipts.agree_with(@accounts)
@@ -403,9 +401,9 @@ fn Books.close_shift(edit self, by: Signature, caveats: Caveats) -> Number {
   }
 
   out_of_date = @receipts.out_of_date(@accounts)
-  if not out_of_date.is_empty() { fail OutOfDate { receipts: out_of_date } }
-  if @accounts[0].is_unfinished() { fail Unfinished { hose: :a } }
-  if @accounts[1].is_unfinished() { fail Unfinished { hose: :b } }
+  if not out_of_date.is_empty() { fail CannotClose.out_of_date(out_of_date) }
+  if @accounts[0].is_unfinished() { fail CannotClose.unfinished(:a) }
+  if @accounts[1].is_unfinished() { fail CannotClose.unfinished(:b) }
 
   var shift = Shift { ..@current_shift(), closed: by, was_unreadable: caveats.is_unreadable }
   if not caveats.lists_write_offs {

@@ -23,13 +23,13 @@ test "the hoses have separate deliveries" {
 test "a shift closes only when each delivery is finished and each question answered" {
   var books = new_books()
   _ = books.carry_out(:start(:a, plane("N1")), noon)
-  expect books.carry_out(:close_shift("Ann"), noon) fails Unfinished { hose: :a }
+  expect books.carry_out(:close_shift("Ann"), noon) fails CannotClose.unfinished(:a)
   _ = books.carry_out(:finish(:a), noon)
 
   books.record(:b, reading(40), :doubtful(:time_unknown))
-  expect books.carry_out(:close_shift("Ann"), noon) fails Unfinished { hose: :b }
+  expect books.carry_out(:close_shift("Ann"), noon) fails CannotClose.unfinished(:b)
   _ = books.carry_out(:settle(CheckId { hose: :b, number: 1 }, 40, false, "Ann"), noon)
-  expect books.carry_out(:close_shift("Ann"), noon) fails Unfinished { hose: :b }
+  expect books.carry_out(:close_shift("Ann"), noon) fails CannotClose.unfinished(:b)
   _ = books.carry_out(:leave(first, "Ann"), noon)
   expect books.carry_out(:close_shift("Ann"), noon) == :shift_closed(1)
 }

@@ -2,7 +2,7 @@
 import json { Json }
 import time
 import ./account { Refusal }
-import ./books { Books, Order, Outcome }
+import ./books { Books, CannotClose, Order, Outcome }
 import ./names { Number, ReceiptId, TicketId }
 import ./paperwork { amount }
 import ./receipts
@@ -112,6 +112,11 @@ pub fn explain_receipt(refusal: receipts.Refusal) -> Text {
   }
 }
 
-pub fn explain_out_of_date(ids: [ReceiptId]) -> Text {
-  ids.map(id => "{id} is out of date, so replace it first; ").join("") + "see `fuelrec status`"
+pub fn explain_close(refusal: CannotClose) -> Text {
+  reason = match refusal {
+    :unfinished(hose) => "hose {hose} has a delivery or a question open"
+    :out_of_date(ids) => ids.map(id => "{id} is out of date, so replace it first").join("; ")
+  }
+
+  "{reason}; see `fuelrec status`"
 }

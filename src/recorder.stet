@@ -216,9 +216,7 @@ fn Recorder.carry_out(edit self, order: Order) -> Reply {
     return match e {
       account.Refusal(refusal) => :refused(desk.explain(refusal))
       receipts.Refusal(refusal) => :refused(desk.explain_receipt(refusal))
-      books.Unfinished(open) =>
-        :refused("hose {open.hose} has a delivery or a question open; see `fuelrec status`")
-      books.OutOfDate(stale) => :refused(desk.explain_out_of_date(stale.receipts))
+      books.CannotClose(refusal) => :refused(desk.explain_close(refusal))
       journal.NotSaved(failure) => fail failure
     }
   }
