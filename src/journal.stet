@@ -31,7 +31,12 @@ claim every entry: Entry { bytes.try_decode<Entry>(bytes.encode(entry)) == entry
 // treats whatever wasn't saved as it would after any other crash.
 pub data NotSaved { cause: error.Error }
 
-pub unique type Journal { folder: Path, log: wal.BlockingLog, pub readonly books: Books }
+pub unique type Journal {
+  folder: Path,
+  log: wal.BlockingLog,
+  pub readonly books: Books,
+  pub readonly is_new: Bool,  // It had no books when it was opened.
+}
   claim every method except [record, carry_out] { @books == old @books }
 
 // Locks the journal until the program ends. If it's new, it begins with `first_books`.
@@ -49,7 +54,7 @@ pub fn Journal.open<E>(folder: Path, first_books: fn() -> Books fails E) -> Jour
   if not log.is_ok() { fail NotSaved { cause: error.other("the disk is full") } }
 
   is_new = saved is none
-  var journal = Journal { folder, log, books: saved else first_books() }
+  var journal = Journal { folder, log, books: saved else first_books(), is_new }
   if is_new { journal.save(:snapshot(journal.books)) }
   save_tally(folder, journal.books.orders_done)
   journal

@@ -71,9 +71,7 @@ pub fn run(folder: Path, settings: Truck) {
 
 fn Recorder.open(folder: Path, settings: Truck) -> Recorder {
   boot = stamp.boot_id()
-  var is_restart = true
   ledger = Journal.open(folder, () => {
-    is_restart = false
     Books.new([new_account(settings, :a, boot), new_account(settings, :b, boot)], Clock.now())
   })
 
@@ -86,6 +84,7 @@ fn Recorder.open(folder: Path, settings: Truck) -> Recorder {
     }
   }
 
+  is_restart = not ledger.is_new
   watches = [
     Watch.new(settings.hose_a.meter(), is_restart),
     Watch.new(settings.hose_b.meter(), is_restart),
