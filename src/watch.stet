@@ -1,5 +1,6 @@
 // Decides what each reading of a meter means, and whether it's worth saving.
 import ./account { Finding, Reading }
+import ./liters { Volume }
 import ./meter { Meter, finds_the_true_movement }
 
 // How often each meter is read.
@@ -131,27 +132,36 @@ pub fn Watch.judge(edit self, saved: Reading, reading: Reading) -> Verdict {
     }
   }
 
-  elapsed = reading.at.since((@seen else saved).at)
-  doubt = @meter.doubt(saved.count, reading.count, elapsed)
-  unseen_for = if @seen is none { forever } else { elapsed else forever }
-  if doubt == :too_fast and unseen_for < misread_patience { return :misread }
-
+  gap = reading.at.since((@seen else saved).at)
   moved = @meter.counter.advance(saved.count, reading.count)
-  is_late = match @freshness {
-    :unchanged => @meter.needs_longer(moved, first_change_flow)
-    :withdrawn => moved > 0
-    :restarted | :fresh => false
+  finding: Finding = match (@meter.doubt(saved.count, reading.count, gap), gap) {
+    (some(:too_fast), some(time)) if @could_be_misread(time) => return :misread
+    (some(reason), _) => :doubtful(reason)
+    (none, some(time)) => if @has_watched(moved, time) { :watched } else { :missed(time) }
+    (none, none) => panic("an unknown time is a doubt")
   }
 
   @freshness = next_freshness(@freshness, moved > 0)
   @seen = reading
-  if doubt is some(reason) { return :save(:doubtful(reason)) }
-  if unseen_for > longest_blink or is_late {
-    return :save(:missed(elapsed else panic("an unknown time is a doubt")))
-  }
 
   is_recent = reading.at.since(saved.at) is some(age) and age < heartbeat
-  if reading.count == saved.count and is_recent { :nothing_new } else { :save(:watched) }
+  if finding is :watched and reading.count == saved.count and is_recent { return :nothing_new }
+  :save(finding)
+}
+
+// Whether an impossible count came so soon after a good one that it's ignored for now.
+fn Watch.could_be_misread(self, elapsed: Duration) -> Bool {
+  @seen is not none and elapsed < misread_patience
+}
+
+// Whether this process saw the fuel move, so that none of it can be from an outage.
+fn Watch.has_watched(self, moved: Volume, elapsed: Duration) -> Bool {
+  @seen is not none and elapsed <= longest_blink and match @freshness {
+    :restarted => false
+    :unchanged => not @meter.needs_longer(moved, first_change_flow)
+    :withdrawn => moved == 0
+    :fresh => true
+  }
 }
 
 // After a good count.
