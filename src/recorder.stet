@@ -20,13 +20,7 @@ pub data CannotStart { reason: Text }
 // leaves time for two meters that don't answer.
 const longest_wait = 10s
 
-unique type Recorder {
-  settings: Truck,
-  boot: Text,
-  ledger: Journal,
-  watches: [Watch; 2],
-  faults: [Text?; 2] = [none, none],  // Why each meter's latest reading was no good.
-}
+unique type Recorder { settings: Truck, boot: Text, ledger: Journal, watches: [Watch; 2] }
   // Each hose is judged by its own meter's settings, and from the count that's in its account.
   claim @watches[0].meter == @settings.hose_a.meter()
   claim @watches[1].meter == @settings.hose_b.meter()
@@ -145,7 +139,7 @@ fn Recorder.handle(edit self, request: Request) -> Reply {
   match request {
     :query(query) => desk.answer(@ledger.books, query, @fault_notice())
     :order(order, given_at) => if 0s <= stamp.uptime() - given_at <= longest_wait {
-      @carry_out(order)
+      @take_order(order)
     } else {
       :refused("the recorder was held up, so nothing was done; see `fuelrec status`, and try again")
     }
@@ -155,7 +149,36 @@ fn Recorder.handle(edit self, request: Request) -> Reply {
 // A claim can't name the calls of `tasks.is_canceled` itself.
 fn is_stopping() -> Bool { tasks.is_canceled() }
 
+// Has an order carried out, and tells the watch of any hose that it set fueling.
+fn Recorder.take_order(edit self, order: Order) -> Reply {
+  claim if succeeds { Journal.save never failed }
+  claim if succeeds {
+    last Recorder.carry_out(order: order) returned reply and reply == result
+  }
+
+  // Fuel from before a delivery starts or resumes can't count as watched. Either the latest reading
+  // has booked it, or the next one ends an outage.
+  claim every at in 0..2 {
+    if @ledger.books.accounts[at].is_fueling()
+        and not (old @ledger.books).accounts[at].is_fueling() {
+      @watches[at].fault is none or @watches[at].seen is none or fails
+    }
+  }
+
+  was_fueling = [@ledger.books.accounts[0].is_fueling(), @ledger.books.accounts[1].is_fueling()]
+  reply = @carry_out(order)
+  for at in 0..2 {
+    if @ledger.books.accounts[at].is_fueling() and not was_fueling[at] {
+      @watches[at].note_resume()
+    }
+  }
+
+  reply
+}
+
 fn Recorder.carry_out(edit self, order: Order) -> Reply {
+  claim if succeeds { Journal.save never failed }
+
   // The crew is told "done" only of an order that's been saved, and "refused" only of one that
   // changed nothing.
   claim Journal.carry_out.calls.size <= 1
@@ -167,7 +190,7 @@ fn Recorder.carry_out(edit self, order: Order) -> Reply {
   }
 
   claim if succeeds {
-    lacks_a_count = order is :start(hose, _) and (old @faults)[Int(hose)] is not none
+    lacks_a_count = order is :start(hose, _) and (old @watches)[Int(hose)].fault is not none
     is_allowed = (old @ledger.books).admits(order, (old @settings).max_flows())
       and (old @ledger.books).allows(order)
     (result is :done(_, _)) == (is_allowed and not lacks_a_count)
@@ -184,30 +207,21 @@ fn Recorder.carry_out(edit self, order: Order) -> Reply {
   // The paper lists what's written off, and warns of just the meters whose latest reading was no
   // good.
   claim before Journal.carry_out(caveats: told) {
-    told.lists_write_offs
-      and every at in 0..2 { told.is_unreadable[at] == ((old @faults)[at] is not none) }
-  }
-
-  // Fuel from before a delivery starts or resumes can't count as watched. Either the latest reading
-  // has booked it, or the next one ends an outage.
-  claim every at in 0..2 {
-    if @ledger.books.accounts[at].is_fueling()
-        and not (old @ledger.books).accounts[at].is_fueling() {
-      @faults[at] is none or @watches[at].seen is none or fails
+    told.lists_write_offs and every at in 0..2 {
+      told.is_unreadable[at] == ((old @watches)[at].fault is not none)
     }
   }
 
   claim @ledger.books.has_same_readings(old @ledger.books)
-  claim every at in 0..2 { @watches[at].meter == (old @watches)[at].meter }
+  claim identical(@watches, old @watches)
 
   // Without a starting count, fuel from before the delivery could end up on its ticket.
-  if order is :start(hose, _) and @faults[Int(hose)] is some(reason) {
+  if order is :start(hose, _) and @watches[Int(hose)].fault is some(reason) {
     return :refused("hose {hose}'s meter can't be read: {reason}")
   }
 
-  was_fueling = [@ledger.books.accounts[0].is_fueling(), @ledger.books.accounts[1].is_fueling()]
   caveats = Caveats {
-    is_unreadable: [@faults[0] is not none, @faults[1] is not none],
+    is_unreadable: [@watches[0].fault is not none, @watches[1].fault is not none],
     lists_write_offs: true,
   }
 
@@ -220,19 +234,13 @@ fn Recorder.carry_out(edit self, order: Order) -> Reply {
     }
   }
 
-  // With no count for the moment that it resumed, the next reading may have fuel from the hold.
-  for at in 0..2 {
-    has_resumed = @ledger.books.accounts[at].is_fueling() and not was_fueling[at]
-    if has_resumed and @faults[at] is not none { @watches[at].lose_sight() }
-  }
-
   desk.confirm(@ledger.books, outcome, @fault_notice())
 }
 
 fn Recorder.fault_notice(self) -> Text {
   var notice = ""
   for hose in Hose.all {
-    if @faults[Int(hose)] is some(reason) { notice.add(unreadable(hose, reason)) }
+    if @watches[Int(hose)].fault is some(reason) { notice.add(unreadable(hose, reason)) }
   }
 
   notice
@@ -274,36 +282,35 @@ fn Recorder.read_meter(edit self, hose: Hose) {
   claim fails == Journal.record failed
 
   // A meter is in order only if this reading was good.
-  claim (@faults[Int(hose)] is none) == Watch.judge returned :nothing_new | :save(_)
-  claim @faults[1 - Int(hose)] == (old @faults)[1 - Int(hose)]
+  claim (@watches[Int(hose)].fault is none) == Watch.judge returned :nothing_new | :save(_)
+  claim identical(@watches[1 - Int(hose)], (old @watches)[1 - Int(hose)])
 
   // Its watch is told when it can't be read.
   claim if Fitting.read failed and (old @watches)[Int(hose)].freshness is :unchanged | :withdrawn {
     @watches[Int(hose)].freshness is :withdrawn
   }
 
+  had_fault = @watches[Int(hose)].fault is not none
   reading = @settings.fitting(hose).read(@settings.fitting(hose.other()), @boot) catch e {
-    @watches[Int(hose)].note_unreadable()
-    return set_fault(edit @faults, hose, e.reason)
+    @watches[Int(hose)].note_unreadable(e.reason)
+    return announce_change(hose, had_fault, @watches[Int(hose)].fault)
   }
 
   verdict = @watches[Int(hose)].judge(@ledger.books.account(hose).last, reading)
-  fault = if verdict is :misread { "its count jumped to {reading.count}" } else { none }
-  set_fault(edit @faults, hose, fault)
+  announce_change(hose, had_fault, @watches[Int(hose)].fault)
 
   :save(finding) = verdict else return
   @ledger.record(hose, reading, finding)
   if finding is not :watched { announce(status.of_hose(@ledger.books, hose)) }
 }
 
-fn set_fault(edit faults: [Text?; 2], hose: Hose, fault: Text?) {
-  match (faults[Int(hose)], fault) {
-    (none, some(reason)) => announce(unreadable(hose, reason))
-    (some(_), none) => announce("Hose {hose}'s meter can be read again\n")
+// A fault is announced when it begins and when it ends, but not when its reason changes.
+fn announce_change(hose: Hose, had_fault: Bool, fault: Text?) {
+  match (had_fault, fault) {
+    (false, some(reason)) => announce(unreadable(hose, reason))
+    (true, none) => announce("Hose {hose}'s meter can be read again\n")
     else => {}
   }
-
-  faults[Int(hose)] = fault
 }
 
 // The recorder's output is only a copy of what `status` shows, so recording goes on without it.

@@ -1,4 +1,4 @@
-// Decides what each reading of a meter means, and whether it's worth saving.
+// Keeps a meter's condition, and decides what each reading means and whether it's worth saving.
 import ./account { Finding, Reading }
 import ./liters { Volume }
 import ./meter { Meter, finds_the_true_movement }
@@ -28,11 +28,12 @@ pub type Freshness =
   | withdrawn  // It's unchanged, and the meter has been unreadable since its last good count.
   | fresh
 
-// `seen` is this process's latest reading. It's never saved, so a restart has none.
+// `seen` is this process's latest good reading. It's never saved, so a restart has none.
 pub type Watch {
   pub readonly meter: Meter,
   pub readonly seen: Reading? = none,
   pub readonly freshness: Freshness,
+  pub readonly fault: Text? = none,  // Why the latest try gave no good count.
 }
   claim every method { @meter == old @meter }
   claim if @freshness is :restarted { @seen is none }
@@ -49,12 +50,16 @@ pub fn Watch.new(meter: Meter, is_restart: Bool) -> Watch {
   Watch { meter, freshness: if is_restart { :restarted } else { :fresh } }
 }
 
-pub fn Watch.note_unreadable(edit self) {
+pub fn Watch.note_unreadable(edit self, reason: Str) {
+  @fault = reason
   if @freshness is :unchanged { @freshness = :withdrawn }
 }
 
-// The next reading then counts as the end of an outage, however soon it comes.
-pub fn Watch.lose_sight(edit self) { @seen = none }
+// With no count for the moment that a delivery resumed, the next reading may have fuel from the
+// hold. So it counts as the end of an outage, however soon it comes.
+pub fn Watch.note_resume(edit self) {
+  if @fault is not none { @seen = none }
+}
 
 // Whether the meter's readings can be trusted even while it's being watched.
 pub fn can_follow(meter: Meter) -> Bool { meter.doubt(0, 0, longest_blink) is none }
@@ -135,7 +140,10 @@ pub fn Watch.judge(edit self, saved: Reading, reading: Reading) -> Verdict {
   gap = reading.at.since((@seen else saved).at)
   moved = @meter.counter.advance(saved.count, reading.count)
   finding: Finding = match (@meter.doubt(saved.count, reading.count, gap), gap) {
-    (some(:too_fast), some(time)) if @could_be_misread(time) => return :misread
+    (some(:too_fast), some(time)) if @could_be_misread(time) => {
+      @fault = "its count jumped to {reading.count}"
+      return :misread
+    }
     (some(reason), _) => :doubtful(reason)
     (none, some(time)) => if @has_watched(moved, time) { :watched } else { :missed(time) }
     (none, none) => panic("an unknown time is a doubt")
@@ -143,6 +151,7 @@ pub fn Watch.judge(edit self, saved: Reading, reading: Reading) -> Verdict {
 
   @freshness = next_freshness(@freshness, moved > 0)
   @seen = reading
+  @fault = none
 
   is_recent = reading.at.since(saved.at) is some(age) and age < heartbeat
   if finding is :watched and reading.count == saved.count and is_recent { return :nothing_new }

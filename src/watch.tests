@@ -58,9 +58,27 @@ test "the first change after a restart is an outage's if it's over 2.5 seconds' 
 
 test "a misread doesn't hide that the meter was unreadable before a restart's first change" {
   var watch = watching()
-  watch.note_unreadable()
+  watch.note_unreadable("it's gone")
   expect watch.judge(at(0s, 100), at(500ms, 900)) == :misread
   expect watch.judge(at(0s, 100), at(1s, 101)) == :save(:missed(1s))
+}
+
+test "a fault has the latest reason, and lasts until a good count" {
+  var watch = watching()
+  watch.note_unreadable("it's gone")
+  expect watch.fault == "it's gone"
+  _ = watch.judge(at(0s, 100), at(500ms, 900))
+  expect watch.fault == "its count jumped to 900"
+  _ = watch.judge(at(0s, 100), at(1s, 100))
+  expect watch.fault is none
+}
+
+test "a resume makes the next reading an outage's only if the meter had a fault" {
+  (count, finding) = each((100, Finding.watched), (900, Finding.missed(1s)))
+  var watch = watching()
+  _ = watch.judge(at(0s, 100), at(500ms, count))
+  watch.note_resume()
+  expect watch.judge(at(0s, 100), at(1s, 101)) == :save(finding)
 }
 
 test "a counter that can turn between two readings can't be followed" {
