@@ -323,8 +323,9 @@ pub fn Account.finish(edit self, now: Moment, is_unreadable: Bool = false) -> Nu
   @tickets.size
 }
 
-// Puts some of a difference, or all that's left of it, on the aircraft's delivery if that's open,
-// and otherwise on a ticket of its own.
+// Puts liters of a difference on the aircraft's delivery if that's open, and otherwise on a ticket
+// of its own. With no `liters`, it takes all that's left. A new order may do that only for an open
+// delivery, though an earlier release's journal can have it for a ticket too.
 pub fn Account.assign(
   edit self,
   number: Number,
@@ -408,7 +409,7 @@ pub fn Account.leave(edit self, number: Number, by: Signature) {
 
 // Refuses an answer to a check that adds turns which the pump had no time for. Any other mistake
 // is left for `settle` to name.
-pub fn Account.admit_turns(self, number: Number, liters: Volume, max_flow: Flow) {
+pub fn Account.enforce_turn_limit(self, number: Number, liters: Volume, max_flow: Flow) {
   claim fails == @has_too_many_turns(number, liters, max_flow)
 
   check = @checks.get(number - 1) else return
@@ -458,8 +459,9 @@ pub fn Account.settle(edit self, number: Number, settlement: Settlement) -> Numb
   @differences.size
 }
 
-// What a corrected ticket should say. Liters that it gains have to come `from` a difference, and
-// with no `liters`, it gains all that's left of that one.
+// What a corrected ticket should say. Liters that it gains have to come `from` a difference, and a
+// new order then has to give `liters` too. Only an earlier release's journal has `from` alone, for
+// all that was left of that difference.
 pub data Change { aircraft: Aircraft? = none, liters: Volume? = none, from: Number? = none }
 
 // Issues a ticket in place of another, and returns its number. Fuel that it no longer has becomes a

@@ -153,8 +153,9 @@ spec fn Order.named_hose(self) -> Hose? {
   }
 }
 
-// The journal replays old orders, so whatever this has allowed, it has to go on allowing.
-pub spec fn Books.allows(self, order: Order) -> Bool {
+// What every order has to meet, and all that a replay goes by. Journals keep old orders, so
+// whatever this has allowed, it has to go on allowing.
+pub spec fn Books.allows_in_replay(self, order: Order) -> Bool {
   match order {
     :start(hose, _) => @account(hose).delivery is none
     :rename(hose, aircraft) => @account(hose).can_rename(aircraft)
@@ -170,8 +171,12 @@ pub spec fn Books.allows(self, order: Order) -> Bool {
   }
 }
 
-// What a new order has to meet as well. One from an earlier release's journal may not.
-pub spec fn Books.admits(self, order: Order, max_flows: [Flow; 2]) -> Bool {
+pub spec fn Books.allows_as_new(self, order: Order, max_flows: [Flow; 2]) -> Bool {
+  @allows_in_replay(order) and @meets_new_order_rules(order, max_flows)
+}
+
+// The stricter rules, which an order in an earlier release's journal may break.
+spec fn Books.meets_new_order_rules(self, order: Order, max_flows: [Flow; 2]) -> Bool {
   if order.signer() is some(crew) and not shows_someone(crew) { return false }
   match order {
     :assign(id, aircraft, none, _) => @account(id.hose).delivery?.aircraft == aircraft
@@ -183,21 +188,19 @@ pub spec fn Books.admits(self, order: Order, max_flows: [Flow; 2]) -> Bool {
 }
 
 // Refuses a new order that only an earlier release would have taken.
-pub fn Books.admit(self, order: Order, max_flows: [Flow; 2]) {
-  claim succeeds == @admits(order, max_flows)
+pub fn Books.enforce_new_order_rules(self, order: Order, max_flows: [Flow; 2]) {
+  claim succeeds == @meets_new_order_rules(order, max_flows)
 
   if order.signer() is some(crew) and not shows_someone(crew) { fail Refusal.needs_a_name }
 
-  if order is :settle(id, liters, false, _) {
-    @account(id.hose).admit_turns(id.number, liters, max_flows[Int(id.hose)])
-  }
-
-  // A difference can grow after the crew has looked at it.
   match order {
+    // A difference can grow after the crew has looked at it, so they have to give the liters.
     :assign(id, aircraft, none, _) if @account(id.hose).delivery?.aircraft != aircraft =>
       fail Refusal.needs_liters(@account(id.hose).unexplained_in(id.number))
     :correct(id, Change { from: some(number), liters: none, .. }, _, _) =>
       fail Refusal.needs_a_total(@account(id.hose).unexplained_in(number))
+    :settle(id, liters, false, _) =>
+      @account(id.hose).enforce_turn_limit(id.number, liters, max_flows[Int(id.hose)])
     else => {}
   }
 }
@@ -283,7 +286,7 @@ pub fn Books.carry_out(
   now: Moment,
   caveats: Caveats = Caveats {},
 ) -> Outcome {
-  claim succeeds == (old self).allows(order)
+  claim succeeds == (old self).allows_in_replay(order)
   claim if fails {
     identical(self, old self)
   } else {

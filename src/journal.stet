@@ -187,13 +187,13 @@ pub fn Journal.carry_out(
   }
 
   // A refused order leaves no trace, and only the disk can fail any other.
-  claim if (old @books).admits(order, max_flows) and (old @books).allows(order) {
+  claim if (old @books).allows_as_new(order, max_flows) {
     succeeds or fails NotSaved
   } else {
     fails and @books == old @books and wal.BlockingLog.append never called
   }
 
-  @books.admit(order, max_flows)
+  @books.enforce_new_order_rules(order, max_flows)
   outcome = @books.carry_out(order, now, caveats)
   @save(:order_with_caveats(order, now, caveats))
   outcome

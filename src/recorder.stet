@@ -191,8 +191,7 @@ fn Recorder.carry_out(edit self, order: Order) -> Reply {
 
   claim if succeeds {
     lacks_a_count = order is :start(hose, _) and (old @watches)[Int(hose)].fault is not none
-    is_allowed = (old @ledger.books).admits(order, (old @settings).max_flows())
-      and (old @ledger.books).allows(order)
+    is_allowed = (old @ledger.books).allows_as_new(order, (old @settings).max_flows())
     (result is :done(_, _)) == (is_allowed and not lacks_a_count)
   }
 
