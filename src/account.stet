@@ -407,18 +407,28 @@ pub fn Account.leave(edit self, number: Number, by: Signature) {
   if @collecting == number - 1 { @collecting = none }
 }
 
-// Refuses an answer to a check that adds turns which the pump had no time for. Any other mistake
-// is left for `settle` to name.
-pub fn Account.enforce_turn_limit(self, number: Number, liters: Volume, max_flow: Flow) {
-  claim fails == @has_too_many_turns(number, liters, max_flow)
+// The check that these liters would settle. It has to be unanswered, and unless the meter was
+// reset, its counts have to allow them.
+fn Account.check_to_settle(self, number: Number, liters: Volume, was_reset: Bool) -> read Check {
+  check = @checks.get(number - 1) else fail Refusal.no_such_check
+  if check.settlement is not none { fail Refusal.already_answered }
 
-  check = @checks.get(number - 1) else return
   least = @counter.advance(check.from.count, check.to.count)
-  if check.settlement is not none or liters % @counter.turn() != least { return }
+  if not was_reset and liters % @counter.turn() != least {
+    fail Refusal.disagrees_with_counter(least, @counter.turn())
+  }
 
+  check
+}
+
+// Refuses an answer by the counter, unless it fits its check and the pump had time for its turns.
+pub fn Account.enforce_turn_limit(self, number: Number, liters: Volume, max_flow: Flow) {
+  claim succeeds == @is_within_turn_limit(number, liters, max_flow)
+
+  check = @check_to_settle(number, liters, was_reset: false)
   most = match (check.doubt, check.to.at.since(check.from.at)) {
     // It had no time for even the least, though an idle meter's `from` can be a minute old.
-    (:too_fast, _) => least
+    (:too_fast, _) => @counter.advance(check.from.count, check.to.count)
     (:could_have_turned, some(time)) =>
       Meter { counter: @counter, max_flow }.limit_turns(liters, time)
     else => return
@@ -428,35 +438,28 @@ pub fn Account.enforce_turn_limit(self, number: Number, liters: Volume, max_flow
 }
 
 // The crew says how much fuel moved between a check's two readings. That's unexplained until they
-// assign it, so this returns the number of its difference, unless there was no fuel.
-pub fn Account.settle(edit self, number: Number, settlement: Settlement) -> Number? {
+// assign it.
+pub fn Account.settle(edit self, number: Number, settlement: Settlement) {
   claim succeeds == (old self).can_settle(number, settlement.liters, settlement.was_reset)
   claim if fails { identical(self, old self) } else { @has_settled(old self, number, settlement) }
 
-  edit check = @checks.get(number - 1) else fail Refusal.no_such_check
-  if check.settlement is not none { fail Refusal.already_answered }
-
   liters = settlement.liters
-  least = @counter.advance(check.from.count, check.to.count)
-  if not settlement.was_reset and liters % @counter.turn() != least {
-    fail Refusal.disagrees_with_counter(least, @counter.turn())
+  check = @check_to_settle(number, liters, settlement.was_reset)
+  if liters > 0 {
+    if liters > max_volume - @moved { fail Refusal.too_much }
+    @differences.push(Difference {
+      source: :check(number),
+      from: check.from.at.date,
+      until: check.to.at.date,
+      liters,
+      unseen: liters,
+      unexplained: liters,
+    })
+
+    @moved += liters
   }
 
-  if liters > 0 and liters > max_volume - @moved { fail Refusal.too_much }
-
-  check.settlement = settlement
-  if liters == 0 { return none }
-  @moved += liters
-  @differences.push(Difference {
-    source: :check(number),
-    from: check.from.at.date,
-    until: check.to.at.date,
-    liters,
-    unseen: liters,
-    unexplained: liters,
-  })
-
-  @differences.size
+  @checks[number - 1].settlement = settlement
 }
 
 // What a corrected ticket should say. Liters that it gains have to come `from` a difference, and a

@@ -155,7 +155,8 @@ test "doubtful readings book nothing until the crew gives an amount that fits th
 
   expect account.settle(2, counted(300)) fails :no_such_check
   expect account.settle(1, counted(each(0, 299, 10_000))) fails :disagrees_with_counter(300, 10_000)
-  expect account.settle(1, counted(10_300)) == 1
+  account.settle(1, counted(10_300))
+  expect account.differences is [Difference { source: :check(1), .. }]
   expect account.settle(1, counted(10_300)) fails :already_answered
   expect account.totals()
     == Totals { moved: 10_400, ticketed: 0, unexplained: 10_300, in_progress: 100 }
@@ -166,7 +167,7 @@ test "a meter that was reset counts on from its new reading" {
   account.record(reading(3), :doubtful(:too_fast))
   account.watch(10)
   expect account.settle(1, after_reset(max_volume)) fails :too_much
-  expect account.settle(1, after_reset(0)) is none
+  account.settle(1, after_reset(0))
   expect account.moved == 7 and account.unexplained() == [7]
 }
 

@@ -172,13 +172,17 @@ pub spec fn Account.has_left(self, was: Account, number: Number, by: Signature) 
     and @has_same_movement(was)
 }
 
-// A check is settled once, and for an amount that the counts allow, unless the meter was reset.
 pub spec fn Account.can_settle(self, number: Number, liters: Volume, was_reset: Bool) -> Bool {
+  @fits_open_check(number, liters, was_reset)
+    and (liters == 0 or @moved + liters <= 1_000_000_000_000)
+}
+
+// A check is settled once, and for an amount that the counts allow, unless the meter was reset.
+spec fn Account.fits_open_check(self, number: Number, liters: Volume, was_reset: Bool) -> Bool {
   check = @checks.get(number - 1) else return false
   counted = @counter.advance(check.from.count, check.to.count)
   check.settlement is none
     and (was_reset or liters % (@counter.liters_per_count * @counter.rollover) == counted)
-    and (liters == 0 or @moved + liters <= 1_000_000_000_000)
 }
 
 // Less than a turn adds nothing to the counts. More has to fit the maximum flow, with its slack of
@@ -192,17 +196,14 @@ pub spec fn Check.has_time_for(self, liters: Volume, counter: Counter, max_flow:
   }
 }
 
-pub spec fn Account.has_too_many_turns(
+pub spec fn Account.is_within_turn_limit(
   self,
   number: Number,
   liters: Volume,
   max_flow: Flow,
 ) -> Bool {
-  @checks.get(number - 1) is some(check)
-    and check.settlement is none
-    and liters % (@counter.liters_per_count * @counter.rollover)
-      == @counter.advance(check.from.count, check.to.count)
-    and not check.has_time_for(liters, @counter, max_flow)
+  @fits_open_check(number, liters, was_reset: false)
+    and @checks[number - 1].has_time_for(liters, @counter, max_flow)
 }
 
 // The crew's liters are booked, and all of them are unexplained.

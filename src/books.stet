@@ -182,7 +182,7 @@ spec fn Books.meets_new_order_rules(self, order: Order, max_flows: [Flow; 2]) ->
     :assign(id, aircraft, none, _) => @account(id.hose).delivery?.aircraft == aircraft
     :correct(_, change, _, _) => change.from is none or change.liters is not none
     :settle(id, liters, false, _) =>
-      not @account(id.hose).has_too_many_turns(id.number, liters, max_flows[Int(id.hose)])
+      @account(id.hose).is_within_turn_limit(id.number, liters, max_flows[Int(id.hose)])
     else => true
   }
 }
@@ -344,7 +344,7 @@ pub fn Books.carry_out(
     }
     :settle(id, liters, was_reset, crew) => {
       settlement = Settlement { liters, was_reset, by: Signature { crew, at: now } }
-      _ = @accounts[Int(id.hose)].settle(id.number, settlement)
+      @accounts[Int(id.hose)].settle(id.number, settlement)
       :check_settled(id)
     }
     :correct(TicketId { hose, number }, change, reason, crew) => {
