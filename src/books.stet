@@ -7,7 +7,7 @@ import ./names {
   Aircraft, CheckId, DifferenceId, Hose, Number, ReceiptId, TicketId, Words, shows_someone,
 }
 import ./receipts { Draft, Receipts }
-import ./shifts { HoseShift, Mark, Shift }
+import ./shifts { HoseShift, Mark, Release, Shift }
 import ./tickets { Correction, Signature }
 
 pub type Books {
@@ -68,13 +68,6 @@ fn Order.signer(self) -> Str? {
   }
 }
 
-// What the paper that an order issues has to own up to. Earlier releases saved none of this, so the
-// defaults print what they did.
-pub data Caveats {
-  is_unreadable: [Bool; 2] = [false, false],  // Each hose's meter, just before the order.
-  lists_write_offs: Bool = false,
-}
-
 pub type Outcome =
   | delivery_changed(Hose)
   | ticket_issued(TicketId)
@@ -102,18 +95,23 @@ pub fn Books.new(accounts: [Account; 2], now: Moment) -> Books {
 
 pub fn Books.account(self, hose: Hose) -> read Account { @accounts[Int(hose)] }
 
-pub fn Books.current_shift(self) -> Shift {
+pub fn Books.current_shift(self, release: Release = :current) -> Shift {
   claim every at in 0..2 {
     result.hoses[at].opening == @opening[at] and result.hoses[at].closing.is_of(@accounts[at])
   }
 
-  claim every at in 0..2 { result.hoses[at].lists_write_offs(@accounts[at]) }
+  claim if release is :current {
+    every at in 0..2 { result.hoses[at].lists_write_offs(@accounts[at]) }
+  }
 
   Shift {
     number: @closed_shifts.size + 1,
     opened: @opened,
     closed: none,
-    hoses: [HoseShift.since(@opening[0], @accounts[0]), HoseShift.since(@opening[1], @accounts[1])],
+    hoses: [
+      HoseShift.since(@opening[0], @accounts[0], release),
+      HoseShift.since(@opening[1], @accounts[1], release),
+    ],
   }
 }
 
@@ -206,12 +204,18 @@ pub fn Books.enforce_new_order_rules(self, order: Order, max_flows: [Flow; 2]) {
 }
 
 // Whether an order takes the account of the hose that it names from `was` to `now`.
-spec fn Order.leads_to(self, was: Account, now: Account, at: Moment, caveats: Caveats) -> Bool {
+spec fn Order.leads_to(
+  self,
+  was: Account,
+  now: Account,
+  at: Moment,
+  is_unreadable: [Bool; 2],
+) -> Bool {
   match self {
     :start(_, aircraft) => now.has_started(was, aircraft, at)
     :rename(_, aircraft) => now.has_renamed(was, aircraft)
     :resume(_) => now.has_resumed(was)
-    :finish(hose) => now.has_finished(was, at, caveats.is_unreadable[Int(hose)])
+    :finish(hose) => now.has_finished(was, at, is_unreadable[Int(hose)])
     :assign(id, aircraft, liters, crew) =>
       now.has_assigned(was, id.number, aircraft, liters, Signature { crew, at })
     :leave(id, crew) => now.has_left(was, id.number, Signature { crew, at })
@@ -231,17 +235,19 @@ pub spec fn Books.has_carried_out(
   was: Books,
   order: Order,
   at: Moment,
-  caveats: Caveats,
+  is_unreadable: [Bool; 2],
+  release: Release,
 ) -> Bool {
   if order.named_hose() is some(hose) {
-    order.leads_to(was.account(hose), @account(hose), at, caveats) and @has_changed_only(was, hose)
+    order.leads_to(was.account(hose), @account(hose), at, is_unreadable)
+      and @has_changed_only(was, hose)
   } else if order is :receipt(draft, crew) {
     shift = was.closed_shifts.size + 1
     @receipts.has_issued(was.receipts, draft, was.accounts, Signature { crew, at }, shift)
       and @accounts == was.accounts
       and @has_same_shifts(was)
   } else {
-    order is :close_shift(crew) and @has_closed(was, Signature { crew, at }, caveats)
+    order is :close_shift(crew) and @has_closed(was, Signature { crew, at }, is_unreadable, release)
   }
 }
 
@@ -280,17 +286,19 @@ pub spec fn Books.can_show(self, outcome: Outcome) -> Bool {
   }
 }
 
+// `is_unreadable` is for each hose's meter, just before the order.
 pub fn Books.carry_out(
   edit self,
   order: Order,
   now: Moment,
-  caveats: Caveats = Caveats {},
+  is_unreadable: [Bool; 2] = [false, false],
+  release: Release = :current,
 ) -> Outcome {
   claim succeeds == (old self).allows_in_replay(order)
   claim if fails {
     identical(self, old self)
   } else {
-    @has_carried_out(old self, order, now, caveats)
+    @has_carried_out(old self, order, now, is_unreadable, release)
   }
 
   claim if succeeds { @orders_done == old @orders_done + 1 }
@@ -329,7 +337,7 @@ pub fn Books.carry_out(
       :delivery_changed(hose)
     }
     :finish(hose) => {
-      issued = @accounts[Int(hose)].finish(now, caveats.is_unreadable[Int(hose)])
+      issued = @accounts[Int(hose)].finish(now, is_unreadable[Int(hose)])
       :ticket_issued(TicketId { hose, number: issued })
     }
     :assign(DifferenceId { hose, number }, aircraft, liters, crew) => match @accounts[Int(
@@ -355,7 +363,8 @@ pub fn Books.carry_out(
       by = Signature { crew, at: now }
       :receipt_issued(@receipts.issue(draft, @accounts, by, @closed_shifts.size + 1))
     }
-    :close_shift(crew) => :shift_closed(@close_shift(Signature { crew, at: now }, caveats))
+    :close_shift(crew) =>
+      :shift_closed(@close_shift(Signature { crew, at: now }, is_unreadable, release))
   }
 
   proof receipts.agreement_lasts(@receipts, old @accounts, @accounts)
@@ -364,7 +373,13 @@ pub fn Books.carry_out(
 }
 
 // The next shift opens at the same marks, so no fuel falls between two.
-spec fn Books.has_closed(self, was: Books, by: Signature, caveats: Caveats) -> Bool {
+spec fn Books.has_closed(
+  self,
+  was: Books,
+  by: Signature,
+  is_unreadable: [Bool; 2],
+  release: Release,
+) -> Bool {
   shift = @closed_shifts.last() else return false
   @closed_shifts == was.closed_shifts + [shift]
     and @accounts == was.accounts
@@ -372,14 +387,14 @@ spec fn Books.has_closed(self, was: Books, by: Signature, caveats: Caveats) -> B
     and shift.number == @closed_shifts.size
     and shift.opened == was.opened
     and shift.closed == by
-    and shift.was_unreadable == caveats.is_unreadable
+    and shift.was_unreadable == is_unreadable
     and @opened == by.at
     and every at, part in shift.hoses {
       part.opening == was.opening[at]
         and part.closing == @opening[at]
         and part.closing.is_of(@accounts[at])
         and part.differences == @accounts[at].differences[part.opening.differences..]
-        and if caveats.lists_write_offs {
+        and if release is :current {
           part.lists_write_offs(@accounts[at])
         } else {
           part.written_off.is_empty()
@@ -387,10 +402,15 @@ spec fn Books.has_closed(self, was: Books, by: Signature, caveats: Caveats) -> B
     }
 }
 
-fn Books.close_shift(edit self, by: Signature, caveats: Caveats) -> Number {
+fn Books.close_shift(
+  edit self,
+  by: Signature,
+  is_unreadable: [Bool; 2],
+  release: Release,
+) -> Number {
   claim if fails { identical(self, old self) }
   claim if succeeds {
-    @has_closed(old self, by, caveats) and result == @closed_shifts.size
+    @has_closed(old self, by, is_unreadable, release) and result == @closed_shifts.size
   }
 
   claim if succeeds { @receipts.are_up_to_date(@accounts) }
@@ -408,11 +428,7 @@ fn Books.close_shift(edit self, by: Signature, caveats: Caveats) -> Number {
   if @accounts[0].is_unfinished() { fail CannotClose.unfinished(:a) }
   if @accounts[1].is_unfinished() { fail CannotClose.unfinished(:b) }
 
-  var shift = Shift { ..@current_shift(), closed: by, was_unreadable: caveats.is_unreadable }
-  if not caveats.lists_write_offs {
-    for edit part in shift.hoses { part.written_off.clear() }
-  }
-
+  shift = Shift { ..@current_shift(release), closed: by, was_unreadable: is_unreadable }
   @opened = by.at
   @opening = [shift.hoses[0].closing, shift.hoses[1].closing]
   @closed_shifts.push(shift)

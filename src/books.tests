@@ -45,3 +45,15 @@ test "explaining an earlier shift's fuel counts in this one, and leaves that one
   expect books.closed_shifts == [closed] and closed.figures(:b) == "40 0 40"
   expect books.current_shift().figures(:b) == "0 30 -30"
 }
+
+test "a closed shift lists its write-offs, unless its release had none" {
+  var books = new_books()
+  books.record(:b, reading(40), :doubtful(:time_unknown))
+  _ = books.carry_out(:settle(CheckId { hose: :b, number: 1 }, 0, true, "Ann"), noon)
+
+  var replayed = copy books
+  _ = books.carry_out(:close_shift("Ann"), noon)
+  _ = replayed.carry_out(:close_shift("Ann"), noon, release: :before_write_offs)
+  expect books.closed_shifts[0].hoses[1].written_off == [40]
+  expect replayed.closed_shifts[0].hoses[1].written_off.is_empty()
+}

@@ -5,9 +5,10 @@ import error
 import io
 import server/wal
 import ./account { Finding, Reading }
-import ./books { Books, Caveats, Order, Outcome }
+import ./books { Books, Order, Outcome }
 import ./meter { Flow }
 import ./names { Hose }
+import ./shifts { Release }
 
 const name = "journal"
 
@@ -21,6 +22,14 @@ type Entry =
   | reading(Hose, Reading, Finding)
   | order(Order, Moment)  // Only earlier releases wrote this.
   | order_with_caveats(Order, Moment, Caveats)
+
+// What's saved with an order, so that its replay issues the same paper. Saved records fix these
+// names and defaults, which are those of a release that saved neither.
+data Caveats { is_unreadable: [Bool; 2] = [false, false], lists_write_offs: Bool = false }
+
+fn Caveats.release(self) -> Release {
+  if @lists_write_offs { :current } else { :before_write_offs }
+}
 
 Entry is Bytes { is_saved = true }
 
@@ -143,7 +152,10 @@ fn replay(edit saved: Books?, record: [u8]) -> Bool {
 
 fn replay_order(edit saved: Books?, order: Order, at: Moment, caveats: Caveats) -> Bool {
   edit current = saved else return false
-  _ = current.carry_out(order, at, caveats) catch _ { return false }
+  _ = current.carry_out(order, at, caveats.is_unreadable, caveats.release()) catch _ {
+    return false
+  }
+
   true
 }
 
@@ -165,15 +177,17 @@ pub fn Journal.record(edit self, hose: Hose, reading: Reading, finding: Finding)
   @save(:reading(hose, reading, finding))
 }
 
+// Takes a new order, by today's rules.
 pub fn Journal.carry_out(
   edit self,
   order: Order,
   now: Moment,
   max_flows: [Flow; 2],
-  caveats: Caveats = Caveats {},
+  is_unreadable: [Bool; 2],
 ) -> Outcome {
   claim if succeeds {
-    @books.has_carried_out(old @books, order, now, caveats) and @books.can_show(result)
+    @books.has_carried_out(old @books, order, now, is_unreadable, :current)
+      and @books.can_show(result)
   }
 
   claim if succeeds { @books.took_only_known_liters(old @books, order) }
@@ -194,8 +208,8 @@ pub fn Journal.carry_out(
   }
 
   @books.enforce_new_order_rules(order, max_flows)
-  outcome = @books.carry_out(order, now, caveats)
-  @save(:order_with_caveats(order, now, caveats))
+  outcome = @books.carry_out(order, now, is_unreadable)
+  @save(:order_with_caveats(order, now, Caveats { is_unreadable, lists_write_offs: true }))
   outcome
 }
 

@@ -7,41 +7,30 @@ import ./receipts { Draft, Replacement }
 
 with Fs, Disk, FileInfo, FileControl = FakeDisk.new(), Log = FakeLog.new()
 
-const flows: [Flow; 2] = [600, 600]
+fn Journal.give(edit self, order: Order, is_unreadable: [Bool; 2] = [false, false]) -> Outcome {
+  @carry_out(order, noon, [600, 600], is_unreadable)
+}
 
 // Makes every kind of entry that's still written.
 fn work_a_shift(edit journal: Journal) {
-  caveats = Caveats { is_unreadable: [true, false], lists_write_offs: true }
-  _ = journal.carry_out(:start(:a, plane("N9")), noon, flows)
+  _ = journal.give(:start(:a, plane("N9")))
   journal.record(:a, reading(9900), :watched)
-  _ = journal.carry_out(:rename(:a, plane("N1")), noon, flows)
+  _ = journal.give(:rename(:a, plane("N1")))
   journal.record(:a, reading(50), :missed(1m))
-  _ = journal.carry_out(:resume(:a), noon, flows)
-  _ = journal.carry_out(
-    :assign(DifferenceId { hose: :a, number: 1 }, plane("N1"), 100, "Ann"),
-    noon,
-    flows,
-  )
-  _ = journal.carry_out(:leave(DifferenceId { hose: :a, number: 1 }, "Ann"), noon, flows)
-  _ = journal.carry_out(:finish(:a), noon, flows, caveats)
+  _ = journal.give(:resume(:a))
+  _ = journal.give(:assign(DifferenceId { hose: :a, number: 1 }, plane("N1"), 100, "Ann"))
+  _ = journal.give(:leave(DifferenceId { hose: :a, number: 1 }, "Ann"))
+  _ = journal.give(:finish(:a), is_unreadable: [true, false])
   journal.record(:b, reading(0), :doubtful(:time_unknown))
-  _ = journal.carry_out(:settle(CheckId { hose: :b, number: 1 }, 0, false, "Ann"), noon, flows)
+  _ = journal.give(:settle(CheckId { hose: :b, number: 1 }, 0, false, "Ann"))
   journal.record(:a, reading(80), :doubtful(:could_have_turned))
-  _ = journal.carry_out(:settle(CheckId { hose: :a, number: 1 }, 0, true, "Ann"), noon, flows)
-  _ = journal.carry_out(
-    :correct(TicketId { hose: :a, number: 1 }, Change { liters: 5 }, "x", "Bo"),
-    noon,
-    flows,
-  )
+  _ = journal.give(:settle(CheckId { hose: :a, number: 1 }, 0, true, "Ann"))
+  _ = journal.give(:correct(TicketId { hose: :a, number: 1 }, Change { liters: 5 }, "x", "Bo"))
   draft = Draft { tickets: [TicketId { hose: :a, number: 2 }], density: 0.8 }
   replaces = Replacement { original: ReceiptId { number: 1 }, reason: "x" }
-  _ = journal.carry_out(
-    :receipt(Draft { ..draft, flight: Flight.read("LH400") }, "Ann"),
-    noon,
-    flows,
-  )
-  _ = journal.carry_out(:receipt(Draft { ..draft, replaces }, "Bo"), noon, flows)
-  _ = journal.carry_out(:close_shift("Ann"), noon, flows, caveats)
+  _ = journal.give(:receipt(Draft { ..draft, flight: Flight.read("LH400") }, "Ann"))
+  _ = journal.give(:receipt(Draft { ..draft, replaces }, "Bo"))
+  _ = journal.give(:close_shift("Ann"), is_unreadable: [true, false])
 }
 
 test "the books outlast a power cut" {
@@ -69,20 +58,20 @@ test "a snapshot drops old readings, and keeps the rest" {
 
 test "a refused order isn't saved" {
   var journal = Journal.open("data", new_books)
-  expect journal.carry_out(:finish(:a), noon, flows) fails account.Refusal.no_delivery
+  expect journal.give(:finish(:a)) fails account.Refusal.no_delivery
   expect read("data") == new_books()
 }
 
 test "an order with no name isn't saved, whatever sent it" {
   var journal = Journal.open("data", new_books)
-  expect journal.carry_out(:close_shift("\u{200b}"), noon, flows) fails account.Refusal.needs_a_name
+  expect journal.give(:close_shift("\u{200b}")) fails account.Refusal.needs_a_name
   expect read("data") == new_books()
 }
 
 test "a full disk is reported" {
   var journal = Journal.open("data", new_books)
   Fs.free_bytes = 0
-  expect journal.carry_out(:start(:a, plane("N1")), noon, flows) fails NotSaved { .. }
+  expect journal.give(:start(:a, plane("N1"))) fails NotSaved { .. }
 }
 
 test "there are no books before the first start" { expect read("data") is none }
@@ -113,7 +102,7 @@ test "a restart has every order that was confirmed, whatever failed while a snap
     var journal = Journal.open("data", new_books) catch _ { return }
     journal.log.set_checkpoint_size(1)
     for order in orders {
-      _ = journal.carry_out(order, noon, flows) catch _ { return }
+      _ = journal.give(order) catch _ { return }
       confirmed += 1
     }
   })
@@ -193,12 +182,12 @@ fn live_through(history: History) -> Books {
   var journal = Journal.open("data", new_books)
   for event in history {
     match event {
-      :order => _ = journal.carry_out(:close_shift("Ann"), noon, flows)
+      :order => _ = journal.give(:close_shift("Ann"))
       :reading => journal.record(:b, reading(0), :watched)
       :snapshot => {
         // The long name makes one due.
         journal.log.set_checkpoint_size(1)
-        _ = journal.carry_out(:close_shift("Ann".repeat(300)), noon, flows)
+        _ = journal.give(:close_shift("Ann".repeat(300)))
       }
       :restart(tally) => {
         Disk.restart(0)
@@ -258,7 +247,7 @@ test "the recorder starts without the journal's spare file, which holds nothing"
 
 test "a start with no room to secure the journal puts none of it in the tally" {
   var journal = Journal.open("data", new_books)
-  _ = journal.carry_out(:close_shift("Ann".repeat(100_000)), noon, flows)
+  _ = journal.give(:close_shift("Ann".repeat(100_000)))
   Disk.restart(0)
   io.remove(tally_file("data"))
   Fs.free_bytes = 100_000

@@ -3,7 +3,7 @@
 import io
 import tasks
 import ./account { Account }
-import ./books { Books, Caveats, Order }
+import ./books { Books, Order }
 import ./control { Switchboard }
 import ./desk { Reply, Request }
 import ./journal { Journal }
@@ -203,12 +203,9 @@ fn Recorder.carry_out(edit self, order: Order) -> Reply {
       and check.has_time_for(liters, was.counter, max_flow)
   }
 
-  // The paper lists what's written off, and warns of just the meters whose latest reading was no
-  // good.
-  claim before Journal.carry_out(caveats: told) {
-    told.lists_write_offs and every at in 0..2 {
-      told.is_unreadable[at] == ((old @watches)[at].fault is not none)
-    }
+  // The paper warns of just the meters whose latest reading was no good.
+  claim before Journal.carry_out(is_unreadable: told) {
+    every at in 0..2 { told[at] == ((old @watches)[at].fault is not none) }
   }
 
   claim @ledger.books.has_same_readings(old @ledger.books)
@@ -219,12 +216,8 @@ fn Recorder.carry_out(edit self, order: Order) -> Reply {
     return :refused("hose {hose}'s meter can't be read: {reason}")
   }
 
-  caveats = Caveats {
-    is_unreadable: [@watches[0].fault is not none, @watches[1].fault is not none],
-    lists_write_offs: true,
-  }
-
-  outcome = @ledger.carry_out(order, Clock.now(), @settings.max_flows(), caveats) catch e {
+  is_unreadable = [@watches[0].fault is not none, @watches[1].fault is not none]
+  outcome = @ledger.carry_out(order, Clock.now(), @settings.max_flows(), is_unreadable) catch e {
     return match e {
       account.Refusal(refusal) => :refused(desk.explain(refusal))
       receipts.Refusal(refusal) => :refused(desk.explain_receipt(refusal))

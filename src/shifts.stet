@@ -30,6 +30,10 @@ pub fn Mark.of(account: Account) -> Mark {
   }
 }
 
+// The release of the program that took an order. A closed shift's summary never changes, so
+// replaying an old `close` mustn't add write-offs that its release didn't list.
+pub type Release = before_write_offs | current
+
 // `differences` are those that arose in the shift. They're copies, so that assigning one later
 // doesn't change a summary that's been issued.
 pub data HoseShift {
@@ -46,14 +50,23 @@ pub spec fn HoseShift.lists_write_offs(self, account: Account) -> Bool {
   }
 }
 
-pub fn HoseShift.since(opening: Mark, account: Account) -> HoseShift {
-  claim result.lists_write_offs(account)
+pub fn HoseShift.since(opening: Mark, account: Account, release: Release) -> HoseShift {
+  claim if release is :current {
+    result.lists_write_offs(account)
+  } else {
+    result.written_off.is_empty()
+  }
+
+  written_off: List<Liters> = match release {
+    :before_write_offs => []
+    :current => account.checks[opening.checks..].map(check => check.written_off(account.counter))
+  }
 
   HoseShift {
     opening,
     closing: Mark.of(account),
     differences: copy account.differences[opening.differences..],
-    written_off: account.checks[opening.checks..].map(check => check.written_off(account.counter)),
+    written_off,
   }
 }
 
