@@ -9,12 +9,9 @@ import ./books { Books, Order, Outcome }
 import ./meter { Flow }
 import ./names { Hose }
 import ./shifts { Release }
+import ./tally { Tally }
 
 const name = "journal"
-
-// A log that has lost its end looks like one whose last write met a power cut. So the number of
-// orders that it should have is kept beside it. Even a tally of 0 says that it has opening counts.
-fn tally_file(folder: Path) -> Path { "{folder}/orders_done" }
 
 // A reading is saved with what was made of it, so that a replay doesn't depend on the settings.
 type Entry =
@@ -51,13 +48,11 @@ pub unique type Journal {
 // Locks the journal until the program ends. If it's new, it begins with `first_books`.
 pub fn Journal.open<E>(folder: Path, first_books: fn() -> Books fails E) -> Journal {
   // All that a start finds is in the tally, without waiting for an order.
-  claim if succeeds { save_tally(orders: result.books.orders_done) returned _ }
+  claim if succeeds { tally.save(orders: result.books.orders_done) returned _ }
 
-  check_unopened(folder)
-
-  var saved: Books? = none
-  log = wal.open_blocking(folder, name, record => replay(edit saved, record))
-  check_whole(saved?.orders_done, read_tally(folder))
+  expected = tally.read(folder)
+  refuse_if_cut(folder, expected)
+  (saved, log) = load(expected, visit => wal.open_blocking(folder, name, visit))
 
   // The tally mustn't count a record that a power cut could still take back.
   if not log.is_ok() { fail NotSaved { cause: error.other("the disk is full") } }
@@ -65,72 +60,58 @@ pub fn Journal.open<E>(folder: Path, first_books: fn() -> Books fails E) -> Jour
   is_new = saved is none
   var journal = Journal { folder, log, books: saved else first_books(), is_new }
   if is_new { journal.save(:snapshot(journal.books)) }
-  save_tally(folder, journal.books.orders_done)
+  tally.save(folder, journal.books.orders_done) catch cause { fail NotSaved { cause } }
   journal
 }
 
-// Opening a log rewrites one that was cut, so this refuses it first. It only counts the orders,
-// since a replay takes most of a restart's time.
-fn check_unopened(folder: Path) {
-  tally = read_tally(folder) else return
-  var orders: Int? = none
-  wal.read(folder, name, record => {
-    match bytes.try_decode<Entry>(record) else return false {
-      :snapshot(snapshot) => orders = snapshot.orders_done
-      :reading(_, _, _) => {}
-      :order(_, _) | :order_with_caveats(_, _, _) => orders = orders.map(count => count + 1)
-    }
-
-    true
-  }) catch error.Error { cause: :missing | :damaged, .. } {
-    return  // Opening it replaces a missing spare file, and has advice for any other damage.
-  }
-
-  check_whole(orders, tally)
-}
-
-// Reads the books without changing anything. It's none if the recorder never got to save any.
+// Reads the books without changing anything. It's none if the recorder never got to save any. A log
+// that lacks a file gives no records, so only the tally can tell it from one that was never begun.
 pub fn read(folder: Path) -> Books? {
-  tally = read_tally(folder)  // First, since a recorder may be adding to both.
+  expected = tally.read(folder)  // First, since a recorder may be adding to both.
+  load(expected, visit => scan(folder, visit)).0
+}
+
+// Replays the records that `walk` visits, and holds the books to the tally. It returns them with
+// `walk`'s own result.
+fn load<T>(expected: Tally, walk: fn(fn([u8]) -> Bool) -> T fails error.Error) -> (Books?, T) {
   var saved: Books? = none
-  wal.read(
+  walked = walk(record => replay(edit saved, record))
+  expected.check(saved?.orders_done)
+  (saved, walked)
+}
+
+// Visits the log's records without opening it. Returns false if one of its two files is missing.
+fn scan(folder: Path, visit: fn([u8]) -> Bool) -> Bool {
+  wal.read(folder, name, visit) catch error.Error { cause: :missing, .. } { return false }
+  true
+}
+
+// Opening a log rewrites one that was cut, so this refuses it first. It only counts the orders,
+// since a replay takes most of a restart's time. Any other fault is left to the opening, which
+// replaces a missing spare file and has advice for damage.
+fn refuse_if_cut(folder: Path, expected: Tally) {
+  if expected.orders is none { return }
+
+  var found: Int? = none
+  has_log = scan(
     folder,
-    name,
-    record => replay(edit saved, record),
-  ) catch error.Error { cause: :missing, .. } {}
-  check_whole(saved?.orders_done, tally)
-  saved
-}
-
-fn read_tally(folder: Path) -> Int? {
-  text = io.read(tally_file(folder)) catch io.Error { reason: :missing, .. } { return none }
-  text.trim().parse_digits(10) else fail error.failed(
-    "the records' file orders_done is damaged; remove it to trust the journal as it is",
-    :damaged,
-    :store,
-  )
-}
-
-// What it counts is already in the log, so a signal to stop mustn't keep it from being saved.
-fn save_tally(folder: Path, orders: Int) {
-  claim if succeeds { io.save returned _ }
-
-  as_cleanup(() => io.save(tally_file(folder), "{orders}\n")) catch e {
-    fail NotSaved { cause: error.other("{e}") }
+    record => count_orders(edit found, record),
+  ) catch error.Error { cause: :damaged, .. } {
+    return
   }
+
+  if has_log { expected.check(found) }
 }
 
-// `orders` is none if the journal has no books. It can be ahead of the tally, by an order that the
-// crew was never told of.
-fn check_whole(orders: Int?, tally: Int?) {
-  expected = tally else return
-  if orders is some(found) and found >= expected { return }
-  lost: Literal = if expected > 0 { "orders" } else { "its opening counts" }
-  fail error.failed(
-    "the journal is damaged and has lost {lost}; restore it, or remove orders_done to accept that",
-    :damaged,
-    :store,
-  )
+// Returns false if the record is no entry.
+fn count_orders(edit orders: Int?, record: [u8]) -> Bool {
+  match bytes.try_decode<Entry>(record) else return false {
+    :snapshot(snapshot) => orders = snapshot.orders_done
+    :reading(_, _, _) => {}
+    :order(_, _) | :order_with_caveats(_, _, _) => orders = orders.map(count => count + 1)
+  }
+
+  true
 }
 
 // Returns false if the record can't follow those before it.
@@ -227,7 +208,9 @@ fn Journal.save(edit self, entry: Entry) {
   claim before put_snapshot(record, _) { replayed(none, record) == old @books }
 
   @log.append(bytes.encode(entry)) catch cause { fail NotSaved { cause } }
-  if entry is :order_with_caveats(_, _, _) { save_tally(@folder, @books.orders_done) }
+  if entry is :order_with_caveats(_, _, _) {
+    tally.save(@folder, @books.orders_done) catch cause { fail NotSaved { cause } }
+  }
 
   // A snapshot has every ticket, but only the latest readings, which keeps a restart quick.
   @log.checkpoint_if_due(put => {

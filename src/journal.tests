@@ -138,7 +138,7 @@ fn damaged(take contents: List<u8>, older: [u8], damage: Damage) -> List<u8>? {
   contents
 }
 
-fn load(is_reopened: Bool) -> Books? {
+fn open_or_read(is_reopened: Bool) -> Books? {
   if is_reopened { Journal.open("data", new_books).books } else { read("data") }
 }
 
@@ -167,15 +167,15 @@ test "whatever happens to the journal's files, it has every order that was done 
     }
   }
 
-  found = load(is_reopened) catch error.Error { cause: :damaged, .. } { return }
+  found = open_or_read(is_reopened) catch error.Error { cause: :damaged, .. } { return }
 
   expect found == journal.books
 }
 
 // What a start finds beside the journal. A crash during an order leaves the tally one behind.
-type Tally = as_saved | missing | behind
+type TallyState = as_saved | missing | behind
 
-type Event = order | reading | snapshot | restart(Tally)
+type Event = order | reading | snapshot | restart(TallyState)
 type History = List<Event> where it.size <= 8
 
 fn live_through(history: History) -> Books {
@@ -189,12 +189,12 @@ fn live_through(history: History) -> Books {
         journal.log.set_checkpoint_size(1)
         _ = journal.give(:close_shift("Ann".repeat(300)))
       }
-      :restart(tally) => {
+      :restart(state) => {
         Disk.restart(0)
-        match tally {
+        match state {
           :as_saved => {}
-          :missing => io.remove(tally_file("data"))
-          :behind => io.save(tally_file("data"), "{max(journal.books.orders_done - 1, 0)}")
+          :missing => io.remove(tally.file("data"))
+          :behind => io.save(tally.file("data"), "{max(journal.books.orders_done - 1, 0)}")
         }
 
         journal = Journal.open("data", new_books)
@@ -249,10 +249,10 @@ test "a start with no room to secure the journal puts none of it in the tally" {
   var journal = Journal.open("data", new_books)
   _ = journal.give(:close_shift("Ann".repeat(100_000)))
   Disk.restart(0)
-  io.remove(tally_file("data"))
+  io.remove(tally.file("data"))
   Fs.free_bytes = 100_000
   expect Journal.open("data", new_books) fails NotSaved { .. }
-  expect read_tally("data") is none
+  expect tally.read("data").orders is none
 }
 
 test "a settlement that an earlier release saved still counts, though the pump had no time for it" {
@@ -261,5 +261,5 @@ test "a settlement that an earlier release saved still counts, though the pump h
   order = Order.settle(CheckId { hose: :a, number: 1 }, 59_999, false, "Ann")
   journal.save(:order_with_caveats(order, noon, Caveats { lists_write_offs: true }))
   Disk.restart(0)
-  expect load(each(false, true))?.accounts[0].moved == 59_999
+  expect open_or_read(each(false, true))?.accounts[0].moved == 59_999
 }

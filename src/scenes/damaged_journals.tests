@@ -105,3 +105,17 @@ test "removing the tally accepts a loss for just the next start" {
     expect not crew("summary").contains("A-T1")
   })
 }
+
+test "a missing spare file is reported as lost orders, until a start mends it" {
+  while_fueling_on_a(() => {
+    issued = crew("finish A")
+    kill()
+    remove_file("data/journal.1")
+    result = run_command("ticket A-T1")
+    expect result.exit_code == 3 and result.stderr.contains("has lost orders")
+
+    _ = switch_on()
+    kill()
+    expect crew("ticket A-T1") == issued
+  })
+}
